@@ -1,0 +1,34 @@
+// The variant types that a user describes, with their fields and counts.
+
+pub type Count = Int where it >= 0
+
+pub data Schema { variants: List<Variant> }
+pub data Variant { name: Text, alternatives: List<Alternative> }
+pub data Alternative { name: Text, fields: List<Field>, created: Count, inspected: Count }
+pub data Field { name: Text, kind: Kind }
+
+pub type Kind =
+  | scalar(Scalar)
+  | text           // a string of any length
+  | variant(Size)  // a position in Schema.variants
+
+// Every scalar is a whole number in a range. A float is the number that its bits spell.
+pub data Scalar { notation: Notation, range: Range }
+pub type Notation = integer | bool | char | f32 | f64
+
+// Any signed or unsigned number of 64 bits.
+pub type Number = i128 where -(1 << 63) <= it < 1 << 64
+
+// Both ends are included. There are at most 2^64 numbers between them.
+pub data Range { low: Number, high: Number } where 0 <= high - low < 1 << 64
+
+pub type Width = Int where 0 <= it <= 64
+
+pub fn unsigned(width: Width) -> Range { Range { low: 0, high: (i128(1) << width) - 1 } }
+
+pub fn signed(width: Width) -> Range {
+  require width > 0
+
+  half = i128(1) << (width - 1)
+  Range { low: -half, high: half - 1 }
+}
