@@ -32,3 +32,6 @@ pub fn signed(width: Width) -> Range {
   half = i128(1) << (width - 1)
   Range { low: -half, high: half - 1 }
 }
+
+// Returns the fewest bits that give each number in the range a pattern of its own.
+pub fn Range.width(self) -> Width { u64(@high - @low).bit_width() }

@@ -1,0 +1,72 @@
+// The ways in which one alternative could be stored, and what each of them would cost.
+import ./machine { Machine }
+import ./schema { Alternative, Count, Kind, Width }
+
+pub type Storage =
+  | immediate  // the fields are in the word, above its tag
+  | tagged     // the word refers to the fields, and has a tag of its own
+  | header     // the word has a shared tag, and refers to a header that's followed by the fields
+
+// Counts are multiplied by prices, so a cost can pass 64 bits.
+pub type Cost = i128
+
+// The cost covers creating the values and reading their fields, but not telling them from others.
+pub data Offer { cost: Cost, longest_tag: Width }
+
+pub data Candidate { inspected: Count, immediate: Offer?, tagged: Offer?, header: Offer }
+
+pub fn Candidate.offer(self, storage: Storage) -> Offer? {
+  match storage {
+    :immediate => @immediate
+    :tagged => @tagged
+    :header => @header
+  }
+}
+
+// Returns the bits that a field needs, or none if it may be a reference.
+pub fn field_width(kind: Kind) -> Width? {
+  match kind {
+    :scalar(scalar) => scalar.range.width()
+    :text | :variant(_) => none
+  }
+}
+
+// Returns the bits that all the fields need together, or none if one of them may be a reference.
+pub fn payload_width(widths: [Width?]) -> Size? {
+  var total: Size = 0
+  for width in widths { total += try width }
+  total
+}
+
+// `widths` has the result of `field_width` for each of the alternative's fields.
+pub fn candidate(machine: Machine, alternative: Alternative, widths: [Width?]) -> Candidate {
+  prices = machine.prices
+  (created, inspected) = (Cost(alternative.created), Cost(alternative.inspected))
+  words = widths.sum(width => machine.words_for(width else machine.word_bits))
+  boxed = created * (prices.allocate + words * prices.store) + inspected * words * prices.load
+
+  var immediate: Offer? = none
+  if payload_width(widths) is some(payload) and payload <= machine.word_bits {
+    cost = (created + inspected) * widths.size * prices.shift
+    immediate = Offer { cost, longest_tag: machine.word_bits - payload }
+  }
+
+  // Without fields, there's nothing for a tagged reference to point at, and every use of the
+  // alternative can share one header that was set up in advance.
+  longest_tag = machine.tag_bits
+  if widths.is_empty() {
+    return Candidate {
+      inspected: alternative.inspected,
+      immediate,
+      tagged: none,
+      header: Offer { cost: 0, longest_tag },
+    }
+  }
+
+  Candidate {
+    inspected: alternative.inspected,
+    immediate,
+    tagged: Offer { cost: boxed, longest_tag },
+    header: Offer { cost: boxed + created * prices.store, longest_tag },
+  }
+}
