@@ -1,0 +1,89 @@
+// Tags are patterns in a word's low bits. They can have different lengths, so that an integer of 63
+// bits can have a tag of one bit while a reference has a tag of three.
+import ./bits
+import ./plans
+import ./schema { Width }
+
+pub data Tag { width: Width, value: u64 } where value <= bits.mask(width)
+
+pub fn Tag.matches(self, word: u64) -> Bool { word & bits.mask(@width) == @value }
+
+spec fn are_distinct(a: Tag, b: Tag) -> Bool {
+  every word: u64 { not (a.matches(word) and b.matches(word)) }
+}
+
+// Returns whether some word matches both tags.
+fn Tag.overlaps(self, other: Tag) -> Bool {
+  claim if not result { are_distinct(self, other) }
+
+  (@value ^ other.value) & bits.mask(min(@width, other.width)) == 0
+}
+
+// Returns a tag for each limit on a tag's length. Earlier ones get lower values.
+pub fn assign(longest: [Width]) -> List<Tag> {
+  require has_room(longest, 64)
+
+  // No word matches two of the tags, and none is longer than it may be.
+  claim result.size == longest.size
+  claim every i in 0..result.size { result[i].width <= longest[i] }
+  claim every i in 0..result.size {
+    every j in 0..i { are_distinct(result[i], result[j]) }
+  }
+
+  // Short tags keep the masks small, and leave an immediate's high bits clear.
+  var limit: Width = 0
+  while not has_room(longest, limit) { limit += 1 }
+  tags = with_widths(longest.map(width => min(width, limit)))
+
+  if not are_valid(tags, longest) { panic("the tags overlap, or one is too long") }
+  tags
+}
+
+fn has_room(longest: [Width], limit: Width) -> Bool {
+  longest.sum(width => plans.room_for(min(width, limit))) <= plans.all_room
+}
+
+// Hands out the shortest tags first. Each value that's left then splits into two longer ones.
+fn with_widths(widths: [Width]) -> List<Tag> {
+  var tags = List.filled(widths.size, Tag { width: 0, value: 0 })
+  var free: List<u64> = [0]
+  for width in 0..=64 {
+    var used = 0
+    for at, wanted in widths {
+      if wanted != width { continue }
+      tags[at] = Tag { width, value: free[used] }
+      used += 1
+    }
+
+    free.remove_range(0, used)
+    if width < 64 { free.append(free.map(value => value | (u64(1) << width))) }
+    free.truncate(widths.size)  // More can't be needed, and they double with each bit.
+  }
+
+  tags
+}
+
+fn are_valid(tags: [Tag], longest: [Width]) -> Bool {
+  claim if result {
+    every i in 0..tags.size {
+      every j in 0..i { not tags[i].overlaps(tags[j]) }
+    }
+  }
+
+  if tags.size != longest.size { return false }
+  for i, tag in tags {
+    if tag.width > longest[i] { return false }
+    for j in 0..i {
+      if tag.overlaps(tags[j]) { return false }
+    }
+  }
+
+  true
+}
+
+// Shows the low bits, with the lowest last.
+pub Tag is Shown {
+  fn text(self) -> Text {
+    if @width == 0 { "none" } else { @value.to_radix(2, @width) }
+  }
+}
