@@ -67,6 +67,14 @@ pub fn Problem.sequence(self, plan: [Storage]) -> Sequence {
   Sequence { by_word, by_header }
 }
 
+// Returns the alternatives that a step leads to, which share a tag.
+pub fn Sequence.members(self, step: Step) -> List<Size> {
+  match step {
+    :alternative(at) => [at]
+    :headers => @by_header
+  }
+}
+
 // A header that can only say one thing needn't be read.
 pub fn Sequence.loads_header(self) -> Bool { @by_header.size > 1 }
 

@@ -1,0 +1,103 @@
+// Chooses the encoding of every type, down to the position of each field.
+import ./greedy
+import ./machine { Machine }
+import ./offers { Cost, Storage }
+import ./plans { Plan, Problem, Sequence, Step }
+import ./schema { Schema, Variant, Width }
+import ./tags { Tag }
+
+// The lists here and in an Encoding are in the same order as the schema's.
+pub data Scheme { machine: Machine, schema: Schema, encodings: List<Encoding> }
+
+pub data Encoding {
+  layouts: List<Layout>,
+  sequence: Sequence,
+  costs: List<Cost>,
+  all_header_costs: List<Cost>,
+}
+
+// A header holds the position of its alternative in the type.
+pub data Layout { storage: Storage, tag: Tag, slots: List<Slot> }
+
+// Where a field is. The offset counts bits from the bottom of the word or the start of the object.
+pub data Slot { offset: Size, width: Width }
+
+pub data TooManyAlternatives { variant: Text }
+
+pub fn choose(machine: Machine, take schema: Schema) -> Scheme {
+  encodings = schema.variants.map(variant => encoding(machine, variant))
+  Scheme { machine, schema, encodings }
+}
+
+fn encoding(machine: Machine, variant: Variant) -> Encoding {
+  if variant.alternatives.size > i128(1) << machine.word_bits {
+    fail TooManyAlternatives { variant: variant.name }
+  }
+
+  widths = variant.alternatives.map(alternative => {
+    alternative.fields.map(field => offers.field_width(field.kind))
+  })
+
+  candidates = List.filled_by(widths.size, at => {
+    offers.candidate(machine, variant.alternatives[at], widths[at])
+  })
+
+  problem = Problem(candidates, machine.prices)
+  plan = greedy.good_plan(problem)
+  sequence = problem.sequence(plan)
+  tag_of = assign_tags(problem, plan, sequence)
+  Encoding {
+    layouts: List.filled_by(plan.size, at => layout(machine, plan[at], tag_of[at], widths[at])),
+    sequence,
+    costs: problem.costs(plan),
+    all_header_costs: problem.costs(problem.all_headers()),
+  }
+}
+
+// Returns each alternative's tag.
+fn assign_tags(problem: Problem, plan: Plan, sequence: Sequence) -> List<Tag> {
+  longest =
+    sequence.by_word.map(step => { problem.offer(plan, sequence.members(step)[0]).longest_tag })
+
+  var tag_of = List.filled(plan.size, Tag { width: 0, value: 0 })
+  for position, tag in tags.assign(longest) {
+    for at in sequence.members(sequence.by_word[position]) { tag_of[at] = tag }
+  }
+
+  tag_of
+}
+
+fn layout(machine: Machine, storage: Storage, tag: Tag, widths: [Width?]) -> Layout {
+  slots = match storage {
+    :immediate => word_slots(machine, tag, widths)
+    :tagged => object_slots(machine, tag, widths, first_word: 0)
+    :header => object_slots(machine, tag, widths, first_word: 1)
+  }
+
+  Layout { storage, tag, slots }
+}
+
+fn word_slots(machine: Machine, tag: Tag, widths: [Width?]) -> List<Slot> {
+  var slots = List<Slot>(), offset: Size = tag.width
+  for known in widths {
+    width = known else panic("a reference was put in an immediate")
+    slots.push(Slot { offset, width })
+    offset += width
+  }
+
+  if offset > machine.word_bits { panic("an immediate doesn't fit in the word") }
+  slots
+}
+
+fn object_slots(machine: Machine, tag: Tag, widths: [Width?], first_word: Size) -> List<Slot> {
+  require tag.width <= machine.tag_bits
+
+  var slots = List<Slot>(), word = first_word
+  for known in widths {
+    width = known else machine.word_bits
+    slots.push(Slot { offset: word * machine.word_bits, width })
+    word += machine.words_for(width)
+  }
+
+  slots
+}

@@ -1,0 +1,55 @@
+import ./parse
+import ./worlds { World }
+
+fn layouts(text: Str, machine: Machine = Machine {}) -> List<Layout> {
+  choose(machine, parse.parse(text)).encodings[0].layouts
+}
+
+test "a list has an immediate end and tagged cells" {
+  list = layouts(
+    `
+      type List {
+        Nil created 10 inspected 10
+        Cons(head: u40, tail: List) created 90 inspected 90
+      }
+      `,
+    Machine { word_bits: 32, tag_bits: 2 },
+  )
+  slots: List<Slot> = [Slot { offset: 0, width: 40 }, Slot { offset: 64, width: 32 }]
+
+  expect list == [
+    Layout { storage: :immediate, tag: Tag { width: 1, value: 1 }, slots: [] },
+    Layout { storage: :tagged, tag: Tag { width: 1, value: 0 }, slots },
+  ]
+}
+
+test "63 bits leave room for a tag, and 64 don't" {
+  (width, expected) = each((63, Storage.immediate), (64, Storage.tagged))
+  text = "type T \{ A(n: i{width}) created 9 inspected 9 B created 1 inspected 1 }"
+  expect layouts(text)[0].storage == expected
+}
+
+test "a type can't have more alternatives than a header can number" {
+  constant = schema.Alternative { name: "A", fields: [], created: 0, inspected: 0 }
+  huge = Variant { name: "T", alternatives: List.filled(65_537, constant) }
+  expect encoding(Machine { word_bits: 16 }, huge) fails TooManyAlternatives { variant: "T" }
+}
+
+test "an immediate has room for all its values, and a reference's tag is spare" (world: World) {
+  machine = world.machine()
+  scheme = choose(machine, world.schema())
+  for at, chosen in scheme.encodings[0].layouts {
+    if chosen.storage != :immediate {
+      expect chosen.tag.width <= machine.tag_bits
+      continue
+    }
+
+    var values: i128 = 1
+    for field in scheme.schema.variants[0].alternatives[at].fields {
+      :scalar(scalar) = field.kind else panic("an immediate holds a reference")
+      values *= scalar.range.high - scalar.range.low + 1
+    }
+
+    expect values <= i128(1) << (machine.word_bits - chosen.tag.width)
+  }
+}
