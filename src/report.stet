@@ -1,0 +1,145 @@
+// Describes a scheme for the person who has to implement it.
+import unicode
+import ./bits
+import ./machine { Machine }
+import ./offers { Cost }
+import ./schema { Alternative, Field, Variant }
+import ./scheme { Encoding, Layout }
+import ./tags { Tag }
+
+pub fn describe_machine(machine: Machine) -> Text {
+  prices = machine.prices
+  spare = machine.tag_bits.with_noun("spare bit")
+  "Machine: {machine.word_bits}-bit words, {spare} in each reference\n"
+    + "Prices: test {prices.test}, shift {prices.shift}, load {prices.load}, "
+    + "store {prices.store}, allocate {prices.allocate}\n"
+}
+
+pub fn describe_type(machine: Machine, variant: Variant, encoding: Encoding) -> Text {
+  "\ntype {variant.name}\n"
+    + section("Encodings", encodings_table(machine, variant, encoding))
+    + section("Test sequence", test_sequence(variant, encoding))
+    + section("Costs", costs_table(variant, encoding))
+}
+
+fn section(title: Str, body: Str) -> Text {
+  var text = "\n  {title}\n"
+  for line in body.lines() { text.add("    {line}\n") }
+  text
+}
+
+fn encodings_table(machine: Machine, variant: Variant, encoding: Encoding) -> Text {
+  var rows: List<List<Text>> = [["alternative", "storage", "tag", "contents"]]
+  for at, layout in encoding.layouts {
+    alternative = variant.alternatives[at]
+    described = contents(machine, alternative, at, layout)
+    rows.push([alternative.name, layout.storage.name, "{layout.tag}", described])
+  }
+
+  unicode.format_table(rows, [:left, :left, :right])
+}
+
+fn contents(machine: Machine, alternative: Alternative, header: Size, layout: Layout) -> Text {
+  var parts = List<Text>()
+  if layout.storage == :header { parts.push("header {header} at +0") }
+  for at, slot in layout.slots {
+    place = if layout.storage != :immediate {
+      words = machine.words_for(slot.width)
+      "at +{slot.offset / 8}" + if words > 1 { " ({words} words)" } else { "" }
+    } else if slot.width == 0 {
+      "in no bits"
+    } else if slot.width == 1 {
+      "in bit {slot.offset}"
+    } else {
+      "in bits {slot.offset}-{slot.offset + slot.width - 1}"
+    }
+
+    parts.push("{stored_form(alternative.fields[at])} {place}")
+  }
+
+  parts.join(", ")
+}
+
+fn stored_form(field: Field) -> Text {
+  :scalar(scalar) = field.kind else return field.name
+  low = scalar.range.low
+  if scalar.range.is_signed() { return "signed {field.name}" }
+  if low > 0 {
+    "({field.name} - {low})"
+  } else if low < 0 {
+    "({field.name} + {-low})"
+  } else {
+    field.name
+  }
+}
+
+fn test_sequence(variant: Variant, encoding: Encoding) -> Text {
+  sequence = encoding.sequence
+  var text = ""
+  for position, step in sequence.by_word {
+    members = sequence.members(step)
+    tag = encoding.layouts[members[0]].tag
+    test = "word & 0x{bits.mask(tag.width).hex(1)} == 0x{tag.value.hex(1)}"
+    text.add("{branch(test, position, sequence.by_word.size)}:")
+    if step is :headers and sequence.loads_header() {
+      text.add("\n{header_tests(variant, tag, members)}")
+    } else {
+      text.add(" {variant.alternatives[members[0]].name}\n")
+    }
+  }
+
+  text
+}
+
+fn header_tests(variant: Variant, tag: Tag, members: [Size]) -> Text {
+  var text = "  header = load(word - {tag.value})\n"
+  for rank, at in members {
+    text.add("  {branch("header == {at}", rank, members.size)}: {variant.alternatives[at].name}\n")
+  }
+
+  text
+}
+
+fn branch(test: Str, position: Size, branches: Size) -> Text {
+  if branches == 1 {
+    "always"
+  } else if position == branches - 1 {
+    "otherwise"
+  } else {
+    "if {test}"
+  }
+}
+
+fn costs_table(variant: Variant, encoding: Encoding) -> Text {
+  tests = encoding.sequence.test_counts(variant.alternatives.size)
+  var rows: List<List<Text>> = [
+    ["alternative", "created", "inspected", "tests", "cost", "with all headers"],
+  ]
+
+  for at, alternative in variant.alternatives {
+    rows.push([
+      alternative.name,
+      alternative.created.with_commas(),
+      alternative.inspected.with_commas(),
+      "{tests[at]}",
+      with_commas(encoding.costs[at]),
+      with_commas(encoding.all_header_costs[at]),
+    ])
+  }
+
+  (cost, baseline) = (encoding.costs.sum(), encoding.all_header_costs.sum())
+  rows.push(["(total)", "", "", "", with_commas(cost), with_commas(baseline)])
+  unicode.format_table(rows, [:left, :right, :right, :right, :right, :right])
+    + "{saving(cost, baseline)}\n"
+}
+
+// Rounds down, so that it never overstates the saving.
+fn saving(cost: Cost, baseline: Cost) -> Text {
+  if cost == baseline { return "This costs the same as giving everything a header." }
+  thousandths = (baseline - cost) * 1000 / baseline
+  "This costs {thousandths / 10}.{thousandths % 10}% less than giving everything a header."
+}
+
+fn with_commas(cost: Cost) -> Text {
+  if cost < 1000 { "{cost}" } else { "{with_commas(cost / 1000)},{Int(cost % 1000).zero_pad(3)}" }
+}
