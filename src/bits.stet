@@ -1,6 +1,40 @@
-// Runs of bits in a word.
-import ./schema { Width }
+// Runs of bits in a word, and the numbers that they stand for.
+import ./schema { Number, Range, Width }
 
 pub fn mask(width: Width) -> u64 {
   if width == 64 { u64.max_value() } else { (u64(1) << width) - 1 }
+}
+
+// Adds a field above those that the word already has.
+pub fn insert(word: u64, offset: Width, width: Width, field: u64) -> u64 {
+  require offset + width <= 64, word <= mask(offset), field <= mask(width)
+
+  // The field can be read back, and nothing is changed below it or set above it.
+  claim extract(result, offset, width) == field
+  claim result & mask(offset) == word
+  claim result <= mask(offset + width)
+
+  if width == 0 { word } else { word | (field << offset) }
+}
+
+pub fn extract(word: u64, offset: Width, width: Width) -> u64 {
+  require offset + width <= 64
+
+  if width == 0 { 0 } else { (word >> offset) & mask(width) }
+}
+
+// Returns the bits that stand for a number, of which there are `range.width()`.
+pub fn from_number(range: Range, number: Number) -> u64 {
+  require range.has(number)
+
+  claim result <= mask(range.width())
+  claim to_number(range, result) == number
+
+  if not range.is_signed() { return u64(number - range.low) }
+  u64(if number < 0 { number + range.size() } else { number })
+}
+
+pub fn to_number(range: Range, field: u64) -> Number {
+  if not range.is_signed() { return range.low + field }
+  if field > range.high { field - range.size() } else { field }
 }

@@ -1,5 +1,6 @@
 // Reads the input file. README.md describes its language.
 import scan { Scanner }
+import ./literals
 import ./schema { Alternative, Count, Field, Kind, Notation, Range, Scalar, Schema, Variant }
 import ./tokens
 
@@ -14,9 +15,19 @@ fn Mentions.number(edit self, name: Str, offset: Size) -> Size {
 
 pub fn parse(text: Str) -> Schema {
   var input = tokens.scanner(text)
-  schema = parse_types(edit input)
-  if input.skip_to_token() is not none { fail input.error("expected `type`") }
-  schema
+  var types = parse_types(edit input)
+  positions = Map.of_pairs(List.filled_by(types.variants.size, at => (types.variants[at].name, at)))
+  while tokens.eat_keyword(edit input, "sample") {
+    at = tokens.start(edit input)
+    name = tokens.name(edit input, "the name of a type")
+    variant = positions.get(name) else fail input.error_at(at, "there's no type called {name}")
+    input.expect_token(":")
+    sample = literals.parse(edit input, types, variant)
+    types.variants[variant].samples.push(sample)
+  }
+
+  if input.skip_to_token() is not none { fail input.error("expected types, and then samples") }
+  types
 }
 
 fn parse_types(edit input: Scanner) -> Schema {

@@ -1,9 +1,9 @@
-// The variant types that a user describes, with their fields and counts.
+// The variant types that a user describes, with their fields, counts and sample values.
 
 pub type Count = Int where it >= 0
 
 pub data Schema { variants: List<Variant> }
-pub data Variant { name: Text, alternatives: List<Alternative> }
+pub data Variant { name: Text, alternatives: List<Alternative>, samples: List<Instance> = [] }
 pub data Alternative { name: Text, fields: List<Field>, created: Count, inspected: Count }
 pub data Field { name: Text, kind: Kind }
 
@@ -15,6 +15,10 @@ pub type Kind =
 // Every scalar is a whole number in a range. A float is the number that its bits spell.
 pub data Scalar { notation: Notation, range: Range }
 pub type Notation = integer | bool | char | f32 | f64
+
+// A value of a variant type. `alternative` is a position in Variant.alternatives.
+pub data Instance { alternative: Size, fields: List<Value> }
+pub type Value = scalar(Number) | text(Text) | instance(Instance)
 
 // Any signed or unsigned number of 64 bits.
 pub type Number = i128 where -(1 << 63) <= it < 1 << 64
@@ -38,3 +42,7 @@ pub fn Range.width(self) -> Width { u64(@high - @low).bit_width() }
 
 // Such a range is stored in two's complement. Any other is stored as the distance from its low end.
 pub fn Range.is_signed(self) -> Bool { @width() > 0 and self == signed(@width()) }
+
+pub fn Range.has(self, number: Number) -> Bool { @low <= number <= @high }
+
+pub fn Range.size(self) -> i128 { @high - @low + 1 }

@@ -1,0 +1,11 @@
+expect insert(0b101, 3, 4, 0b1001) == 0b1001_101
+expect insert(0, 0, 64, u64.max_value()) == u64.max_value()
+expect insert(u64.max_value(), 64, 0, 0) == u64.max_value()
+expect extract(0b11_1001_101, 3, 4) == 0b1001
+
+test "signed numbers are in two's complement, and others count from their low end" {
+  expect from_number(schema.signed(8), -2) == 0xfe and from_number(schema.signed(8), 127) == 0x7f
+  expect from_number(schema.signed(64), -1) == u64.max_value()
+  expect from_number(Range { low: 1900, high: 2155 }, 1901) == 1
+  expect from_number(Range { low: -2, high: 2 }, -1) == 1
+}
