@@ -1,0 +1,93 @@
+import random
+import ./encode { encode }
+import ./machine
+import ./parse
+import ./schema { Variant }
+import ./worlds { World }
+
+// Returns a value of one alternative, or none if it has nested too deep. A third of its numbers are
+// at each end of their range.
+fn draw(edit rng: random.Rng, variant: Variant, alternative: Size, depth: Int = 0) -> Instance? {
+  if depth > 4 { return none }
+  var fields = List<Value>()
+  for field in variant.alternatives[alternative].fields {
+    fields.push(match field.kind {
+      :scalar(scalar) => {
+        range = scalar.range
+        between = range.low + (i128(rng.below(1 << 62)) * 4 + rng.below(4)) % range.size()
+        :scalar([range.low, range.high, between][rng.below(3)])
+      }
+      :text => :text("é\u{0}a".repeat(rng.below(6)))
+      :variant(_) => {
+        inner = rng.below(variant.alternatives.size)
+        :instance(try draw(edit rng, variant, inner, depth + 1))
+      }
+    })
+  }
+
+  Instance { alternative, fields }
+}
+
+test "every value decodes exactly" (world: World, seed: u32) {
+  chosen = scheme.choose(world.machine(), world.schema())
+  variant = chosen.schema.variants[0]
+  var rng = random.new(seed)
+  for alternative in 0..variant.alternatives.size {
+    for _ in 0..4 {
+      value = draw(edit rng, variant, alternative) else continue
+      encoded = encode(chosen, 0, value)
+      expect decode(chosen, 0, encoded.memory, encoded.word) == value
+    }
+  }
+}
+
+// Counts what the encoder and the decoder really do for the outermost object or word.
+test "the reported cost is that of the work done" (world: World, seed: u32) {
+  prices = world.machine().prices
+  chosen = scheme.choose(world.machine(), world.schema())
+  variant = chosen.schema.variants[0]
+  var rng = random.new(seed)
+  for at, alternative in variant.alternatives {
+    encoded = encode(chosen, 0, draw(edit rng, variant, at) else continue)
+    found = recognize(chosen.encodings[0], encoded.memory, encoded.word)
+    var creating = 0, inspecting = found.tests * prices.test
+    if found.has_loaded_header { inspecting += prices.load }
+    if encoded.memory.objects.last() is some(object) {
+      header_words = if chosen.encodings[0].layouts[at].storage == :header { 1 } else { 0 }
+      if alternative.fields.size > 0 {
+        creating += prices.allocate + object.words.size * prices.store
+      }
+
+      inspecting += (object.words.size - header_words) * prices.load
+    } else {
+      creating += alternative.fields.size * prices.shift
+      inspecting += alternative.fields.size * prices.shift
+    }
+
+    expect chosen.encodings[0].costs[at]
+      == alternative.created * creating + alternative.inspected * inspecting
+  }
+}
+
+test "immediates that fill a 16-bit machine have a word each" {
+  types = parse.parse(`
+    type T {
+      A(n: i15) created 9 inspected 9
+      B(n: -8000..8383) created 8 inspected 8
+      C(n: u13) created 7 inspected 7
+      D(n: i13) created 6 inspected 6
+    }
+    `)
+  chosen = scheme.choose(machine.Machine { word_bits: 16, tag_bits: 2 }, types)
+
+  var words = Set<u64>()
+  for alternative, (low, high) in [(-16384, 16383), (-8000, 8383), (0, 8191), (-4096, 4095)] {
+    for n in low..=high {
+      encoded = encode(chosen, 0, Instance { alternative, fields: [:scalar(n)] })
+      expect encoded.memory.objects.is_empty() and encoded.word < 1 << 16
+      words.add(encoded.word)
+    }
+  }
+
+  expect words.size == 1 << 16
+}
