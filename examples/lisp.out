@@ -47,3 +47,22 @@ type Value
     Port                12      90,000     10    1,980,156         1,980,156
     (total)                                    895,870,156     1,663,524,156
     This costs 46.1% less than giving everything a header.
+
+  Samples
+    Fixnum(-1)
+      word     fffffffffffffffc
+      decoded  Fixnum(-1), recognized by 1 test
+    Character('λ')
+      word     0000000000007777
+      decoded  Character('λ'), recognized by 8 tests
+    Pair(Flonum(1.5), Pair(Boolean(true), Nil))
+      word     0000000000001019
+      at 1000  3ff8000000000000
+      at 1008  000000000000002f 0000000000000007
+      at 1018  0000000000001005 0000000000001009
+      decoded  Pair(Flonum(1.5), Pair(Boolean(true), Nil)), recognized by 2 tests
+    Port(2, "standard error")
+      word     000000000000101e
+      at 1000  000000000000000e 647261646e617473 0000726f72726520
+      at 1018  000000000000000a 0000000000000002 0000000000001000
+      decoded  Port(2, "standard error"), recognized by 10 tests and a header load

@@ -12,3 +12,8 @@ type Value {
   Ratio(top: i64, bottom: u64)      created     2_000  inspected      5_000
   Port(descriptor: 0..1023, name: text)  created   12  inspected     90_000
 }
+
+sample Value: Fixnum(-1)
+sample Value: Character('λ')
+sample Value: Pair(Flonum(1.5), Pair(Boolean(true), Nil))
+sample Value: Port(2, "standard error")

@@ -6,6 +6,7 @@ import system
 import ./machine { Machine, Price, Prices, WordBits }
 import ./parse
 import ./report
+import ./samples
 import ./scheme
 
 const usual = Prices {}
@@ -38,6 +39,8 @@ fn describe(machine: Machine, text: Str) -> Text {
   var output = report.describe_machine(machine)
   for at, variant in chosen.schema.variants {
     output.add(report.describe_type(machine, variant, chosen.encodings[at]))
+    shown = variant.samples.map(sample => samples.demonstrate(chosen, at, sample))
+    output.add(report.describe_samples(chosen, at, shown))
   }
 
   output
@@ -59,6 +62,7 @@ fn main() -> u8 {
       scan.ParseError(error) => "line {error.line}, column {error.column}: {error.message}"
       scheme.TooManyAlternatives(error) =>
         "{error.variant} has more alternatives than a word can number"
+      samples.TooLarge(error) => "a sample of {error.variant} doesn't fit in this machine's memory"
     })
   }
 

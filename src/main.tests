@@ -42,6 +42,8 @@ test "bad input is refused, and nothing is printed" with scenarios {
     expect run_command("x") == refusal(2, "\"x\": no such file or folder")
     expect run_command("", input: "type T \{\n  A\n}")
       == refusal(1, "line 3, column 1: expected `created`")
+    expect run_command("lisp.tags --word-bits 16 --tag-bits 15")
+      == refusal(1, "a sample of Value doesn't fit in this machine's memory")
   })
 }
 

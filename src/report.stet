@@ -1,10 +1,12 @@
 // Describes a scheme for the person who has to implement it.
 import unicode
 import ./bits
+import ./literals
 import ./machine { Machine }
 import ./offers { Cost }
+import ./samples { Demonstration }
 import ./schema { Alternative, Field, Variant }
-import ./scheme { Encoding, Layout }
+import ./scheme { Encoding, Layout, Scheme }
 import ./tags { Tag }
 
 pub fn describe_machine(machine: Machine) -> Text {
@@ -20,6 +22,27 @@ pub fn describe_type(machine: Machine, variant: Variant, encoding: Encoding) -> 
     + section("Encodings", encodings_table(machine, variant, encoding))
     + section("Test sequence", test_sequence(variant, encoding))
     + section("Costs", costs_table(variant, encoding))
+}
+
+pub fn describe_samples(scheme: Scheme, variant: Size, shown: [Demonstration]) -> Text {
+  section("Samples", shown.map(each => describe_sample(scheme, variant, each)).join(""))
+}
+
+fn describe_sample(scheme: Scheme, variant: Size, shown: Demonstration) -> Text {
+  digits = scheme.machine.word_bits / 4
+  var rows: List<List<Text>> = [["  word", shown.encoded.word.hex(digits)]]
+  for object in shown.encoded.memory.objects {
+    rows.push([
+      "  at {object.address.hex(4)}",
+      object.words.map(word => word.hex(digits)).join(" "),
+    ])
+  }
+
+  tests = shown.recognized.tests.with_noun("test")
+  load = if shown.recognized.has_loaded_header { " and a header load" } else { "" }
+  decoded = literals.show(scheme.schema, variant, shown.decoded)
+  rows.push(["  decoded", "{decoded}, recognized by {tests}{load}"])
+  "{literals.show(scheme.schema, variant, shown.sample)}\n" + unicode.format_table(rows, [])
 }
 
 fn section(title: Str, body: Str) -> Text {

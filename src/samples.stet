@@ -1,0 +1,26 @@
+// Tries a scheme on sample values.
+import ./decode { Recognized }
+import ./encode { Encoded }
+import ./memory
+import ./schema { Instance }
+import ./scheme { Scheme }
+
+pub data Demonstration {
+  sample: Instance,
+  encoded: Encoded,
+  recognized: Recognized,
+  decoded: Instance,
+}
+
+pub data TooLarge { variant: Text }
+
+pub fn demonstrate(scheme: Scheme, variant: Size, sample: Instance) -> Demonstration {
+  encoded = encode.encode(scheme, variant, sample) catch memory.Full {} {
+    fail TooLarge { variant: scheme.schema.variants[variant].name }
+  }
+
+  recognized = decode.recognize(scheme.encodings[variant], encoded.memory, encoded.word)
+  decoded = decode.decode(scheme, variant, encoded.memory, encoded.word)
+  if decoded != sample { panic("a sample didn't decode to itself") }
+  Demonstration { sample, encoded, recognized, decoded }
+}
