@@ -41,6 +41,7 @@ fn Encoder.instance(edit self, variant: Size, instance: Instance) -> u64 {
     push_words(edit words, scheme.machine, field, scheme.machine.words_for(slot.width))
   }
 
+  // allow(slow-guard): checking the words takes no longer than building them did.
   reference = @memory.allocate(words) | layout.tag.value
   if fields.is_empty() { @constants[(variant, instance.alternative)] = reference }
   reference

@@ -3,6 +3,7 @@ import cli
 import io
 import scan
 import system
+import ./invent { Inventor }
 import ./machine { Machine, Price, Prices, WordBits }
 import ./parse
 import ./report
@@ -36,10 +37,12 @@ fn Options.machine(self) -> Machine {
 
 fn describe(machine: Machine, text: Str) -> Text {
   chosen = scheme.choose(machine, parse.parse(text))
+  inventor = Inventor(chosen.schema)
   var output = report.describe_machine(machine)
   for at, variant in chosen.schema.variants {
     output.add(report.describe_type(machine, variant, chosen.encodings[at]))
-    shown = variant.samples.map(sample => samples.demonstrate(chosen, at, sample))
+    values = if variant.samples.is_empty() { inventor.samples(at) } else { variant.samples }
+    shown = values.map(sample => samples.demonstrate(chosen, at, sample))
     output.add(report.describe_samples(chosen, at, shown))
   }
 

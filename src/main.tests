@@ -20,6 +20,16 @@ test "the example gives its report, from a file or from standard input" with sce
   })
 }
 
+test "samples are made up for a type that has none" with scenarios {
+  with_tool(() => {
+    byte = run_command("--word-bits 16", input: `type T { Byte(n: u8) created 1 inspected 1 }`)
+    expect byte.stdout.contains("    Byte(255)\n      word     00ff\n      decoded  Byte(255), ")
+
+    stream = run_command("", input: `type T { More(rest: T) created 1 inspected 1 }`)
+    expect stream.stdout.ends_with("  Samples\n    None: its values are endless or very large.\n")
+  })
+}
+
 test "options describe the machine" with scenarios {
   with_tool(() => {
     options = "--word-bits 32 --test 2 --shift 3 --load 5 --store 7 --allocate 11"

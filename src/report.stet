@@ -25,6 +25,10 @@ pub fn describe_type(machine: Machine, variant: Variant, encoding: Encoding) -> 
 }
 
 pub fn describe_samples(scheme: Scheme, variant: Size, shown: [Demonstration]) -> Text {
+  if shown.is_empty() {
+    return section("Samples", "None: its values are endless or very large.")
+  }
+
   section("Samples", shown.map(each => describe_sample(scheme, variant, each)).join(""))
 }
 
