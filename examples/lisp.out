@@ -47,6 +47,7 @@ type Value
     Port                12      90,000     10    1,980,156         1,980,156
     (total)                                    895,870,156     1,663,524,156
     This costs 46.1% less than giving everything a header.
+    No other choice of storage costs less.
 
   Samples
     Fixnum(-1)

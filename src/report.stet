@@ -157,7 +157,12 @@ fn costs_table(variant: Variant, encoding: Encoding) -> Text {
   (cost, baseline) = (encoding.costs.sum(), encoding.all_header_costs.sum())
   rows.push(["(total)", "", "", "", with_commas(cost), with_commas(baseline)])
   unicode.format_table(rows, [:left, :right, :right, :right, :right, :right])
-    + "{saving(cost, baseline)}\n"
+    + "{saving(cost, baseline)}\n{search_outcome(encoding.is_cheapest)}\n"
+}
+
+fn search_outcome(is_cheapest: Bool) -> Text {
+  if is_cheapest { return "No other choice of storage costs less." }
+  "There were too many choices to try them all, so a cheaper one may exist."
 }
 
 // Rounds down, so that it never overstates the saving.

@@ -1,9 +1,9 @@
 // Chooses the encoding of every type, down to the position of each field.
-import ./greedy
 import ./machine { Machine }
 import ./offers { Cost, Storage }
 import ./plans { Plan, Problem, Sequence, Step }
 import ./schema { Schema, Variant, Width }
+import ./search
 import ./tags { Tag }
 
 // The lists here and in an Encoding are in the same order as the schema's.
@@ -14,6 +14,7 @@ pub data Encoding {
   sequence: Sequence,
   costs: List<Cost>,
   all_header_costs: List<Cost>,
+  is_cheapest: Bool,
 }
 
 // A header holds the position of its alternative in the type.
@@ -43,7 +44,8 @@ fn encoding(machine: Machine, variant: Variant) -> Encoding {
   })
 
   problem = Problem(candidates, machine.prices)
-  plan = greedy.good_plan(problem)
+  choice = search.choose(problem)
+  plan = choice.plan
   sequence = problem.sequence(plan)
   tag_of = assign_tags(problem, plan, sequence)
   Encoding {
@@ -51,6 +53,7 @@ fn encoding(machine: Machine, variant: Variant) -> Encoding {
     sequence,
     costs: problem.costs(plan),
     all_header_costs: problem.costs(problem.all_headers()),
+    is_cheapest: choice.is_cheapest,
   }
 }
 
