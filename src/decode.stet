@@ -1,37 +1,46 @@
 // Turns a word back into a value, by running the test sequences as the report prints them.
 import ./bits
+import ./dispatch { Dispatch, Route }
 import ./memory { Memory }
 import ./schema { Instance, Kind, Value }
 import ./scheme { Encoding, Scheme, Slot }
 
-pub data Recognized { alternative: Size, tests: Int, has_loaded_header: Bool }
+pub data Recognized { alternative: Size, route: Route, has_loaded_header: Bool }
 
 pub fn recognize(encoding: Encoding, memory: Memory, word: u64) -> Recognized {
   sequence = encoding.sequence
-  var tests = 0
-  step = first_match(sequence.by_word.size, edit tests, position => {
+  var route = Route {}
+  step = branch(sequence.on_word, edit route, position => {
     sequence.members(sequence.by_word[position]) is [first, ..]
       and encoding.layouts[first].tag.matches(word)
   })
 
   members = sequence.members(sequence.by_word[step])
   if members is [only] {
-    return Recognized { alternative: only, tests, has_loaded_header: false }
+    return Recognized { alternative: only, route, has_loaded_header: false }
   }
 
   header = memory.load(word - encoding.layouts[members[0]].tag.value, 0)
-  rank = first_match(members.size, edit tests, position => header == u64(members[position]))
-  Recognized { alternative: members[rank], tests, has_loaded_header: true }
+  rank = branch(sequence.on_header, edit route, position => header == u64(members[position]))
+  Recognized { alternative: members[rank], route, has_loaded_header: true }
 }
 
-// The last branch is taken without a test.
-fn first_match(branches: Size, edit tests: Int, passes: fn(Size) -> Bool) -> Size {
-  for position in 0..branches - 1 {
-    tests += 1
-    if passes(position) { return position }
+// Returns the branch that's taken, and adds the tests and jumps that were made to `route`.
+fn branch(dispatch: Dispatch, edit route: Route, matches: fn(Size) -> Bool) -> Size {
+  for position in 0..dispatch.tested {
+    route.tests += 1
+    if matches(position) { return position }
   }
 
-  branches - 1
+  if not dispatch.has_table() { return dispatch.tested }
+
+  // Finding the entry that matches stands in for indexing the table.
+  route.jumps += 1
+  for position in dispatch.tested..dispatch.branches {
+    if matches(position) { return position }
+  }
+
+  panic("a jump table has no entry for a value")
 }
 
 pub fn decode(scheme: Scheme, variant: Size, memory: Memory, word: u64) -> Instance {

@@ -50,7 +50,7 @@ test "the reported cost is that of the work done" (world: World, seed: u32) {
   for at, alternative in variant.alternatives {
     encoded = encode(chosen, 0, draw(edit rng, variant, at) else continue)
     found = recognize(chosen.encodings[0], encoded.memory, encoded.word)
-    var creating = 0, inspecting = found.tests * prices.test
+    var creating = 0, inspecting = found.route.tests * prices.test + found.route.jumps * prices.jump
     if found.has_loaded_header { inspecting += prices.load }
     if encoded.memory.objects.last() is some(object) {
       header_words = if chosen.encodings[0].layouts[at].storage == :header { 1 } else { 0 }

@@ -1,40 +1,47 @@
-// Finds a good plan quickly. It starts with headers on everything, and only makes changes that pay.
+// Finds a good plan quickly, by giving out the room for tags where it saves the most.
 import ./offers { Cost, Storage }
-import ./plans { Plan, Problem }
+import ./plans { Plan, Problem, Room }
 
-data Change { at: Size, storage: Storage, saving_per_room: F64 }
+// The saving is over a header. It leaves out the tests, which depend on the rest of the plan.
+data Change { at: Size, storage: Storage, saving: Cost, room: Room }
 
 pub fn good_plan(problem: Problem) -> Plan {
-  var plan = problem.all_headers()
-  var cost = problem.cost(plan)
-  for change in most_promising_first(problem) {
-    previous = replace(edit plan[change.at], change.storage)
-    if problem.has_room(plan) {
-      new_cost = problem.cost(plan)
-      if new_cost < cost {
-        cost = new_cost
-        continue
-      }
-    }
+  claim problem.cost(result) <= problem.cost(problem.all_headers())
 
-    plan[change.at] = previous
-  }
-
-  plan
+  // The extra tests can outweigh the savings. They aren't weighed one change at a time, since the
+  // first change alone adds a test for everything, and would seldom pay for it.
+  (filled, plain) = (fill_tags(problem), problem.all_headers())
+  if problem.cost(filled) < problem.cost(plain) { filled } else { plain }
 }
 
-// The savings leave out the tests, which depend on the rest of the plan.
+fn fill_tags(problem: Problem) -> Plan {
+  var chosen = List.filled_by(problem.candidates.size, at => {
+    Change { at, storage: :header, saving: 0, room: 0 }
+  })
+
+  var room = plans.all_room - problem.reference_room()  // One tag is kept for the headers.
+  for change in most_promising_first(problem) {
+    current = chosen[change.at]
+    if change.saving > current.saving and change.room <= room + current.room {
+      room += current.room - change.room
+      chosen[change.at] = change
+    }
+  }
+
+  chosen.map(change => change.storage)
+}
+
 fn most_promising_first(problem: Problem) -> List<Change> {
   var changes = List<Change>()
   for at, candidate in problem.candidates {
     with_header = candidate.header.cost + Cost(candidate.inspected) * problem.prices.load
     for storage in [Storage.immediate, Storage.tagged] {
       offer = candidate.offer(storage) else continue
-      saving_per_room = F64(with_header - offer.cost) / F64(plans.room_for(offer.longest_tag))
-      changes.push(Change { at, storage, saving_per_room })
+      room = plans.room_for(offer.longest_tag)
+      changes.push(Change { at, storage, saving: with_header - offer.cost, room })
     }
   }
 
-  changes.sort_by(change => -change.saving_per_room)
+  changes.sort_by(change => -F64(change.saving) / F64(change.room))
   changes
 }

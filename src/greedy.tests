@@ -1,5 +1,5 @@
 import ./machine { Machine }
-import ./offers
+import ./offers { Candidate, Offer }
 import ./parse
 import ./worlds { World }
 
@@ -20,6 +20,13 @@ test "the busiest alternatives get the tags" {
 
   expect good_plan(Problem(candidates, machine.prices))
     == [:header, :tagged, :immediate, :tagged, :header]
+}
+
+test "many small savings add up, though none pays for the first test alone" {
+  (cheap, dear) = (Offer { cost: 0, longest_tag: 32 }, Offer { cost: 10, longest_tag: 3 })
+  candidate = Candidate { inspected: 1, immediate: cheap, tagged: dear, header: dear }
+  problem = Problem(List.filled(400, candidate), Machine {}.prices)
+  expect good_plan(problem) == List.filled(400, Storage.immediate)
 }
 
 test "a plan has enough tags, and is no dearer than headers on everything" (world: World) {

@@ -9,6 +9,7 @@ pub data Machine { word_bits: WordBits = 64, tag_bits: Size = 3, prices: Prices 
 
 pub data Prices {
   test: Price = 1,       // masking a word, comparing it and branching
+  jump: Price = 5,       // jumping through a table
   shift: Price = 1,      // moving a field into or out of an immediate word
   load: Price = 4,       // reading a word of an object
   store: Price = 1,      // writing a word of an object

@@ -19,6 +19,7 @@ data Options {
   word_bits: WordBits = 64,  // the size of a word: 16, 32 or 64
   tag_bits: Size?,  // the spare low bits of a reference (default: a word's alignment)
   test: Price = usual.test,  // the price of testing a word or a header
+  jump: Price = usual.jump,  // the price of jumping through a table
   shift: Price = usual.shift,  // the price of packing or unpacking an immediate's field
   load: Price = usual.load,  // the price of reading a word from memory
   store: Price = usual.store,  // the price of writing a word to memory
@@ -31,7 +32,14 @@ fn Options.machine(self) -> Machine {
   Machine {
     word_bits: @word_bits,
     tag_bits: @tag_bits else (@word_bits / 8).trailing_zeros(),
-    prices: Prices { test: @test, shift: @shift, load: @load, store: @store, allocate: @allocate },
+    prices: Prices {
+      test: @test,
+      jump: @jump,
+      shift: @shift,
+      load: @load,
+      store: @store,
+      allocate: @allocate,
+    },
   }
 }
 

@@ -32,10 +32,10 @@ test "samples are made up for a type that has none" with scenarios {
 
 test "options describe the machine" with scenarios {
   with_tool(() => {
-    options = "--word-bits 32 --test 2 --shift 3 --load 5 --store 7 --allocate 11"
+    options = "--word-bits 32 --test 2 --jump 13 --shift 3 --load 5 --store 7 --allocate 11"
     expect run_command("lisp.tags {options}").stdout.lines()[..2] == [
       "Machine: 32-bit words, 2 spare bits in each reference",
-      "Prices: test 2, shift 3, load 5, store 7, allocate 11",
+      "Prices: test 2, jump 13, shift 3, load 5, store 7, allocate 11",
     ]
 
     expect run_command("lisp.tags --tag-bits 1").stdout.contains("1 spare bit in")

@@ -1,5 +1,6 @@
 // A plan says how each alternative of a type is stored. This module works out the test sequence
 // that a plan needs, what the plan costs, and whether there are enough tags for it.
+import ./dispatch { Dispatch, Route }
 import ./machine { Prices }
 import ./offers { Candidate, Cost, Offer, Storage }
 import ./schema { Width }
@@ -13,8 +14,14 @@ pub type Problem {
   pub readonly hottest_first: List<Size>,  // the candidates' positions, most inspected first
 }
 
-// Each list is tried in order. Its last entry needs no test, since nothing else is left.
-pub data Sequence { by_word: List<Step>, by_header: List<Size> }
+// The branches on the word and on the header, in the order that they're tried.
+pub data Sequence {
+  by_word: List<Step>,
+  on_word: Dispatch,
+  by_header: List<Size>,
+  on_header: Dispatch,
+}
+
 pub type Step = alternative(Size) | headers
 
 // A share of all the words, out of 2^64. A tag of n bits matches one word in 2^n.
@@ -35,6 +42,8 @@ pub fn Problem.offer(self, plan: [Storage], at: Size) -> Offer {
   @candidates[at].offer(plan[at]) else panic("a plan only uses what was offered")
 }
 
+pub fn Problem.reference_room(self) -> Room { room_for(@candidates[0].header.longest_tag) }
+
 // Tags that can be told apart exist exactly when their shares add up to no more than the whole
 // (Kraft's inequality).
 pub fn Problem.has_room(self, plan: [Storage]) -> Bool {
@@ -50,7 +59,8 @@ pub fn Problem.has_room(self, plan: [Storage]) -> Bool {
 // Puts the most inspected first. The alternatives with headers count as one, by their total.
 pub fn Problem.sequence(self, plan: [Storage]) -> Sequence {
   by_header = @hottest_first.filter(at => plan[at] == :header)
-  header_count = by_header.sum(at => Cost(@candidates[at].inspected))
+  header_counts = by_header.map(at => Cost(@candidates[at].inspected))
+  header_count = header_counts.sum()
 
   var by_word = List<Step>(), are_headers_placed = by_header.is_empty()
   for at in @hottest_first {
@@ -64,7 +74,16 @@ pub fn Problem.sequence(self, plan: [Storage]) -> Sequence {
   }
 
   if not are_headers_placed { by_word.push(:headers) }
-  Sequence { by_word, by_header }
+  word_counts = by_word.map(step => {
+    if step is :alternative(at) { Cost(@candidates[at].inspected) } else { header_count }
+  })
+
+  Sequence {
+    by_word,
+    on_word: dispatch.cheapest(word_counts, @prices),
+    by_header,
+    on_header: dispatch.cheapest(header_counts, @prices),
+  }
 }
 
 // Returns the alternatives that a step leads to, which share a tag.
@@ -78,31 +97,27 @@ pub fn Sequence.members(self, step: Step) -> List<Size> {
 // A header that can only say one thing needn't be read.
 pub fn Sequence.loads_header(self) -> Bool { @by_header.size > 1 }
 
-// Returns how many tests it takes to recognize each of the `count` alternatives.
-pub fn Sequence.test_counts(self, count: Size) -> List<Int> {
-  var counts = List.filled(count, 0)
+// Returns what it takes to recognize each of the `count` alternatives.
+pub fn Sequence.routes(self, count: Size) -> List<Route> {
+  var routes = List.filled(count, Route {})
   for position, step in @by_word {
-    tests = tests_to_reach(position, @by_word.size)
+    route = @on_word.route(position)
     match step {
-      :alternative(at) => counts[at] = tests
-      :headers => for rank, at in @by_header {
-        counts[at] = tests + tests_to_reach(rank, @by_header.size)
-      }
+      :alternative(at) => routes[at] = route
+      :headers => for rank, at in @by_header { routes[at] = route.then(@on_header.route(rank)) }
     }
   }
 
-  counts
+  routes
 }
-
-fn tests_to_reach(position: Size, entries: Size) -> Int { min(position + 1, entries - 1) }
 
 // Returns what each alternative costs over all its creations and inspections.
 pub fn Problem.costs(self, plan: [Storage]) -> List<Cost> {
   sequence = @sequence(plan)
-  tests = sequence.test_counts(plan.size)
+  routes = sequence.routes(plan.size)
   List.filled_by(plan.size, at => {
     load = if plan[at] == :header and sequence.loads_header() { @prices.load } else { 0 }
-    @offer(plan, at).cost + Cost(@candidates[at].inspected) * (tests[at] * @prices.test + load)
+    @offer(plan, at).cost + Cost(@candidates[at].inspected) * (routes[at].price(@prices) + load)
   })
 }
 

@@ -13,8 +13,8 @@ test "the headers are tested for together, by their total count" {
   four = problem([30, 50, 40, 100])
   plan: Plan = [:header, :immediate, :header, :tagged]
 
-  expect four.sequence(plan)
-    == Sequence { by_word: [:alternative(3), :headers, :alternative(1)], by_header: [2, 0] }
+  expect four.sequence(plan).by_word == [:alternative(3), :headers, :alternative(1)]
+  expect four.sequence(plan).by_header == [2, 0]
   expect four.costs(plan) == [30 * (3 + 4), 50 * 2, 40 * (3 + 4), 100 * 1]
 }
 

@@ -1,26 +1,26 @@
 // Describes a scheme for the person who has to implement it.
 import unicode
-import ./bits
+import ./decode { Recognized }
+import ./listing
 import ./literals
 import ./machine { Machine }
 import ./offers { Cost }
 import ./samples { Demonstration }
 import ./schema { Alternative, Field, Variant }
 import ./scheme { Encoding, Layout, Scheme }
-import ./tags { Tag }
 
 pub fn describe_machine(machine: Machine) -> Text {
   prices = machine.prices
   spare = machine.tag_bits.with_noun("spare bit")
   "Machine: {machine.word_bits}-bit words, {spare} in each reference\n"
-    + "Prices: test {prices.test}, shift {prices.shift}, load {prices.load}, "
+    + "Prices: test {prices.test}, jump {prices.jump}, shift {prices.shift}, load {prices.load}, "
     + "store {prices.store}, allocate {prices.allocate}\n"
 }
 
 pub fn describe_type(machine: Machine, variant: Variant, encoding: Encoding) -> Text {
   "\ntype {variant.name}\n"
     + section("Encodings", encodings_table(machine, variant, encoding))
-    + section("Test sequence", test_sequence(variant, encoding))
+    + section("Test sequence", listing.test_sequence(variant, encoding))
     + section("Costs", costs_table(variant, encoding))
 }
 
@@ -42,11 +42,16 @@ fn describe_sample(scheme: Scheme, variant: Size, shown: Demonstration) -> Text 
     ])
   }
 
-  tests = shown.recognized.tests.with_noun("test")
-  load = if shown.recognized.has_loaded_header { " and a header load" } else { "" }
   decoded = literals.show(scheme.schema, variant, shown.decoded)
-  rows.push(["  decoded", "{decoded}, recognized by {tests}{load}"])
+  rows.push(["  decoded", "{decoded}, after {describe_route(shown.recognized)}"])
   "{literals.show(scheme.schema, variant, shown.sample)}\n" + unicode.format_table(rows, [])
+}
+
+fn describe_route(recognized: Recognized) -> Text {
+  var text = recognized.route.tests.with_noun("test")
+  if recognized.route.jumps > 0 { text.add(", {recognized.route.jumps.with_noun("jump")}") }
+  if recognized.has_loaded_header { text.add(", 1 header load") }
+  text
 }
 
 fn section(title: Str, body: Str) -> Text {
@@ -100,47 +105,10 @@ fn stored_form(field: Field) -> Text {
   }
 }
 
-fn test_sequence(variant: Variant, encoding: Encoding) -> Text {
-  sequence = encoding.sequence
-  var text = ""
-  for position, step in sequence.by_word {
-    members = sequence.members(step)
-    tag = encoding.layouts[members[0]].tag
-    test = "word & 0x{bits.mask(tag.width).hex(1)} == 0x{tag.value.hex(1)}"
-    text.add("{branch(test, position, sequence.by_word.size)}:")
-    if step is :headers and sequence.loads_header() {
-      text.add("\n{header_tests(variant, tag, members)}")
-    } else {
-      text.add(" {variant.alternatives[members[0]].name}\n")
-    }
-  }
-
-  text
-}
-
-fn header_tests(variant: Variant, tag: Tag, members: [Size]) -> Text {
-  var text = "  header = load(word - {tag.value})\n"
-  for rank, at in members {
-    text.add("  {branch("header == {at}", rank, members.size)}: {variant.alternatives[at].name}\n")
-  }
-
-  text
-}
-
-fn branch(test: Str, position: Size, branches: Size) -> Text {
-  if branches == 1 {
-    "always"
-  } else if position == branches - 1 {
-    "otherwise"
-  } else {
-    "if {test}"
-  }
-}
-
 fn costs_table(variant: Variant, encoding: Encoding) -> Text {
-  tests = encoding.sequence.test_counts(variant.alternatives.size)
+  routes = encoding.sequence.routes(variant.alternatives.size)
   var rows: List<List<Text>> = [
-    ["alternative", "created", "inspected", "tests", "cost", "with all headers"],
+    ["alternative", "created", "inspected", "tests", "jumps", "cost", "with all headers"],
   ]
 
   for at, alternative in variant.alternatives {
@@ -148,15 +116,16 @@ fn costs_table(variant: Variant, encoding: Encoding) -> Text {
       alternative.name,
       alternative.created.with_commas(),
       alternative.inspected.with_commas(),
-      "{tests[at]}",
+      "{routes[at].tests}",
+      "{routes[at].jumps}",
       with_commas(encoding.costs[at]),
       with_commas(encoding.all_header_costs[at]),
     ])
   }
 
   (cost, baseline) = (encoding.costs.sum(), encoding.all_header_costs.sum())
-  rows.push(["(total)", "", "", "", with_commas(cost), with_commas(baseline)])
-  unicode.format_table(rows, [:left, :right, :right, :right, :right, :right])
+  rows.push(["(total)", "", "", "", "", with_commas(cost), with_commas(baseline)])
+  unicode.format_table(rows, [:left, :right, :right, :right, :right, :right, :right])
     + "{saving(cost, baseline)}\n{search_outcome(encoding.is_cheapest)}\n"
 }
 

@@ -2,10 +2,11 @@
 //
 // The alternatives are decided from the most inspected to the least, which is the order of their
 // tests. Each joins the end of either the chain of tests on the word or the chain on the header.
-// What the rest will cost then depends only on the lengths of the two chains and on the room that's
+// What the rest will cost then depends only on the state of the two chains and on the room that's
 // left for tags. So among partial plans with equal chains, one is kept only if it has more room
 // than all the cheaper ones.
 import ./greedy
+import ./machine { Prices }
 import ./offers { Cost, Storage }
 import ./plans { Plan, Problem, Room }
 
@@ -15,13 +16,13 @@ pub const usual_effort = 20_000_000
 // `is_cheapest` is false if the search gave up, and the plan is only a good one.
 pub data Choice { plan: Plan, is_cheapest: Bool }
 
-// An open chain holds the number of tests that are made before its next entry's. Its last entry
-// needs no test, and closes it.
-type Chain = unstarted | open(Int) | closed
+// An open chain holds the price of the tests that come before its next entry. It ends either with
+// an entry that needs no test, or with a table, whose entries are all reached at the same price.
+type Chain = unstarted | open(Int) | table(Int) | closed
 data Chains { word: Chain, header: Chain }
 
-// One way to place an alternative, with the tests that it takes to get there.
-data Move { storage: Storage, tests: Int, starts_headers: Bool, after: Chains }
+// One way to place an alternative, with the price of the tests and jumps that lead to it.
+data Move { storage: Storage, price: Int, starts_headers: Bool, after: Chains }
 
 // Decisions are kept in one list, where each points to the one before it.
 data Decision { storage: Storage, previous: u32 }
@@ -46,7 +47,7 @@ pub fn choose(problem: Problem, effort: Int = usual_effort) -> Choice {
 data GaveUp {}
 
 fn cheapest_below(problem: Problem, to_beat: Cost, effort: Int) -> Plan? {
-  reference_room = plans.room_for(problem.candidates[0].header.longest_tag)
+  reference_room = problem.reference_room()
   rests = rests_after(problem, reference_room)
 
   // The first partial plan's decision is a placeholder, which is never read.
@@ -66,12 +67,12 @@ fn cheapest_below(problem: Problem, to_beat: Cost, effort: Int) -> Plan? {
       first = decisions.size
       for partial in partials { decisions.push(partial.last) }
 
-      for move in moves(chains) {
+      for move in moves(chains, prices) {
         offer = candidate.offer(move.storage) else continue
         tried += partials.size
         if tried > effort { fail GaveUp {} }
 
-        var cost = offer.cost + Cost(candidate.inspected) * (move.tests * prices.test)
+        var cost = offer.cost + Cost(candidate.inspected) * move.price
         var room: Room = if move.starts_headers { reference_room } else { 0 }
         if move.storage == :header {
           cost += Cost(candidate.inspected) * prices.load
@@ -79,7 +80,7 @@ fn cheapest_below(problem: Problem, to_beat: Cost, effort: Int) -> Plan? {
           room += plans.room_for(offer.longest_tag)
         }
 
-        still_to_pay = rest.least_cost + rest.inspected * (move.after.fewest_tests() * prices.test)
+        still_to_pay = rest.least_cost + rest.inspected * move.after.least_price()
         edit extended = next.get_or_insert(move.after, [])
         for position, partial in partials {
           if partial.room < room or partial.cost + cost + still_to_pay >= to_beat { continue }
@@ -103,41 +104,47 @@ fn cheapest_below(problem: Problem, to_beat: Cost, effort: Int) -> Plan? {
 
 // The headers join the word's chain no later than their first member, since together they're
 // inspected at least as often as it is.
-fn moves(chains: Chains) -> List<Move> {
+fn moves(chains: Chains, prices: Prices) -> List<Move> {
   var found = List<Move>()
-  add_moves(edit found, chains, starts_headers: false)
+  add_moves(edit found, chains, prices, starts_headers: false)
   if chains.header == :unstarted {
-    for (tests, word) in chains.word.entries() {
-      add_moves(edit found, Chains { word, header: :open(tests) }, starts_headers: true)
+    for (price, word) in chains.word.entries(prices) {
+      add_moves(edit found, Chains { word, header: :open(price) }, prices, starts_headers: true)
     }
   }
 
   found
 }
 
-fn add_moves(edit found: List<Move>, chains: Chains, starts_headers: Bool) {
-  for (tests, word) in chains.word.entries() {
+fn add_moves(edit found: List<Move>, chains: Chains, prices: Prices, starts_headers: Bool) {
+  for (price, word) in chains.word.entries(prices) {
     after = Chains { ..chains, word }
-    found.push(Move { storage: :immediate, tests, starts_headers, after })
-    found.push(Move { storage: :tagged, tests, starts_headers, after })
+    found.push(Move { storage: :immediate, price, starts_headers, after })
+    found.push(Move { storage: :tagged, price, starts_headers, after })
   }
 
-  for (tests, header) in chains.header.entries() {
-    found.push(Move { storage: :header, tests, starts_headers, after: Chains { ..chains, header } })
+  for (price, header) in chains.header.entries(prices) {
+    found.push(Move { storage: :header, price, starts_headers, after: Chains { ..chains, header } })
   }
 }
 
-// Returns each way to add an entry: the tests that it takes, and the chain that's left.
-fn Chain.entries(self) -> List<(Int, Chain)> {
-  :open(before) = self else return []
-  [(before + 1, :open(before + 1)), (before, :closed)]
+// Returns each way to add an entry: the price of reaching it, and the chain that's left.
+fn Chain.entries(self, prices: Prices) -> List<(Int, Chain)> {
+  match self {
+    :open(before) => {
+      (tested, jumped) = (before + prices.test, before + prices.jump)
+      [(tested, :open(tested)), (before, :closed), (jumped, :table(jumped))]
+    }
+    :table(price) => [(price, self)]
+    :unstarted | :closed => []
+  }
 }
 
-// No alternative that's still to come can take fewer tests than this.
-fn Chains.fewest_tests(self) -> Int {
+// No alternative that's still to come can be reached for less than this.
+fn Chains.least_price(self) -> Int {
   match (@word, @header) {
-    (:open(word), :open(header)) => min(word, header)
-    (:open(tests), _) | (_, :open(tests)) => tests
+    (:open(word) | :table(word), :open(header) | :table(header)) => min(word, header)
+    (:open(price) | :table(price), _) | (_, :open(price) | :table(price)) => price
     else => 0
   }
 }

@@ -2,46 +2,59 @@ import ./machine { Prices }
 import ./offers { Candidate, Offer }
 import ./worlds { World }
 
-// Tries every plan, with the headers at every place among the word's tests. It shares nothing with
-// the code but the offers.
+// Tries every plan, with the headers at every place among the word's branches, and a table after
+// every number of tests. It shares nothing with the code but the offers.
 fn least_possible_cost(problem: Problem) -> Cost {
   hottest = problem.candidates.sorted_by(candidate => -candidate.inspected)
   var least = i128.max_value()
   for number in 0..Int(3).pow(hottest.size) {
     plan = List.filled_by(hottest.size, at => Storage.all[number / Int(3).pow(at) % 3])
-    for header_place in 0..=plan.count(storage => storage != :header) {
-      if model_cost(hottest, problem.prices, plan, header_place) is some(cost) {
-        least = min(least, cost)
-      }
-    }
+    if model_cost(hottest, problem.prices, plan) is some(cost) { least = min(least, cost) }
   }
 
   least
 }
 
-fn model_cost(hottest: [Candidate], prices: Prices, plan: [Storage], header_place: Int) -> Cost? {
-  headers = plan.count(storage => storage == :header)
-  steps = plan.size - headers + min(headers, 1)
-  var cost: Cost = 0, words: i128 = 0, owns_seen = 0, headers_seen = 0
+fn model_cost(hottest: [Candidate], prices: Prices, plan: [Storage]) -> Cost? {
+  var cost: Cost = 0, words: i128 = 0, owns = List<Int>(), headers = List<Int>()
   for at, candidate in hottest {
     offer = try candidate.offer(plan[at])
-    if plan[at] != :header or headers_seen == 0 { words += i128(1) << (64 - offer.longest_tag) }
-
-    var each_time = 0
+    cost += offer.cost
+    if plan[at] != :header or headers.is_empty() { words += i128(1) << (64 - offer.longest_tag) }
     if plan[at] == :header {
-      headers_seen += 1
-      each_time = (min(header_place + 1, steps - 1) + min(headers_seen, headers - 1)) * prices.test
-      if headers > 1 { each_time += prices.load }
+      headers.push(candidate.inspected)
     } else {
-      owns_seen += 1
-      step = if headers > 0 and owns_seen > header_place { owns_seen + 1 } else { owns_seen }
-      each_time = min(step, steps - 1) * prices.test
+      owns.push(candidate.inspected)
     }
-
-    cost += offer.cost + Cost(candidate.inspected) * each_time
   }
 
-  if words > 1 << 64 { none } else { cost }
+  if words > 1 << 64 { return none }
+  if headers.is_empty() { return cost + least_branching(owns, prices) }
+  if headers.size > 1 {
+    cost += headers.sum() * prices.load + least_branching(headers, prices)
+  }
+
+  cost
+    + try List
+      .filled_by(owns.size + 1, place => {
+        least_branching(owns[..place] + [headers.sum()] + owns[place..], prices)
+      })
+      .min()
+}
+
+fn least_branching(counts: [Int], prices: Prices) -> Int {
+  var least = Int.max_value()
+  for tested in 0..counts.size {
+    var cost = 0
+    for at, count in counts {
+      cost += count * min(at + 1, tested) * prices.test
+      if at >= tested and tested < counts.size - 1 { cost += count * prices.jump }
+    }
+
+    least = min(least, cost)
+  }
+
+  least
 }
 
 test "no plan is cheaper than the one that's chosen" (world: World) {

@@ -19,7 +19,7 @@ pub table Word | bits: Int {
 }
 
 pub type TagBits = Int where 0 <= it <= 4
-pub type DrawnPrices = usual | custom(u8, u8, u8, u8, u8)
+pub type DrawnPrices = usual | custom(u8, u8, u8, u8, u8, u8)
 pub data DrawnAlternative { fields: [DrawnField?; 2], created: u16, inspected: u16 }
 
 // A field that's a few bits short of the word is the one that competes for tags.
@@ -28,7 +28,14 @@ pub type DrawnField = short_of_word(TagBits) | range(i8, u8) | signed(u8) | text
 pub fn World.machine(self) -> Machine {
   prices = match @prices {
     :usual => Prices {}
-    :custom(test, shift, load, store, allocate) => Prices { test, shift, load, store, allocate }
+    :custom(test, jump, shift, load, store, allocate) => Prices {
+      test,
+      jump,
+      shift,
+      load,
+      store,
+      allocate,
+    }
   }
 
   Machine { word_bits: @word.bits, tag_bits: @tag_bits, prices }

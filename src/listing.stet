@@ -1,0 +1,54 @@
+// Writes a type's test sequence as pseudocode.
+import ./bits
+import ./dispatch { Dispatch }
+import ./schema { Variant }
+import ./scheme { Encoding }
+
+// `test` selects the branch if it's tested for, and `label` if it's in the table.
+data Branch { test: Text, label: Text, body: List<Text> }
+
+pub fn test_sequence(variant: Variant, encoding: Encoding) -> Text {
+  sequence = encoding.sequence
+  tags = sequence.by_word.map(step => encoding.layouts[sequence.members(step)[0]].tag)
+  table_width = tags[sequence.on_word.tested..].map(tag => tag.width).max()
+    else panic("the last branch isn't tested for")
+
+  branches = List.filled_by(tags.size, position => {
+    (step, tag) = (sequence.by_word[position], tags[position])
+    Branch {
+      test: "word & 0x{bits.mask(tag.width).hex(1)} == 0x{tag.value.hex(1)}",
+      label: "{tag}".pad_start(table_width, 'x'),
+      body: if step is :headers and sequence.loads_header() {
+        ["header = load(word - {tag.value})"] + header_lines(variant, encoding)
+      } else {
+        [variant.alternatives[sequence.members(step)[0]].name]
+      },
+    }
+  })
+
+  lines(sequence.on_word, "word & 0x{bits.mask(table_width).hex(1)}", branches).join("\n")
+}
+
+fn header_lines(variant: Variant, encoding: Encoding) -> List<Text> {
+  branches = encoding.sequence.by_header.map(at => {
+    Branch { test: "header == {at}", label: "{at}", body: [variant.alternatives[at].name] }
+  })
+
+  lines(encoding.sequence.on_header, "header", branches)
+}
+
+// `index` is what a table would be indexed by.
+fn lines(dispatch: Dispatch, index: Str, branches: [Branch]) -> List<Text> {
+  tests = branches[..dispatch.tested].flat_map(branch => block("if {branch.test}", branch.body))
+  rest = branches[dispatch.tested..]
+  if not dispatch.has_table() {
+    return tests + block(if tests.is_empty() { "always" } else { "otherwise" }, rest[0].body)
+  }
+
+  tests + block("jump on {index}", rest.flat_map(branch => block(branch.label, branch.body)))
+}
+
+fn block(heading: Str, body: [Text]) -> List<Text> {
+  if body is [only] { return ["{heading}: {only}"] }
+  ["{heading}:"] + body.map(line => "  {line}")
+}
