@@ -91,3 +91,25 @@ test "immediates that fill a 16-bit machine have a word each" {
 
   expect words.size == 1 << 16
 }
+
+type Spare = Int where 0 <= it <= 8
+
+test "a nested immediate decodes exactly, however near it comes to filling the word" (
+  word: worlds.Word,
+  spare: Spare,
+) {
+  top = (i128(1) << (word.bits - spare)) - 1
+  text = """
+    type Outer \{ Both(inner: Inner, n: i3); Only(inner: Inner); None; }
+    type Inner \{ Wide(n: 0..{top}); Unit; }
+    sample Outer: Both(Wide({top}), -1)
+    sample Outer: Both(Unit, -4)
+    sample Outer: Only(Wide({top}))
+    """
+  types = parse.parse(text.replace(";", " created 9 inspected 9 "))
+  chosen = scheme.choose(machine.Machine { word_bits: word.bits }, types)
+  for value in types.variants[0].samples {
+    encoded = encode(chosen, 0, value)
+    expect decode(chosen, 0, encoded.memory, encoded.word) == value
+  }
+}

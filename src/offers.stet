@@ -23,11 +23,13 @@ pub fn Candidate.offer(self, storage: Storage) -> Offer? {
   }
 }
 
-// Returns the bits that a field needs, or none if it may be a reference.
-pub fn field_width(kind: Kind) -> Width? {
+// Returns the bits that a field needs, or none if it may be a reference. `type_widths` has the
+// same answer for each variant type.
+pub fn field_width(kind: Kind, type_widths: [Width?]) -> Width? {
   match kind {
     :scalar(scalar) => scalar.range.width()
-    :text | :variant(_) => none
+    :text => none
+    :variant(at) => type_widths[at]
   }
 }
 

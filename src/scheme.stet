@@ -1,5 +1,6 @@
 // Chooses the encoding of every type, down to the position of each field.
 import ./machine { Machine }
+import ./nesting
 import ./offers { Cost, Storage }
 import ./plans { Plan, Problem, Sequence, Step }
 import ./schema { Schema, Variant, Width }
@@ -26,17 +27,37 @@ pub data Slot { offset: Size, width: Width }
 pub data TooManyAlternatives { variant: Text }
 
 pub fn choose(machine: Machine, take schema: Schema) -> Scheme {
-  encodings = schema.variants.map(variant => encoding(machine, variant))
+  var type_widths = List<Width?>.filled(schema.variants.size, none)
+  var found = List<(Size, Encoding)>()
+  for at in nesting.innermost_first(schema) {
+    chosen = encoding(machine, schema.variants[at], type_widths)
+    type_widths[at] = chosen.width()
+    found.push((at, chosen))
+  }
+
+  found.sort_by_int(((at, _)) => at)
+  encodings = found.map(((_, chosen)) => chosen)
   Scheme { machine, schema, encodings }
 }
 
-fn encoding(machine: Machine, variant: Variant) -> Encoding {
+// Returns how many low bits the type's words can use, or none if one of them may be a reference.
+fn Encoding.width(self) -> Width? {
+  var widest: Width = 0
+  for chosen in @layouts {
+    if chosen.storage != :immediate { return none }
+    widest = max(widest, chosen.tag.width + chosen.slots.sum(slot => slot.width))
+  }
+
+  widest
+}
+
+fn encoding(machine: Machine, variant: Variant, type_widths: [Width?]) -> Encoding {
   if variant.alternatives.size > i128(1) << machine.word_bits {
     fail TooManyAlternatives { variant: variant.name }
   }
 
   widths = variant.alternatives.map(alternative => {
-    alternative.fields.map(field => offers.field_width(field.kind))
+    alternative.fields.map(field => offers.field_width(field.kind, type_widths))
   })
 
   candidates = List.filled_by(widths.size, at => {

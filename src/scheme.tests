@@ -29,10 +29,26 @@ test "63 bits leave room for a tag, and 64 don't" {
   expect layouts(text)[0].storage == expected
 }
 
+test "a field whose type is all immediates is packed like a number" {
+  pixels = layouts(`
+    type Pixel {
+      Plain(color: Color, alpha: u8) created 9 inspected 9
+      Named(name: Name) created 1 inspected 1
+    }
+    type Color { Red created 1 inspected 1  Gray(level: u4) created 1 inspected 1 }
+    type Name { Blank created 1 inspected 1  Given(name: text) created 1 inspected 1 }
+    `)
+
+  expect pixels.map(each => each.storage) == [:immediate, :tagged]
+  expect pixels[0].slots == [Slot { offset: 1, width: 5 }, Slot { offset: 6, width: 8 }]
+}
+
 test "a type can't have more alternatives than a header can number" {
   constant = schema.Alternative { name: "A", fields: [], created: 0, inspected: 0 }
   huge = Variant { name: "T", alternatives: List.filled(65_537, constant) }
-  expect encoding(Machine { word_bits: 16 }, huge) fails TooManyAlternatives { variant: "T" }
+  expect encoding(Machine { word_bits: 16 }, huge, [none]) fails TooManyAlternatives {
+    variant: "T",
+  }
 }
 
 test "an immediate has room for all its values, and a reference's tag is spare" (world: World) {

@@ -76,7 +76,7 @@ fn integer(range: Range) -> Kind { :scalar(Scalar { notation: :integer, range })
 
 pub fn World.problem(self) -> Problem {
   candidates = @schema().variants[0].alternatives.map(alternative => {
-    widths = alternative.fields.map(field => offers.field_width(field.kind))
+    widths = alternative.fields.map(field => offers.field_width(field.kind, [none]))
     offers.candidate(@machine(), alternative, widths)
   })
 
