@@ -35,6 +35,9 @@ pub fn field_width(kind: Kind, type_widths: [Width?]) -> Width? {
 
 // Returns the bits that all the fields need together, or none if one of them may be a reference.
 pub fn payload_width(widths: [Width?]) -> Size? {
+  claim (result is none) == widths.any(width => width is none)
+  claim if result is some(total) { total == widths.sum(width => width else 0) }
+
   var total: Size = 0
   for width in widths { total += try width }
   total
@@ -42,15 +45,26 @@ pub fn payload_width(widths: [Width?]) -> Size? {
 
 // `widths` has the result of `field_width` for each of the alternative's fields.
 pub fn candidate(machine: Machine, alternative: Alternative, widths: [Width?]) -> Candidate {
+  // An immediate is offered exactly when the fields fit in a word, and its tag may use only the
+  // rest.
+  spec payload = widths.sum(width => width else 0)
+  claim (result.immediate is not none)
+    == (widths.all(width => width is not none) and payload <= machine.word_bits)
+  claim if result.immediate is some(offer) { offer.longest_tag + payload == machine.word_bits }
+
+  // A reference's tag may use only the spare bits.
+  claim if result.tagged is some(offer) { offer.longest_tag == machine.tag_bits }
+  claim result.header.longest_tag == machine.tag_bits
+
   prices = machine.prices
   (created, inspected) = (Cost(alternative.created), Cost(alternative.inspected))
   words = widths.sum(width => machine.words_for(width else machine.word_bits))
   boxed = created * (prices.allocate + words * prices.store) + inspected * words * prices.load
 
   var immediate: Offer? = none
-  if payload_width(widths) is some(payload) and payload <= machine.word_bits {
+  if payload_width(widths) is some(needed) and needed <= machine.word_bits {
     cost = (created + inspected) * widths.size * prices.shift
-    immediate = Offer { cost, longest_tag: machine.word_bits - payload }
+    immediate = Offer { cost, longest_tag: machine.word_bits - needed }
   }
 
   // Without fields, there's nothing for a tagged reference to point at, and every use of the

@@ -38,7 +38,11 @@ pub fn signed(width: Width) -> Range {
 }
 
 // Returns the fewest bits that give each number in the range a pattern of its own.
-pub fn Range.width(self) -> Width { u64(@high - @low).bit_width() }
+pub fn Range.width(self) -> Width {
+  claim @high - @low < 1 << result
+
+  u64(@high - @low).bit_width()
+}
 
 // Such a range is stored in two's complement. Any other is stored as the distance from its low end.
 pub fn Range.is_signed(self) -> Bool { @width() > 0 and self == signed(@width()) }

@@ -102,6 +102,17 @@ fn layout(machine: Machine, storage: Storage, tag: Tag, widths: [Width?]) -> Lay
 }
 
 fn word_slots(machine: Machine, tag: Tag, widths: [Width?]) -> List<Slot> {
+  // Each field gets all the bits that it needs, above the tag and the fields before it, and inside
+  // the word.
+  claim result.size == widths.size
+  claim every at, slot in result {
+    widths[at] == slot.width and tag.width <= slot.offset <= machine.word_bits - slot.width
+  }
+
+  claim every at in 1..result.size {
+    result[at].offset == result[at - 1].offset + result[at - 1].width
+  }
+
   var slots = List<Slot>(), offset: Size = tag.width
   for known in widths {
     width = known else panic("a reference was put in an immediate")

@@ -33,6 +33,8 @@ type Layer = Map<Chains, List<Partial>>
 data Rest { least_cost: Cost = 0, inspected: Cost = 0, small_tags: Room = 0 }
 
 pub fn choose(problem: Problem, effort: Int = usual_effort) -> Choice {
+  claim problem.cost(result.plan) <= problem.cost(problem.all_headers())
+
   good = greedy.good_plan(problem)
   to_beat = problem.cost(good)
   found = cheapest_below(problem, to_beat, effort) catch GaveUp {} {
