@@ -1,0 +1,38 @@
+#!/bin/sh
+# Runs the built program, $PROGRAM, on large inputs of each shape.
+set -eu
+
+expect_count() {
+  found=$(grep -cF -- "$2" out) || true
+  [ "$found" = "$1" ] || { echo "expected '$2' on $1 lines, but it's on $found"; exit 1; }
+}
+
+# A type that's too large for the search to finish still gets a scheme that saves something.
+awk 'BEGIN {
+  split("u8 i61 T f64 text", kinds)
+  print "type T { Nil created 1 inspected 1"
+  for (i = 1; i <= 10000; i++)
+    printf "A%d(x: %s) created %d inspected %d\n", i, kinds[i % 5 + 1], i * 7919 % 10007, i * 31 % 997
+  print "}"
+}' | "$PROGRAM" > out
+expect_count 18001 '  decoded  '  # Two samples each, but one for Nil and for those that hold it.
+expect_count 1 '% less than giving everything a header'
+
+# Each of many types holds the next.
+awk 'BEGIN {
+  for (i = 0; i < 20000; i++)
+    printf "type T%d { Some(x: T%d) created 5 inspected 9  None created 1 inspected 1 }\n", i, i + 1
+  print "type T20000 { Unit created 1 inspected 1 }"
+}' | "$PROGRAM" > out
+expect_count 20001 'No other choice of storage costs less'
+
+# The deepest sample, with the largest counts and prices.
+awk 'BEGIN {
+  most = "9223372036854775807"
+  print "type T { More(n: u64, rest: T) created " most " inspected " most
+  print "End created " most " inspected " most " } sample T:"
+  for (i = 1; i < 2000; i++) printf "More(%d, ", i
+  printf "End"
+  for (i = 1; i < 2000; i++) printf ")"
+}' | "$PROGRAM" --test 1000000 --load 1000000 --store 1000000 --allocate 1000000 > out
+expect_count 1999 '      at '
