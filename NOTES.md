@@ -17,3 +17,15 @@
 4. The chosen scheme never costs more, on my counts, than giving everything a header.
 5. A reference's tag uses only the spare bits that I said there are.
 6. The costs that I'm shown are those of the encodings and test sequences that I'm shown.
+
+## Other rules
+- Nothing is printed unless the whole report can be. So a sample that doesn't fit in the machine's
+  memory is an error, even if it was made up. That memory starts at address 0x1000.
+- A sample may nest 2,000 deep.
+- No sample is made up for an alternative if a field's smallest value has over 1,000 parts, or if
+  it has no finite value.
+- A count is from 0 to 2^63 - 1, and a price from 0 to 1,000,000.
+- A header holds its alternative's position in the type, from 0. A type with more alternatives than
+  a word can number is refused.
+- A field that may be a reference is never part of an immediate, even in a type with one alternative.
+- A `char` is any code point up to U+10FFFF, including the surrogates. A `text` can't hold those.
