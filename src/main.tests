@@ -3,6 +3,7 @@ import server/scenarios { CommandResult, run_command, start_command }
 
 const lisp: [u8] = embed "../examples/lisp.tags"
 const lisp_report: [u8] = embed "../examples/lisp.out"
+const ties = embed "../examples/ties/"
 
 fn with_tool(scene: fn()) {
   scenarios.run(main, autostart: false, files: [("lisp.tags", lisp.utf8_lossy())], scene)
@@ -17,6 +18,28 @@ test "the example gives its report, from a file or from standard input" with sce
     expected = CommandResult { stdout: lisp_report.utf8_lossy() }
     expect run_command("lisp.tags") == expected
     expect run_command("", input: lisp.utf8_lossy()) == expected
+  })
+}
+
+fn tie_file(name: Str) -> Text {
+  (_, contents) = ties.first_where(file => file.0 == name) else panic("there's no such example")
+  contents.utf8_lossy()
+}
+
+test "an immediate wins a tie, and is packed by the types that hold it" with scenarios {
+  (name, options) = each(
+    ("unseen_constant", ""),
+    ("unit", ""),
+    ("nested", "--word-bits 32"),
+    ("full_word", ""),
+    ("list", ""),
+    ("wide_option", ""),
+    ("dear_immediate", "--shift 100"),  // This is no tie, so the cheaper object wins.
+  )
+
+  with_tool(() => {
+    expect run_command(options, input: tie_file("{name}.tags"))
+      == CommandResult { stdout: tie_file("{name}.out") }
   })
 }
 

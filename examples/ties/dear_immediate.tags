@@ -1,0 +1,4 @@
+type Byte {
+  B(n: u8) created 1 inspected 1
+}
+sample Byte: B(9)

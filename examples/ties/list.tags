@@ -1,0 +1,5 @@
+type List {
+  Nil created 5 inspected 0
+  Cons(head: u32, tail: List) created 10 inspected 10
+}
+sample List: Cons(7, Nil)
