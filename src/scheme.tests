@@ -1,3 +1,4 @@
+import random
 import ./parse
 import ./worlds { World }
 
@@ -41,6 +42,35 @@ test "a field whose type is all immediates is packed like a number" {
 
   expect pixels.map(each => each.storage) == [:immediate, :tagged]
   expect pixels[0].slots == [Slot { offset: 1, width: 5 }, Slot { offset: 6, width: 8 }]
+}
+
+type Few = Int where 0 <= it <= 2
+data Small { holds_next: Bool, holds_number: Bool, created: Few, inspected: Few }
+type Level = List<Small> where 1 <= it.size <= 4
+type Levels = List<Level> where 1 <= it.size <= 10
+
+// A level adds at most six bits, so everything fits. At the usual prices, an object never saves
+// anything among so few alternatives.
+test "small types are never allocated, at any depth and in any order" (levels: Levels, seed: u32) {
+  var types = List<Text>()
+  for depth, level in levels {
+    var body = ""
+    for at, small in level {
+      var fields = List<Text>()
+      if small.holds_next and depth + 1 < levels.size { fields.push("next: T{depth + 1}") }
+      if small.holds_number { fields.push("n: u4") }
+      listed = if fields.is_empty() { "" } else { "({fields.join(", ")})" }
+      body.add("A{at}{listed} created {small.created} inspected {small.inspected} ")
+    }
+
+    types.push("type T{depth} \{ {body}}")
+  }
+
+  var rng = random.new(seed)
+  rng.shuffle(edit types)
+  for chosen in choose(Machine {}, parse.parse(types.join("\n"))).encodings {
+    expect chosen.layouts.all(each => each.storage == :immediate)
+  }
 }
 
 test "a type can't have more alternatives than a header can number" {

@@ -35,6 +35,13 @@ data Rest { least_cost: Cost = 0, inspected: Cost = 0, small_tags: Room = 0 }
 pub fn choose(problem: Problem, effort: Int = usual_effort) -> Choice {
   claim problem.cost(result.plan) <= problem.cost(problem.all_headers())
 
+  // Even if the search gives up, a type that could be packed has an object only if that costs less.
+  spec packed = List.filled(problem.candidates.size, Storage.immediate)
+  claim if problem.candidates.all(each => each.immediate is not none) and problem.has_room(packed) {
+    result.plan.all(storage => storage == :immediate)
+      or problem.cost(result.plan) < problem.cost(packed)
+  }
+
   good = greedy.good_plan(problem)
   to_beat = problem.cost(good)
   found = cheapest_below(problem, to_beat, effort) catch GaveUp {} {

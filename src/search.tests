@@ -3,17 +3,22 @@ import ./offers { Candidate, Offer }
 import ./worlds { World }
 
 // Tries every plan, with the headers at every place among the word's branches, and a table after
-// every number of tests. It shares nothing with the code but the offers.
-fn least_possible_cost(problem: Problem) -> Cost {
+// every number of tests. It shares nothing with the code but the offers. Returns the least cost,
+// and the most immediates that a plan of that cost has.
+fn best_possible(problem: Problem) -> (Cost, Int) {
   hottest = problem.candidates.sorted_by(candidate => -candidate.inspected)
-  var least = i128.max_value()
+  var least = i128.max_value(), most = 0
   for number in 0..Int(3).pow(hottest.size) {
     plan = List.filled_by(hottest.size, at => Storage.all[number / Int(3).pow(at) % 3])
-    if model_cost(hottest, problem.prices, plan) is some(cost) { least = min(least, cost) }
+    cost = model_cost(hottest, problem.prices, plan) else continue
+    if cost < least { (least, most) = (cost, 0) }
+    if cost == least { most = max(most, immediates(plan)) }
   }
 
-  least
+  (least, most)
 }
+
+fn immediates(plan: [Storage]) -> Int { plan.count(storage => storage == :immediate) }
 
 fn model_cost(hottest: [Candidate], prices: Prices, plan: [Storage]) -> Cost? {
   var cost: Cost = 0, words: i128 = 0, owns = List<Int>(), headers = List<Int>()
@@ -57,12 +62,14 @@ fn least_branching(counts: [Int], prices: Prices) -> Int {
   least
 }
 
-test "no plan is cheaper than the one that's chosen" (world: World) {
+test "no plan is cheaper than the chosen one, or as cheap with more immediates" (drawn: World) {
+  world = each(drawn, drawn.with_ties())
+
   // Trying every plan is only quick for a few alternatives.
   problem = World { ..world, others: world.others.first_items(5) }.problem()
   choice = choose(problem)
   expect choice.is_cheapest and problem.has_room(choice.plan)
-  expect problem.cost(choice.plan) == least_possible_cost(problem)
+  expect (problem.cost(choice.plan), immediates(choice.plan)) == best_possible(problem)
 }
 
 test "with any effort, a plan fits and is no dearer than all headers" (world: World, effort: u16) {

@@ -25,6 +25,21 @@ pub data DrawnAlternative { fields: [DrawnField?; 2], created: u16, inspected: u
 // A field that's a few bits short of the word is the one that competes for tags.
 pub type DrawnField = short_of_word(TagBits) | range(i8, u8) | signed(u8) | text | itself
 
+// Counts and prices from 0 to 2 make many plans cost the same.
+pub fn World.with_ties(self) -> World {
+  prices: DrawnPrices = match @prices {
+    :usual => :usual
+    :custom(test, jump, shift, load, store, allocate) =>
+      :custom(test % 3, jump % 3, shift % 3, load % 3, store % 3, allocate % 3)
+  }
+
+  World { ..self, prices, first: @first.rare(), others: @others.map(other => other.rare()) }
+}
+
+fn DrawnAlternative.rare(self) -> DrawnAlternative {
+  DrawnAlternative { ..self, created: @created % 3, inspected: @inspected % 3 }
+}
+
 pub fn World.machine(self) -> Machine {
   prices = match @prices {
     :usual => Prices {}
