@@ -1,14 +1,7 @@
 # Notes
 
 ## Open questions
-- **Must values of different types have different encodings?** The spec says that no two different
-  values share one. This is taken to mean two values of one type, as in ML or Haskell, where the
-  compiler knows each word's type. So each type has all the tags to itself. For a dynamically typed
-  language, list every kind of value as an alternative of one type.
-- **Where do the sample values come from?** The spec doesn't list them as input. A file may give
-  some, and the command makes them up for each type that has none.
-- **What does "cost" mean?** The spec has no prices. README.md gives the ones that were chosen, and
-  options change them.
+None.
 
 ## Rules that must always hold
 1. No two different values of a type share an encoding.
@@ -17,6 +10,11 @@
 4. The chosen scheme never costs more, on my counts, than giving everything a header.
 5. A reference's tag uses only the spare bits that I said there are.
 6. The costs that I'm shown are those of the encodings and test sequences that I'm shown.
+7. When the search finishes, no other scheme for that type costs less, or costs the same with more
+   immediates.
+8. When it gives up, a type is still all immediates if that fits and costs no more than the scheme
+   found.
+9. A type never takes a scheme that costs it more, even to help a type that holds it.
 
 ## Other rules
 - Nothing is printed unless the whole report can be. So a sample that doesn't fit in the machine's

@@ -61,16 +61,29 @@ object serves every use. Padding, the size of a table and the bytes of a text ar
 The prices are `--test 1 --jump 5 --shift 1 --load 4 --store 1 --allocate 10` unless you give others.
 The machine has `--word-bits 64`, and `--tag-bits` is what aligning objects to a word leaves spare.
 
-The search is exact for each type, given the choices for the types in its fields. With several
-hundred alternatives it may give up after about a second, and the report then says that a cheaper
-scheme may exist. A type with 10,000 alternatives takes about a second, and one with 100,000 about
-half a minute.
+## Which scheme is chosen
+
+Each type gets its cheapest scheme, given the choices for the types in its fields. **Among the
+cheapest, it gets one with the most immediates.** Any tie that's left goes the same way on every run.
+A type that's all immediates can be packed by those that hold it, at any depth and in any order of
+declaration.
+
+**A type never takes a scheme that costs it more,** even if that would save more in a type that holds
+it. So "No other choice of storage costs less" is about that one type, and not the file's total.
+
+With several hundred alternatives the search may give up after about a second, and the report then
+says that a cheaper scheme may exist. The type is still all immediates if that fits and costs no more
+than the scheme found. A type with 10,000 alternatives takes about a second, and one with 100,000
+about half a minute.
 
 ## What's proved, checked and tested
 
 Proved:
 - The chosen storage never costs more than giving everything a header. Both sides use the same cost
   function, which is only tested.
+- If a type's alternatives can all be immediates at once, they are, unless the chosen storage costs
+  strictly less. That holds even if the search gives up. The cost function, and the one that says
+  whether there are enough tags, are only tested.
 - A number field has enough bits for its whole range, and its bits give back the same number.
 - An alternative is considered for an immediate exactly when its fields' widths add up to a word or
   less, and its tag is then limited to the bits that are left.
@@ -84,7 +97,9 @@ Checked on every run, so that a bug would stop the command before it prints anyt
 Only tested:
 - That different values have different encodings as a whole. Generated values make the round trip on
   generated machines, and one type is tried on all 65,536 words of a 16-bit machine.
-- That the search finds the cheapest scheme, against trying them all for up to six alternatives.
+- That the search finds the cheapest scheme, and the most immediates among the cheapest, against
+  trying them all for up to six alternatives.
+- That small types are packed into each other, whatever their depth and order.
 - That the costs are those of the work that the encoder and the decoder do.
 - Reading the input, finding the width of a nested type, and printing. A separate decoder follows
   the printed report alone, for integers and nested types.

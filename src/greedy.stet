@@ -11,7 +11,11 @@ pub fn good_plan(problem: Problem) -> Plan {
   // The extra tests can outweigh the savings. They aren't weighed one change at a time, since the
   // first change alone adds a test for everything, and would seldom pay for it.
   (filled, plain) = (fill_tags(problem), problem.all_headers())
-  if problem.cost(filled) < problem.cost(plain) { filled } else { plain }
+  best = if problem.score(filled) < problem.score(plain) { filled } else { plain }
+
+  // Filling misses this plan if it needs the headers' tag, or has an immediate that saves nothing.
+  packed = problem.all_immediates() else return best
+  if problem.score(packed) < problem.score(best) { packed } else { best }
 }
 
 fn fill_tags(problem: Problem) -> Plan {

@@ -7,6 +7,20 @@ import ./schema { Width }
 
 pub type Plan = List<Storage>
 
+// The plan with the lower score is better: it costs less, or costs the same with more immediates.
+// `objects` counts the alternatives that aren't immediates.
+pub data Score { cost: Cost = 0, objects: Int = 0 }
+
+pub Score is Ordered
+
+pub fn Score.of_one(storage: Storage, cost: Cost) -> Score {
+  Score { cost, objects: if storage == :immediate { 0 } else { 1 } }
+}
+
+pub fn Score.plus(self, other: Score) -> Score {
+  Score { cost: @cost + other.cost, objects: @objects + other.objects }
+}
+
 // The choice that has to be made for one type.
 pub type Problem {
   pub readonly candidates: List<Candidate>,
@@ -37,6 +51,13 @@ pub fn Problem.new(take candidates: List<Candidate>, prices: Prices) -> Problem 
 }
 
 pub fn Problem.all_headers(self) -> Plan { List.filled(@candidates.size, Storage.header) }
+
+// Returns none if an alternative's fields don't fit in a word, or there aren't enough tags.
+pub fn Problem.all_immediates(self) -> Plan? {
+  if @candidates.any(candidate => candidate.immediate is none) { return none }
+  plan = List.filled(@candidates.size, Storage.immediate)
+  if @has_room(plan) { plan } else { none }
+}
 
 pub fn Problem.offer(self, plan: [Storage], at: Size) -> Offer {
   @candidates[at].offer(plan[at]) else panic("a plan only uses what was offered")
@@ -122,3 +143,7 @@ pub fn Problem.costs(self, plan: [Storage]) -> List<Cost> {
 }
 
 pub fn Problem.cost(self, plan: [Storage]) -> Cost { @costs(plan).sum() }
+
+pub fn Problem.score(self, plan: [Storage]) -> Score {
+  Score { cost: @cost(plan), objects: plan.count(storage => storage != :immediate) }
+}

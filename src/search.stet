@@ -1,14 +1,14 @@
-// Finds the cheapest plan, by dynamic programming.
+// Finds the cheapest plan, and among those one with the most immediates, by dynamic programming.
 //
 // The alternatives are decided from the most inspected to the least, which is the order of their
 // tests. Each joins the end of either the chain of tests on the word or the chain on the header.
 // What the rest will cost then depends only on the state of the two chains and on the room that's
 // left for tags. So among partial plans with equal chains, one is kept only if it has more room
-// than all the cheaper ones.
+// than all those with better scores.
 import ./greedy
 import ./machine { Prices }
 import ./offers { Cost, Storage }
-import ./plans { Plan, Problem, Room }
+import ./plans { Plan, Problem, Room, Score }
 
 // How many partial plans may be tried for one type. This takes about a second.
 pub const usual_effort = 20_000_000
@@ -26,11 +26,11 @@ data Move { storage: Storage, price: Int, starts_headers: Bool, after: Chains }
 
 // Decisions are kept in one list, where each points to the one before it.
 data Decision { storage: Storage, previous: u32 }
-data Partial { cost: Cost, room: Room, last: Decision }
+data Partial { score: Score, room: Room, last: Decision }
 type Layer = Map<Chains, List<Partial>>
 
 // Totals over the alternatives that haven't been decided yet.
-data Rest { least_cost: Cost = 0, inspected: Cost = 0, small_tags: Room = 0 }
+data Rest { least: Score = Score {}, inspected: Cost = 0, small_tags: Room = 0 }
 
 pub fn choose(problem: Problem, effort: Int = usual_effort) -> Choice {
   claim problem.cost(result.plan) <= problem.cost(problem.all_headers())
@@ -43,25 +43,25 @@ pub fn choose(problem: Problem, effort: Int = usual_effort) -> Choice {
   }
 
   good = greedy.good_plan(problem)
-  to_beat = problem.cost(good)
-  found = cheapest_below(problem, to_beat, effort) catch GaveUp {} {
+  to_beat = problem.score(good)
+  found = best_below(problem, to_beat, effort) catch GaveUp {} {
     return Choice { plan: good, is_cheapest: false }
   }
 
   better = found else return Choice { plan: good, is_cheapest: true }
-  if problem.cost(better) >= to_beat { panic("the search and the plan disagree about a cost") }
+  if problem.score(better) >= to_beat { panic("the search and the plan disagree about a score") }
   Choice { plan: better, is_cheapest: true }
 }
 
 data GaveUp {}
 
-fn cheapest_below(problem: Problem, to_beat: Cost, effort: Int) -> Plan? {
+fn best_below(problem: Problem, to_beat: Score, effort: Int) -> Plan? {
   reference_room = problem.reference_room()
   rests = rests_after(problem, reference_room)
 
   // The first partial plan's decision is a placeholder, which is never read.
   empty = Partial {
-    cost: 0,
+    score: Score {},
     room: plans.all_room,
     last: Decision { storage: :header, previous: 0 },
   }
@@ -89,12 +89,14 @@ fn cheapest_below(problem: Problem, to_beat: Cost, effort: Int) -> Plan? {
           room += plans.room_for(offer.longest_tag)
         }
 
-        still_to_pay = rest.least_cost + rest.inspected * move.after.least_price()
+        added = Score.of_one(move.storage, cost)
+        still_to_add = rest.least.plus(Score { cost: rest.inspected * move.after.least_price() })
         edit extended = next.get_or_insert(move.after, [])
         for position, partial in partials {
-          if partial.room < room or partial.cost + cost + still_to_pay >= to_beat { continue }
+          score = partial.score.plus(added)
+          if partial.room < room or score.plus(still_to_add) >= to_beat { continue }
           extended.push(Partial {
-            cost: partial.cost + cost,
+            score,
             room: rest.useful_room(partial.room - room, reference_room),
             last: Decision { storage: move.storage, previous: u32(first + position) },
           })
@@ -107,7 +109,7 @@ fn cheapest_below(problem: Problem, to_beat: Cost, effort: Int) -> Plan? {
     layer = next
   }
 
-  best = try layer.map((_, partials) => partials[0]).min_by(partial => partial.cost)
+  best = try layer.map((_, partials) => partials[0]).min_by(partial => partial.score)
   trace_back(problem, decisions, best.last)
 }
 
@@ -164,15 +166,16 @@ fn rests_after(problem: Problem, reference_room: Room) -> List<Rest> {
   for at in reverse problem.hottest_first {
     rests.push(rest)
     candidate = problem.candidates[at]
-    var least = candidate.header.cost + Cost(candidate.inspected) * problem.prices.load
-    if candidate.tagged is some(offer) { least = min(least, offer.cost) }
+    with_header = candidate.header.cost + Cost(candidate.inspected) * problem.prices.load
+    var least = Score.of_one(:header, with_header)
+    if candidate.tagged is some(offer) { least = min(least, Score.of_one(:tagged, offer.cost)) }
     if candidate.immediate is some(offer) {
-      least = min(least, offer.cost)
+      least = min(least, Score.of_one(:immediate, offer.cost))
       room = plans.room_for(offer.longest_tag)
       if room < reference_room { rest.small_tags += room }
     }
 
-    rest.least_cost += least
+    rest.least = rest.least.plus(least)
     rest.inspected += candidate.inspected
   }
 
@@ -186,9 +189,9 @@ fn Rest.useful_room(self, room: Room, reference_room: Room) -> Room {
   room - fraction + min(fraction, @small_tags)
 }
 
-// Leaves the cheapest first.
+// Leaves the best first.
 fn keep_undominated(edit partials: List<Partial>) {
-  partials.sort_by(partial => (partial.cost, -partial.room))
+  partials.sort_by(partial => (partial.score, -partial.room))
   var most_room: Room = -1
   partials.retain(partial => {
     has_more_room = partial.room > most_room

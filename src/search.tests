@@ -102,3 +102,13 @@ test "the search beats the greedy plan, and says when it has given up" {
   expect choose(problem, effort: 3)
     == Choice { plan: [:tagged, :header, :header, :immediate], is_cheapest: false }
 }
+
+test "a search that gives up still finds all immediates, unless they cost more" {
+  (cost, expected) = each((0, Storage.immediate), (1, Storage.header))
+
+  // As immediates, the two use every tag.
+  (immediate, header) = (Offer { cost, longest_tag: 1 }, Offer { cost: 0, longest_tag: 0 })
+  candidate = Candidate { inspected: 1, immediate, tagged: header, header }
+  expect choose(Problem([candidate, candidate], Prices { load: 0 }), effort: 0)
+    == Choice { plan: [expected, expected], is_cheapest: false }
+}
