@@ -7,7 +7,7 @@
 // than all those with better scores.
 import ./greedy
 import ./machine { Prices }
-import ./offers { Cost, Storage }
+import ./offers { Candidate, Cost, Storage }
 import ./plans { Plan, Problem, Room, Score }
 
 // How many partial plans may be tried for one type. This takes about a second.
@@ -57,7 +57,8 @@ data GaveUp {}
 
 fn best_below(problem: Problem, to_beat: Score, effort: Int) -> Plan? {
   reference_room = problem.reference_room()
-  rests = rests_after(problem, reference_room)
+  order = deciding_order(problem)
+  rests = rests_after(problem, order, reference_room)
 
   // The first partial plan's decision is a placeholder, which is never read.
   empty = Partial {
@@ -69,7 +70,7 @@ fn best_below(problem: Problem, to_beat: Score, effort: Int) -> Plan? {
   var layer: Layer = Map(), decisions = List<Decision>(), tried = 0
   layer[Chains { word: :open(0), header: :unstarted }] = [empty]
 
-  for rank, at in problem.hottest_first {
+  for rank, at in order {
     (candidate, rest, prices) = (problem.candidates[at], rests[rank], problem.prices)
     var next: Layer = Map()
     for chains, partials in layer {
@@ -89,15 +90,16 @@ fn best_below(problem: Problem, to_beat: Score, effort: Int) -> Plan? {
           room += plans.room_for(offer.longest_tag)
         }
 
+        after = move.useful_chains(is_free(candidate, prices), rest)
         added = Score.of_one(move.storage, cost)
-        still_to_add = rest.least.plus(Score { cost: rest.inspected * move.after.least_price() })
-        edit extended = next.get_or_insert(move.after, [])
+        still_to_add = rest.least.plus(Score { cost: rest.inspected * after.least_price() })
+        edit extended = next.get_or_insert(after, [])
         for position, partial in partials {
           score = partial.score.plus(added)
           if partial.room < room or score.plus(still_to_add) >= to_beat { continue }
           extended.push(Partial {
             score,
-            room: rest.useful_room(partial.room - room, reference_room),
+            room: rest.useful_room(after.word, partial.room - room, reference_room),
             last: Decision { storage: move.storage, previous: u32(first + position) },
           })
         }
@@ -110,7 +112,40 @@ fn best_below(problem: Problem, to_beat: Score, effort: Int) -> Plan? {
   }
 
   best = try layer.map((_, partials) => partials[0]).min_by(partial => partial.score)
-  trace_back(problem, decisions, best.last)
+  trace_back(problem, order, decisions, best.last)
+}
+
+// A free alternative costs nothing, whether it's an immediate or has a header.
+fn is_free(candidate: Candidate, prices: Prices) -> Bool {
+  recognizing = Cost(candidate.inspected) * (prices.test + prices.load)
+  recognizing == 0 and candidate.immediate?.cost == 0 and candidate.header.cost == 0
+}
+
+// The most inspected come first. The free ones come last, from the smallest to the largest.
+fn deciding_order(problem: Problem) -> List<Size> {
+  (candidates, prices) = (problem.candidates[..], problem.prices)
+  var free = problem.hottest_first.filter(at => is_free(candidates[at], prices))
+  free.sort_by_int(at => {
+    -(candidates[at].immediate?.longest_tag else panic("a free alternative fits in a word"))
+  })
+
+  problem.hottest_first.filter(at => not is_free(candidates[at], prices)) + free
+}
+
+// Returns the chains after the move, without what can't lead to a better plan. Otherwise, the
+// alternatives that are never inspected would make too many ties to try.
+fn Move.useful_chains(self, places_free: Bool, rest: Rest) -> Chains {
+  // Once a free alternative has a header, so do the rest, since any tag that they took could have
+  // gone to this smaller one.
+  word = if @storage == :header and places_free { Chain.closed } else { @after.word }
+  if rest.inspected > 0 { return Chains { ..@after, word } }
+
+  // Nothing that's left is inspected, so all that matters is whether a chain can still grow.
+  Chains { word: word.without_price(), header: @after.header.without_price() }
+}
+
+fn Chain.without_price(self) -> Chain {
+  if self is :open(_) | :table(_) { :table(0) } else { self }
 }
 
 // The headers join the word's chain no later than their first member, since together they're
@@ -161,9 +196,9 @@ fn Chains.least_price(self) -> Int {
 }
 
 // Returns the totals for what's left after each alternative, in the order that they're decided.
-fn rests_after(problem: Problem, reference_room: Room) -> List<Rest> {
+fn rests_after(problem: Problem, order: [Size], reference_room: Room) -> List<Rest> {
   var rests = List<Rest>(), rest = Rest {}
-  for at in reverse problem.hottest_first {
+  for at in reverse order {
     rests.push(rest)
     candidate = problem.candidates[at]
     with_header = candidate.header.cost + Cost(candidate.inspected) * problem.prices.load
@@ -184,7 +219,9 @@ fn rests_after(problem: Problem, reference_room: Room) -> List<Rest> {
 
 // Only small immediates can use a fraction of a reference's tag. Forgetting what they couldn't fill
 // makes many more partial plans comparable.
-fn Rest.useful_room(self, room: Room, reference_room: Room) -> Room {
+fn Rest.useful_room(self, word: Chain, room: Room, reference_room: Room) -> Room {
+  if word == :closed { return 0 }  // Nothing more can have a tag.
+
   fraction = room & (reference_room - 1)
   room - fraction + min(fraction, @small_tags)
 }
@@ -200,9 +237,9 @@ fn keep_undominated(edit partials: List<Partial>) {
   })
 }
 
-fn trace_back(problem: Problem, decisions: [Decision], last: Decision) -> Plan {
+fn trace_back(problem: Problem, order: [Size], decisions: [Decision], last: Decision) -> Plan {
   var plan = problem.all_headers(), decision = last
-  for at in reverse problem.hottest_first {
+  for at in reverse order {
     plan[at] = decision.storage
     decision = decisions[decision.previous]
   }

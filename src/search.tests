@@ -1,5 +1,6 @@
-import ./machine { Prices }
+import ./machine { Machine, Prices }
 import ./offers { Candidate, Offer }
+import ./schema { Alternative, Width }
 import ./worlds { World }
 
 // Tries every plan, with the headers at every place among the word's branches, and a table after
@@ -111,4 +112,21 @@ test "a search that gives up still finds all immediates, unless they cost more" 
   candidate = Candidate { inspected: 1, immediate, tagged: header, header }
   expect choose(Problem([candidate, candidate], Prices { load: 0 }), effort: 0)
     == Choice { plan: [expected, expected], is_cheapest: false }
+}
+
+fn holding(width: Width?, count: Int, machine: Machine = Machine {}) -> Candidate {
+  alternative = Alternative { name: "A", fields: [], created: count, inspected: count }
+  offers.candidate(machine, alternative, [width])
+}
+
+test "a thousand alternatives that cost nothing take little effort" {
+  nothing = Prices { test: 0, jump: 0, shift: 0, load: 0, store: 0, allocate: 0 }
+  (count, prices) = each((0, Prices {}), (1, nothing))
+  machine = Machine { prices }
+  widths: List<Width?> = [56, none, 55, 54]
+  free = List.filled_by(1024, at => holding(widths[at % 4], count, machine))
+  choice = choose(Problem(free + [holding(54, 100, machine)], prices), effort: 50_000)
+
+  // Of 1,024 tags of ten bits, the headers take 128, the 54s 257, the 55s 512, and a 56 takes four.
+  expect choice.is_cheapest and immediates(choice.plan) == 257 + 256 + 127 / 4
 }

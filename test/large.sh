@@ -18,6 +18,17 @@ awk 'BEGIN {
 expect_count 18001 '  decoded  '  # Two samples each, but one for Nil and for those that hold it.
 expect_count 1 '% less than giving everything a header'
 
+# The search finishes if the profile saw only a few alternatives, and all that fit are immediates.
+awk 'BEGIN {
+  split("u8 text", kinds)
+  print "type T {"
+  for (i = 0; i < 10000; i++)
+    printf "A%d(x: %s) created %d inspected %d\n", i, kinds[i % 2 + 1], (i < 6), (i < 6) * 100
+  print "}"
+}' | "$PROGRAM" > out
+expect_count 5000 ' immediate '
+expect_count 1 'No other choice of storage costs less'
+
 # Each of many types holds the next.
 awk 'BEGIN {
   for (i = 0; i < 20000; i++)
