@@ -10,7 +10,8 @@ import ./machine { Prices }
 import ./offers { Candidate, Cost, Storage }
 import ./plans { Plan, Problem, Room, Score }
 
-// How many partial plans may be tried for one type. This takes about a second.
+// How many partial plans may be tried for one type. This takes about a second. Those that cost the
+// same as another have an equal allowance of their own, so that they don't use up this one.
 pub const usual_effort = 20_000_000
 
 // `is_cheapest` is false if the search gave up, and the plan is only a good one.
@@ -67,7 +68,7 @@ fn best_below(problem: Problem, to_beat: Score, effort: Int) -> Plan? {
     last: Decision { storage: :header, previous: 0 },
   }
 
-  var layer: Layer = Map(), decisions = List<Decision>(), tried = 0
+  var layer: Layer = Map(), decisions = List<Decision>(), tried = 0, ties_tried = 0
   layer[Chains { word: :open(0), header: :unstarted }] = [empty]
 
   for rank, at in order {
@@ -76,11 +77,13 @@ fn best_below(problem: Problem, to_beat: Score, effort: Int) -> Plan? {
     for chains, partials in layer {
       first = decisions.size
       for partial in partials { decisions.push(partial.last) }
+      ties = count_ties(partials)
 
       for move in moves(chains, prices) {
         offer = candidate.offer(move.storage) else continue
-        tried += partials.size
-        if tried > effort { fail GaveUp {} }
+        tried += partials.size - ties
+        ties_tried += ties
+        if max(tried, ties_tried) > effort { fail GaveUp {} }
 
         var cost = offer.cost + Cost(candidate.inspected) * move.price
         var room: Room = if move.starts_headers { reference_room } else { 0 }
@@ -235,6 +238,16 @@ fn keep_undominated(edit partials: List<Partial>) {
     most_room = max(most_room, partial.room)
     has_more_room
   })
+}
+
+// Returns how many cost the same as the one before them.
+fn count_ties(partials: [Partial]) -> Size {
+  var ties: Size = 0
+  for at in 1..partials.size {
+    if partials[at].score.cost == partials[at - 1].score.cost { ties += 1 }
+  }
+
+  ties
 }
 
 fn trace_back(problem: Problem, order: [Size], decisions: [Decision], last: Decision) -> Plan {

@@ -29,6 +29,15 @@ awk 'BEGIN {
 expect_count 5000 ' immediate '
 expect_count 1 'No other choice of storage costs less'
 
+# Small counts make many ties. The search only finishes here because they have their own allowance.
+awk 'BEGIN {
+  print "type T {"
+  for (i = 0; i < 700; i++)
+    printf "A%d(x: u%d) created %d inspected %d\n", i, i % 31 + 2, i % 3, int(i / 3) % 2
+  print "}"
+}' | "$PROGRAM" --word-bits 32 > out
+expect_count 1 'No other choice of storage costs less'
+
 # Each of many types holds the next.
 awk 'BEGIN {
   for (i = 0; i < 20000; i++)
