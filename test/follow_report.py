@@ -1,28 +1,95 @@
 #!/usr/bin/env python3
 """Decodes each printed sample using only the printed encodings and test sequences, as a person
 who implemented them would, on random types and machines."""
+import collections
+import math
 import os
 import random
 import re
+import struct
 import subprocess
+
+FLOATS = {"f32": "<f", "f64": "<d"}
+
+# Quotes, escapes, the report's own punctuation, what a table would change, and each size of UTF-8.
+CHARACTERS = "a '\"\\\n\r\t\0,()#\x7f\x85\xe9\u03bb\u200e\u2028\u202e\uffff\U0001f600\U0010ffff"
 
 
 def random_types(rng, word_bits):
-    """Returns the input, and the kinds of each alternative's fields."""
-    lines, kinds = [], {}
+    """Returns the input, the kinds of each alternative's fields, and each type's alternatives."""
+    lines, kinds, alternatives = [], {}, {}
     for number in range(3):
         lines.append(f"type T{number} {{")
         for position in range(rng.choice([1, 2, 5, 25])):
             low = rng.randint(-300, 300)
             choices = [f"{low}..{low + rng.randint(0, 40)}", f"i{word_bits - rng.randint(0, 5)}",
                        f"u{rng.randint(1, 64)}", f"T{rng.randint(number, 2)}"]
+            choices = choices * 2 + ["bool", "char", "f32", "f64", "text"]
             name = f"A{number}_{position}"
+            alternatives.setdefault(f"T{number}", []).append(name)
             kinds[name] = [rng.choice(choices) for _ in range(rng.randint(0, 2))]
             fields = ", ".join(f"f{at}: {kind}" for at, kind in enumerate(kinds[name]))
             created, inspected = (rng.randint(0, 10 ** rng.randint(0, 4)) for _ in range(2))
             lines.append(f"{name}{f'({fields})' * bool(fields)} created {created} inspected {inspected}")
         lines.append("}")
-    return "\n".join(lines), kinds
+    return "\n".join(lines), kinds, alternatives
+
+
+def ends(kind):
+    """Returns the lowest and highest numbers of an integer's kind."""
+    if ".." in kind:
+        return tuple(map(int, kind.split("..")))
+    size = 1 << int(kind[1:])
+    return (0, size - 1) if kind.startswith("u") else (-size // 2, size // 2 - 1)
+
+
+def random_literal(rng, kinds, alternatives, kind, depth=0):
+    """Returns a value as it's written in a sample, or None if it has nested too deep."""
+    if kind.startswith("T"):
+        name = rng.choice(alternatives[kind])
+        if depth > 4:
+            return None
+        fields = [random_literal(rng, kinds, alternatives, each, depth + 1) for each in kinds[name]]
+        return None if None in fields else name + f"({', '.join(fields)})" * bool(fields)
+    if kind == "bool":
+        return rng.choice(["false", "true"])
+    if kind == "char":
+        code = rng.choice([ord(rng.choice(CHARACTERS)), 0xd800, rng.randrange(0x110000)])
+        return f"'\\u{{{code:x}}}'"
+    if kind == "text":
+        codes = map(ord, rng.choices(CHARACTERS, k=rng.randint(0, 9)))
+        return '"' + "".join(f"\\u{{{code:x}}}" for code in codes) + '"'
+    if kind in FLOATS:
+        size = struct.calcsize(FLOATS[kind])
+        stored = rng.choice([1, rng.getrandbits(size * 8)])
+        [number] = struct.unpack(FLOATS[kind], stored.to_bytes(size, "little"))
+        special = rng.choice(["0", "-0", "Infinity", "-Infinity", "NaN"])
+        return repr(number) if math.isfinite(number) and rng.random() < 0.7 else special
+    low, high = ends(kind)
+    return str(rng.choice([low, high, rng.randint(low, high)]))
+
+
+def read_literal(kinds, type_name, text):
+    """Returns the value that a sample spells. A float is its bytes, so that -0 isn't 0, and NaN is
+    itself."""
+    tokens = iter(re.findall(r"""'(?:\\.|[^\\'])*'|"(?:\\.|[^\\"])*"|[-+.\w]+""", text))
+
+    def unescape(found):
+        return chr(int(found[1], 16)) if found[1] else found[2].replace("n", "\n")
+
+    def read(kind):
+        token = next(tokens)
+        if kind.startswith("T"):
+            return token, [read(each) for each in kinds[token]]
+        if kind in ("char", "text"):
+            return re.sub(r"\\(?:u\{(\w+)\}|(.))", unescape, token[1:-1])
+        if kind in FLOATS:
+            return struct.pack(FLOATS[kind], float(token))
+        return ["false", "true"].index(token) if kind == "bool" else int(token)
+
+    value = read(type_name)
+    assert next(tokens, None) is None, text
+    return value
 
 
 def sections(report):
@@ -63,10 +130,16 @@ def recognize(lines, word, load):
     raise AssertionError("the sequence has no branch for this word")
 
 
+def load_text(word_bits, memory, address):
+    size, word_bytes = memory[address], word_bits // 8
+    words = (memory[address + word_bytes + at] for at in range(0, size, word_bytes))
+    return b"".join(word.to_bytes(word_bytes, "little") for word in words)[:size].decode()
+
+
 def decode(types, kinds, word_bits, memory, type_name, word):
     name = recognize(types[type_name]["Test sequence"], word, memory.__getitem__)
     row = next(row for row in types[type_name]["Encodings"] if row.split()[0] == name)
-    _, _, tag, *contents = row.split(None, 3)
+    _, storage, tag, *contents = row.split(None, 3)
     address = word - (0 if tag == "none" else int(tag, 2))
     places = [part for part in "".join(contents).split(", ") if part and "header" not in part]
 
@@ -81,26 +154,42 @@ def decode(types, kinds, word_bits, memory, type_name, word):
             assert place.endswith("in no bits"), place
             stored = 0
 
+        met[kind, storage, word_bits] += 1
         if kind.startswith("T"):
             stored = decode(types, kinds, word_bits, memory, kind, stored)
+        elif kind == "text":
+            stored = load_text(word_bits, memory, stored)
+        elif kind == "char":
+            stored = chr(stored)
+        elif kind in FLOATS:
+            stored = stored.to_bytes(struct.calcsize(FLOATS[kind]), "little")
         elif place.startswith("signed"):
-            half = 1 << int(kind[1:]) - 1 if kind.startswith("i") else -int(kind.split("..")[0])
+            half = -ends(kind)[0]
             stored = (stored ^ half) - half
         elif found := re.match(r"\(\w+ ([-+]) (\d+)\)", place):
             stored -= int(found[1] + found[2])
-        fields.append(str(stored))
-    return f"{name}({', '.join(fields)})" if fields else name
+        fields.append(stored)
+    return name, fields
 
 
-checked = 0
-for seed in range(300):
+def follow(seed):
+    """Returns how many samples were decoded."""
     rng = random.Random(seed)
     word_bits = rng.choice([16, 32, 64])
-    text, kinds = random_types(rng, word_bits)
+    text, kinds, alternatives = random_types(rng, word_bits)
+
+    # The command makes up the samples for the other types.
+    given_type = rng.choice(list(alternatives))
+    drawn = (random_literal(rng, kinds, alternatives, given_type) for _ in range(30))
+    given = [literal for literal in drawn if literal]
+    text += "".join(f"\nsample {given_type}: {literal}" for literal in given)
+
     command = [os.environ["PROGRAM"], f"--word-bits={word_bits}", f"--tag-bits={rng.randint(0, 4)}"]
-    run = subprocess.run(command, input=text, text=True, capture_output=True, check=True)
+    run = subprocess.run(command, input=text, encoding="utf-8", capture_output=True, check=True)
     types = sections(run.stdout)
+    count = 0
     for type_name, parts in types.items():
+        values = []
         for line in parts["Samples"]:
             label, *rest = line.split()
             if label == "word":
@@ -109,10 +198,31 @@ for seed in range(300):
                 for at, stored in enumerate(rest[1:]):
                     memory[int(rest[0], 16) + at * word_bits // 8] = int(stored, 16)
             elif label == "decoded":
-                decoded = decode(types, kinds, word_bits, memory, type_name, word)
-                assert decoded == sample, f"seed {seed}: {sample} came back as {decoded}"
-                checked += 1
+                value = decode(types, kinds, word_bits, memory, type_name, word)
+                shown, _ = line.split(None, 1)[1].rsplit(", after ", 1)
+                assert value == read_literal(kinds, type_name, sample), f"{sample} came back as {value}"
+                assert shown == sample, f"{sample} is said to decode as {shown}"
+                values.append(value)
             else:
                 sample, memory = line.strip(), {}
 
+        if type_name == given_type and given:
+            assert values == [read_literal(kinds, type_name, literal) for literal in given]
+        count += len(values)
+    return count
+
+
+checked, met = 0, collections.Counter()
+for seed in range(300):
+    try:
+        checked += follow(seed)
+    except Exception as error:
+        raise AssertionError(f"seed {seed}") from error
+
 assert checked > 5000, f"only {checked} samples were checked"
+
+# Each of these kinds was met in every place that it can be, on every size of word.
+for kind, width in [("bool", 1), ("char", 21), ("f32", 32), ("f64", 64), ("text", math.inf)]:
+    for word_bits in 16, 32, 64:
+        for storage in ["tagged", "header"] + ["immediate"] * (width <= word_bits):
+            assert met[kind, storage, word_bits], f"no {storage} {kind} with {word_bits} bits"
