@@ -1,6 +1,7 @@
 #!/usr/bin/env python3
 """Decodes each printed sample using only the printed encodings and test sequences, as a person
-who implemented them would, on random types and machines."""
+who implemented them would, on random types and machines. Works out the printed costs from them
+too, by README.md's table."""
 import collections
 import math
 import os
@@ -102,8 +103,8 @@ def sections(report):
 
 
 def recognize(lines, word, load):
-    """Runs a test sequence, and returns the name that it arrives at."""
-    values, skip_below = {"word": word}, None
+    """Runs a test sequence, and returns the name that it arrives at, and the work that it took."""
+    values, skip_below, work = {"word": word}, None, collections.Counter()
     for line in lines:
         indent, line = len(line) - len(line.lstrip()), line.strip()
         if skip_below is not None and indent > skip_below:
@@ -111,12 +112,15 @@ def recognize(lines, word, load):
         skip_below = None
         if line.startswith("header = "):
             values["header"] = eval(line.removeprefix("header = "), {"load": load}, values)
+            work["load"] += 1
             continue
         head, name = line.split(":")
         if head.startswith("jump on "):
             table, taken = head.removeprefix("jump on "), True
+            work["jump"] += 1
         elif head.startswith("if "):
             taken = eval(head[3:], {}, values)
+            work["test"] += 1
         elif head in ("always", "otherwise"):
             taken = True
         elif table == "header":
@@ -126,7 +130,7 @@ def recognize(lines, word, load):
         if not taken:
             skip_below = indent
         elif name:
-            return name.strip()
+            return name.strip(), work
     raise AssertionError("the sequence has no branch for this word")
 
 
@@ -137,7 +141,7 @@ def load_text(word_bits, memory, address):
 
 
 def decode(types, kinds, word_bits, memory, type_name, word):
-    name = recognize(types[type_name]["Test sequence"], word, memory.__getitem__)
+    name, _ = recognize(types[type_name]["Test sequence"], word, memory.__getitem__)
     row = next(row for row in types[type_name]["Encodings"] if row.split()[0] == name)
     _, storage, tag, *contents = row.split(None, 3)
     address = word - (0 if tag == "none" else int(tag, 2))
@@ -172,6 +176,51 @@ def decode(types, kinds, word_bits, memory, type_name, word):
     return name, fields
 
 
+def own_cost(prices, storage, fields, words, created, inspected):
+    """Returns what an alternative costs, apart from recognizing it."""
+    if storage == "immediate" or not fields:
+        return (created + inspected) * fields * prices["shift"]
+    stores = words + (storage == "header")
+    return created * (prices["allocate"] + stores * prices["store"]) + inspected * words * prices["load"]
+
+
+def least_to_recognize_headers(prices, counts):
+    counts = sorted(counts, reverse=True)
+    return sum(counts) * prices["load"] * (len(counts) > 1) + min(
+        sum(count * min(at + 1, tested) * prices["test"] for at, count in enumerate(counts))
+        + sum(counts[tested:]) * prices["jump"] * (tested < len(counts) - 1)
+        for tested in range(len(counts)))
+
+
+def check_costs(text, kinds, prices, parts):
+    *rows, total, saving, _ = (line.replace(",", "").split() for line in parts["Costs"][1:])
+    baseline, counts = 0, []
+    for encoding, (name, *numbers) in zip(parts["Encodings"][1:], rows, strict=True):
+        created, inspected, tests, jumps, cost, _ = map(int, numbers)
+        assert re.search(rf"^{name}\b.* created {created} inspected {inspected}$", text, re.M)
+        _, storage, tag, *_ = encoding.split()
+        header = re.search(r"header (\d+) at", encoding)
+        word = 0 if tag == "none" else int(tag, 2)
+        found, work = recognize(parts["Test sequence"], word, lambda _: int(header[1]))
+        assert (found, work["test"], work["jump"]) == (name, tests, jumps)
+
+        # An immediate's fields would take one word each in an object, since each fits in a word.
+        spans = re.findall(r"at \+\d+ \((\d+) words\)", encoding)
+        fields = len(kinds[name])
+        words = fields + sum(int(span) - 1 for span in spans)
+        recognizing = sum(count * prices[step] for step, count in work.items())
+        own = own_cost(prices, storage, fields, words, created, inspected)
+        assert cost == own + inspected * recognizing, f"{name} doesn't cost {cost}"
+        baseline += own_cost(prices, "header", fields, words, created, inspected)
+        counts.append(inspected)
+
+    baseline += least_to_recognize_headers(prices, counts)
+    cost, with_headers = (sum(int(row[column]) for row in rows) for column in (-2, -1))
+    assert total == ["(total)", str(cost), str(baseline)] and cost <= baseline == with_headers
+    amount = "the same" if cost == baseline else f"{(baseline - cost) * 1000 // baseline / 10}% less"
+    assert " ".join(saving).startswith(f"This costs {amount} "), saving
+
+
 def follow(seed):
     """Returns how many samples were decoded."""
     rng = random.Random(seed)
@@ -185,10 +234,16 @@ def follow(seed):
     text += "".join(f"\nsample {given_type}: {literal}" for literal in given)
 
     command = [os.environ["PROGRAM"], f"--word-bits={word_bits}", f"--tag-bits={rng.randint(0, 4)}"]
+    prices = {"test": 1, "jump": 5, "shift": 1, "load": 4, "store": 1, "allocate": 10}
+    for step in rng.sample(list(prices), rng.randint(0, 6)):
+        prices[step] = rng.randint(0, 12)
+        command.append(f"--{step}={prices[step]}")
+
     run = subprocess.run(command, input=text, encoding="utf-8", capture_output=True, check=True)
     types = sections(run.stdout)
     count = 0
     for type_name, parts in types.items():
+        check_costs(text, kinds, prices, parts)
         values = []
         for line in parts["Samples"]:
             label, *rest = line.split()
