@@ -1,7 +1,8 @@
 import ./machine { Machine, Prices }
 import ./offers { Candidate, Offer }
+import ./optimum
 import ./schema { Alternative, Width }
-import ./worlds { World }
+import ./worlds { Profile, World }
 
 // Tries every plan, with the headers at every place among the word's branches, and a table after
 // every number of tests. It shares nothing with the code but the offers. Returns the least cost,
@@ -71,6 +72,39 @@ test "no plan is cheaper than the chosen one, or as cheap with more immediates" 
   choice = choose(problem)
   expect choice.is_cheapest and problem.has_room(choice.plan)
   expect (problem.cost(choice.plan), immediates(choice.plan)) == best_possible(problem)
+  expect optimum.best(problem) == best_possible(problem)
+}
+
+fn expect_optimum(problem: Problem) {
+  choice = choose(problem)
+  expect choice.is_cheapest
+  expect (problem.cost(choice.plan), immediates(choice.plan)) == optimum.best(problem)
+
+  // The plan has enough tags, and no other place for its headers or its tables would be cheaper.
+  order = problem.hottest_first
+  (hottest, plan) = (order.map(at => problem.candidates[at]), order.map(at => choice.plan[at]))
+  expect model_cost(hottest, problem.prices, plan) == problem.cost(choice.plan)
+}
+
+type Middling = Int where 7 <= it <= 30
+
+test "the search agrees with a plain one on 7 to 30 alternatives" (
+  drawn: World,
+  size: Middling,
+  profile: Profile,
+  seed: u32,
+) {
+  world = each(drawn, World { ..drawn, prices: drawn.with_ties().prices })
+  expect_optimum(world.grown_to(size, profile, seed).problem())
+}
+
+test "the search agrees with a plain one on 30 to 50 alternatives" {
+  set_time_limit(120s)
+  (size, word, tag_bits) =
+    each((30, worlds.Word.small, 1), (40, worlds.Word.medium, 2), (50, worlds.Word.large, 3))
+  first = worlds.DrawnAlternative { fields: [none, none], created: 1, inspected: 1 }
+  world = World { word, tag_bits, prices: :usual, first, others: [] }
+  expect_optimum(world.grown_to(size, each(Profile.all), seed: 1).problem())
 }
 
 test "with any effort, a plan fits and is no dearer than all headers" (world: World, effort: u16) {

@@ -1,4 +1,5 @@
 // Generated machines and types, for other modules' tests.
+import random
 import ./machine { Machine, Prices }
 import ./offers
 import ./plans { Problem }
@@ -38,6 +39,43 @@ pub fn World.with_ties(self) -> World {
 
 fn DrawnAlternative.rare(self) -> DrawnAlternative {
   DrawnAlternative { ..self, created: @created % 3, inspected: @inspected % 3 }
+}
+
+// How often a profile saw each alternative.
+pub type Profile = even | skewed | tied | mostly_unseen
+
+// Generated lists are short, so a type of a real size gets its alternatives from a seed.
+pub fn World.grown_to(self, size: Int, profile: Profile, seed: u32) -> World {
+  var rng = random.new(seed), others = List<DrawnAlternative>()
+  for _ in 1..size {
+    others.push(DrawnAlternative {
+      fields: [draw_field(edit rng), if rng.chance(0.25) { draw_field(edit rng) } else { none }],
+      created: draw_count(edit rng, profile),
+      inspected: draw_count(edit rng, profile),
+    })
+  }
+
+  World { ..self, others }
+}
+
+fn draw_field(edit rng: random.Rng) -> DrawnField? {
+  match rng.below(6) {
+    0 => none
+    1 => :short_of_word(rng.below(5))
+    2 => :range(0, u8(rng.below(256)))
+    3 => :signed(u8(rng.below(64)))
+    4 => :text
+    else => :itself
+  }
+}
+
+fn draw_count(edit rng: random.Rng, profile: Profile) -> u16 {
+  u16(match profile {
+    :even => rng.below(1000)
+    :skewed => rng.below(1 << rng.below(17))
+    :tied => rng.below(3)
+    :mostly_unseen => if rng.chance(0.25) { rng.below(1000) } else { 0 }
+  })
 }
 
 pub fn World.machine(self) -> Machine {
