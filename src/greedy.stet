@@ -6,6 +6,7 @@ import ./plans { Plan, Problem, Room }
 data Change { at: Size, storage: Storage, saving: Cost, room: Room }
 
 pub fn good_plan(problem: Problem) -> Plan {
+  claim problem.is_feasible(result)
   claim problem.cost(result) <= problem.cost(problem.all_headers())
 
   // The extra tests can outweigh the savings. They aren't weighed one change at a time, since the
@@ -19,12 +20,18 @@ pub fn good_plan(problem: Problem) -> Plan {
 }
 
 fn fill_tags(problem: Problem) -> Plan {
+  claim problem.is_feasible(result)
+
   var chosen = List.filled_by(problem.candidates.size, at => {
     Change { at, storage: :header, saving: 0, room: 0 }
   })
 
   var room = plans.all_room - problem.reference_room()  // One tag is kept for the headers.
   for change in most_promising_first(problem) {
+    invariant every at, each in chosen { each.at == at and is_on_offer(problem, each) }
+    invariant room >= 0
+    invariant chosen.sum(each => each.room) + room + problem.reference_room() == plans.all_room
+
     current = chosen[change.at]
     if change.saving > current.saving and change.room <= room + current.room {
       room += current.room - change.room
@@ -35,7 +42,14 @@ fn fill_tags(problem: Problem) -> Plan {
   chosen.map(change => change.storage)
 }
 
+spec fn is_on_offer(problem: Problem, change: Change) -> Bool {
+  problem.candidates.get(change.at)?.offer(change.storage) is not none
+    and change.room == problem.own_room(change.at, change.storage)
+}
+
 fn most_promising_first(problem: Problem) -> List<Change> {
+  claim every change in result { is_on_offer(problem, change) }
+
   var changes = List<Change>()
   for at, candidate in problem.candidates {
     with_header = candidate.header.cost + Cost(candidate.inspected) * problem.prices.load

@@ -27,6 +27,16 @@ pub type Problem {
   pub readonly prices: Prices,
   pub readonly hottest_first: List<Size>,  // the candidates' positions, most inspected first
 }
+  claim is_ordering(@hottest_first, @candidates.size)
+
+  // The headers share one tag, so they agree on how long it may be.
+  claim @candidates.size > 0
+  claim every each in @candidates { each.header.longest_tag == @candidates[0].header.longest_tag }
+
+// Each of the positions below `count` is there once.
+pub spec fn is_ordering(order: [Size], count: Int) -> Bool {
+  is_permutation(order.map(at => Int(at)), range_list(0, count))
+}
 
 // The branches on the word and on the header, in the order that they're tried.
 pub data Sequence {
@@ -42,18 +52,58 @@ pub type Step = alternative(Size) | headers
 pub type Room = i128
 pub const all_room: Room = 1 << 64
 
-pub fn room_for(tag_bits: Width) -> Room { all_room >> tag_bits }
+pub fn room_for(tag_bits: Width) -> Room {
+  claim result == 1 << (64 - tag_bits)
+
+  all_room >> tag_bits
+}
+
+// A plan can be carried out if it uses only what was offered, and there are enough tags for it.
+pub spec fn Problem.is_feasible(self, plan: [Storage]) -> Bool {
+  @is_offered(plan) and @room_needed(plan) <= all_room
+}
+
+pub spec fn Problem.is_offered(self, plan: [Storage]) -> Bool {
+  plan.size == @candidates.size
+    and every at in 0..plan.size { @candidates[at].offer(plan[at]) is not none }
+}
+
+pub spec fn Problem.room_needed(self, plan: [Storage]) -> Int {
+  shared = if plan.has(:header) { @reference_room() } else { 0 }
+  shared + range_list(0, plan.size).sum(at => @own_room(at, plan.get(at) else :header))
+}
+
+// The room that an alternative's tag takes, unless it shares the headers' tag.
+pub spec fn Problem.own_room(self, at: Int, storage: Storage) -> Int {
+  claim result >= 0
+
+  offer = @candidates.get(at)?.offer(storage) else return 0
+  if storage == :header { 0 } else { room_for(offer.longest_tag) }
+}
 
 pub fn Problem.new(take candidates: List<Candidate>, prices: Prices) -> Problem {
+  require not candidates.is_empty()
+  proved require every each in candidates {
+    each.header.longest_tag == candidates[0].header.longest_tag
+  }
+
+  claim result.candidates == candidates and result.prices == prices
+
   var hottest_first = List<Size>.filled_by(candidates.size, at => at)
   hottest_first.sort_by_int(at => -candidates[at].inspected)
   Problem { candidates, prices, hottest_first }
 }
 
-pub fn Problem.all_headers(self) -> Plan { List.filled(@candidates.size, Storage.header) }
+pub fn Problem.all_headers(self) -> Plan {
+  claim @is_feasible(result)
+
+  List.filled(@candidates.size, Storage.header)
+}
 
 // Returns none if an alternative's fields don't fit in a word, or there aren't enough tags.
 pub fn Problem.all_immediates(self) -> Plan? {
+  claim if result is some(plan) { @is_feasible(plan) }
+
   if @candidates.any(candidate => candidate.immediate is none) { return none }
   plan = List.filled(@candidates.size, Storage.immediate)
   if @has_room(plan) { plan } else { none }
@@ -68,8 +118,14 @@ pub fn Problem.reference_room(self) -> Room { room_for(@candidates[0].header.lon
 // Tags that can be told apart exist exactly when their shares add up to no more than the whole
 // (Kraft's inequality).
 pub fn Problem.has_room(self, plan: [Storage]) -> Bool {
+  proved require @is_offered(plan)
+  claim result == @is_feasible(plan)
+
   var own: Room = 0, shared: Room = 0
   for at, storage in plan {
+    invariant own == range_list(0, at).sum(each => @own_room(each, plan.get(each) else :header))
+    invariant shared == if plan[..at].has(:header) { @reference_room() } else { 0 }
+
     room = room_for(@offer(plan, at).longest_tag)
     if storage == :header { shared = room } else { own += room }
   }
