@@ -9,6 +9,13 @@ pub fn good_plan(problem: Problem) -> Plan {
   claim problem.is_feasible(result)
   claim problem.cost(result) <= problem.cost(problem.all_headers())
 
+  spec immediates = List.filled(problem.candidates.size, Storage.immediate)
+  claim if problem.is_feasible(immediates) {
+    problem.cost(result) <= problem.cost(immediates)
+      and (result.all(storage => storage == :immediate)
+        or problem.cost(result) < problem.cost(immediates))
+  }
+
   // The extra tests can outweigh the savings. They aren't weighed one change at a time, since the
   // first change alone adds a test for everything, and would seldom pay for it.
   (filled, plain) = (fill_tags(problem), problem.all_headers())

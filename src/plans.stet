@@ -38,6 +38,30 @@ pub spec fn is_ordering(order: [Size], count: Int) -> Bool {
   is_permutation(order.map(at => Int(at)), range_list(0, count))
 }
 
+pub proof fn ordering_has_each_once(order: [Size], count: Int) {
+  require is_ordering(order, count), count >= 0
+  claim order.size == count and every at in order { at < count }
+  claim every at in 0..count {
+    any each in order { each == at }
+  }
+
+  claim every j in 0..order.size {
+    every i in 0..j { order[i] != order[j] }
+  }
+}
+
+pub proof fn reordered(order: [Size], original: [Size], count: Int) {
+  require is_ordering(original, count), is_permutation(order, original)
+  claim is_ordering(order, count)
+
+  permutation_map(order, original, at => Int(at))
+  permutation_transitive(
+    order.map(at => Int(at)),
+    original.map(at => Int(at)),
+    range_list(0, count),
+  )
+}
+
 // The branches on the word and on the header, in the order that they're tried.
 pub data Sequence {
   by_word: List<Step>,
@@ -102,7 +126,8 @@ pub fn Problem.all_headers(self) -> Plan {
 
 // Returns none if an alternative's fields don't fit in a word, or there aren't enough tags.
 pub fn Problem.all_immediates(self) -> Plan? {
-  claim if result is some(plan) { @is_feasible(plan) }
+  spec packed = List.filled(@candidates.size, Storage.immediate)
+  claim result == if @is_feasible(packed) { packed } else { none }
 
   if @candidates.any(candidate => candidate.immediate is none) { return none }
   plan = List.filled(@candidates.size, Storage.immediate)
@@ -201,5 +226,8 @@ pub fn Problem.costs(self, plan: [Storage]) -> List<Cost> {
 pub fn Problem.cost(self, plan: [Storage]) -> Cost { @costs(plan).sum() }
 
 pub fn Problem.score(self, plan: [Storage]) -> Score {
+  claim result.cost == @cost(plan) and result.objects >= 0
+  claim (result.objects == 0) == plan.all(storage => storage == :immediate)
+
   Score { cost: @cost(plan), objects: plan.count(storage => storage != :immediate) }
 }

@@ -5,6 +5,8 @@
 // What the rest will cost then depends only on the state of the two chains and on the room that's
 // left for tags. So among partial plans with equal chains, one is kept only if it has more room
 // than all those with better scores.
+part proofs/search
+
 import ./greedy
 import ./machine { Prices }
 import ./offers { Candidate, Cost, Storage }
@@ -25,8 +27,9 @@ data Chains { word: Chain, header: Chain }
 // One way to place an alternative, with the price of the tests and jumps that lead to it.
 data Move { storage: Storage, price: Int, starts_headers: Bool, after: Chains }
 
-// Decisions are kept in one list, where each points to the one before it.
-data Decision { storage: Storage, previous: u32 }
+// Decisions are kept in one list, where each points to the one before it. `path` has the storage of
+// all those that lead to this one, ending with its own.
+data Decision { storage: Storage, previous: u32, path: ProofOnly<List<Storage>> }
 data Partial { score: Score, room: Room, last: Decision }
 type Layer = Map<Chains, List<Partial>>
 
@@ -34,6 +37,7 @@ type Layer = Map<Chains, List<Partial>>
 data Rest { least: Score = Score {}, inspected: Cost = 0, small_tags: Room = 0 }
 
 pub fn choose(problem: Problem, effort: Int = usual_effort) -> Choice {
+  claim problem.is_feasible(result.plan)
   claim problem.cost(result.plan) <= problem.cost(problem.all_headers())
 
   // Even if the search gives up, a type that could be packed has an object only if that costs less.
@@ -45,6 +49,10 @@ pub fn choose(problem: Problem, effort: Int = usual_effort) -> Choice {
 
   good = greedy.good_plan(problem)
   to_beat = problem.score(good)
+  prove if problem.candidates.all(each => each.immediate is not none) and problem.has_room(packed) {
+    to_beat.objects == 0 or to_beat.cost < problem.cost(packed)
+  }
+
   found = best_below(problem, to_beat, effort) catch GaveUp {} {
     return Choice { plan: good, is_cheapest: false }
   }
@@ -57,6 +65,8 @@ pub fn choose(problem: Problem, effort: Int = usual_effort) -> Choice {
 data GaveUp {}
 
 fn best_below(problem: Problem, to_beat: Score, effort: Int) -> Plan? {
+  claim if succeeds and result is some(plan) { problem.is_feasible(plan) }
+
   reference_room = problem.reference_room()
   order = deciding_order(problem)
   rests = rests_after(problem, order, reference_room)
@@ -65,21 +75,30 @@ fn best_below(problem: Problem, to_beat: Score, effort: Int) -> Plan? {
   empty = Partial {
     score: Score {},
     room: plans.all_room,
-    last: Decision { storage: :header, previous: 0 },
+    last: Decision { storage: :header, previous: 0, path: proof_only([]) },
   }
 
   var layer: Layer = Map(), decisions = List<Decision>(), tried = 0, ties_tried = 0
   layer[Chains { word: :open(0), header: :unstarted }] = [empty]
 
   for rank, at in order {
+    invariant are_linked(decisions) and is_sound(problem, order, rank, decisions, layer)
+
     (candidate, rest, prices) = (problem.candidates[at], rests[rank], problem.prices)
     var next: Layer = Map()
     for chains, partials in layer {
+      invariant are_linked(decisions) and is_sound(problem, order, rank, decisions, layer)
+      invariant is_sound(problem, order, rank + 1, decisions, next)
+
       first = decisions.size
+      spec earlier = decisions
       for partial in partials { decisions.push(partial.last) }
+      prove decisions == earlier + partials.map(partial => partial.last)
       ties = count_ties(partials)
 
       for move in moves(chains, prices) {
+        invariant is_sound(problem, order, rank + 1, decisions, next)
+
         offer = candidate.offer(move.storage) else continue
         tried += partials.size - ties
         ties_tried += ties
@@ -98,13 +117,23 @@ fn best_below(problem: Problem, to_beat: Score, effort: Int) -> Plan? {
         still_to_add = rest.least.plus(Score { cost: rest.inspected * after.least_price() })
         edit extended = next.get_or_insert(after, [])
         for position, partial in partials {
+          invariant every each in extended {
+            is_possible(problem, order, rank + 1, after, each) and follows(decisions, each.last)
+          }
+
           score = partial.score.plus(added)
           if partial.room < room or score.plus(still_to_add) >= to_beat { continue }
           extended.push(Partial {
             score,
             room: rest.useful_room(after.word, partial.room - room, reference_room),
-            last: Decision { storage: move.storage, previous: u32(first + position) },
+            last: Decision {
+              storage: move.storage,
+              previous: u32(first + position),
+              path: proof_only(partial.last.path + [move.storage]),
+            },
           })
+
+          proof extends(problem, order, rank, chains, partial, after, extended[extended.size - 1])
         }
       }
     }
@@ -115,7 +144,10 @@ fn best_below(problem: Problem, to_beat: Score, effort: Int) -> Plan? {
   }
 
   best = try layer.map((_, partials) => partials[0]).min_by(partial => partial.score)
-  trace_back(problem, order, decisions, best.last)
+  plan = trace_back(problem, order, decisions, best.last)
+  prove is_complete(problem, order, best.last.path)
+  proof is_feasible_in_any_order(problem, order, best.last.path, plan)
+  plan
 }
 
 // A free alternative costs nothing, whether it's an immediate or has a header.
@@ -126,18 +158,24 @@ fn is_free(candidate: Candidate, prices: Prices) -> Bool {
 
 // The most inspected come first. The free ones come last, from the smallest to the largest.
 fn deciding_order(problem: Problem) -> List<Size> {
+  claim plans.is_ordering(result, problem.candidates.size)
+
   (candidates, prices) = (problem.candidates[..], problem.prices)
   var free = problem.hottest_first.filter(at => is_free(candidates[at], prices))
   free.sort_by_int(at => {
     -(candidates[at].immediate?.longest_tag else panic("a free alternative fits in a word"))
   })
 
-  problem.hottest_first.filter(at => not is_free(candidates[at], prices)) + free
+  order = problem.hottest_first.filter(at => not is_free(candidates[at], prices)) + free
+  proof plans.reordered(order, problem.hottest_first, candidates.size)
+  order
 }
 
 // Returns the chains after the move, without what can't lead to a better plan. Otherwise, the
 // alternatives that are never inspected would make too many ties to try.
 fn Move.useful_chains(self, places_free: Bool, rest: Rest) -> Chains {
+  claim result.has_headers() == @after.has_headers()
+
   // Once a free alternative has a header, so do the rest, since any tag that they took could have
   // gone to this smaller one.
   word = if @storage == :header and places_free { Chain.closed } else { @after.word }
@@ -154,6 +192,8 @@ fn Chain.without_price(self) -> Chain {
 // The headers join the word's chain no later than their first member, since together they're
 // inspected at least as often as it is.
 fn moves(chains: Chains, prices: Prices) -> List<Move> {
+  claim every move in result { move.pays_for_headers(chains.has_headers()) }
+
   var found = List<Move>()
   add_moves(edit found, chains, prices, starts_headers: false)
   if chains.header == :unstarted {
@@ -166,6 +206,13 @@ fn moves(chains: Chains, prices: Prices) -> List<Move> {
 }
 
 fn add_moves(edit found: List<Move>, chains: Chains, prices: Prices, starts_headers: Bool) {
+  claim every move in found {
+    (old found).has(move)
+      or (move.starts_headers == starts_headers
+        and move.after.has_headers() == chains.has_headers()
+        and (move.storage != :header or chains.has_headers()))
+  }
+
   for (price, word) in chains.word.entries(prices) {
     after = Chains { ..chains, word }
     found.push(Move { storage: :immediate, price, starts_headers, after })
@@ -223,6 +270,8 @@ fn rests_after(problem: Problem, order: [Size], reference_room: Room) -> List<Re
 // Only small immediates can use a fraction of a reference's tag. Forgetting what they couldn't fill
 // makes many more partial plans comparable.
 fn Rest.useful_room(self, word: Chain, room: Room, reference_room: Room) -> Room {
+  claim if room >= 0 { result <= room }
+
   if word == :closed { return 0 }  // Nothing more can have a tag.
 
   fraction = room & (reference_room - 1)
@@ -231,6 +280,10 @@ fn Rest.useful_room(self, word: Chain, room: Room, reference_room: Room) -> Room
 
 // Leaves the best first.
 fn keep_undominated(edit partials: List<Partial>) {
+  claim every partial in partials {
+    any each in old partials { identical(each, partial) }
+  }
+
   partials.sort_by(partial => (partial.score, -partial.room))
   var most_room: Room = -1
   partials.retain(partial => {
@@ -251,8 +304,17 @@ fn count_ties(partials: [Partial]) -> Size {
 }
 
 fn trace_back(problem: Problem, order: [Size], decisions: [Decision], last: Decision) -> Plan {
+  proved require plans.is_ordering(order, problem.candidates.size)
+  proved require are_linked(decisions), follows(decisions, last), last.path.size == order.size
+  claim result.size == problem.candidates.size
+  claim every rank, at in order { result.get(at) == last.path[rank] }
+
+  proof plans.ordering_has_each_once(order, problem.candidates.size)
   var plan = problem.all_headers(), decision = last
-  for at in reverse order {
+  for rank, at in reverse order {
+    invariant follows(decisions, decision) and decision.path == last.path[..rank]
+    invariant every later in rank..order.size { plan.get(order[later]) == last.path[later] }
+
     plan[at] = decision.storage
     decision = decisions[decision.previous]
   }
