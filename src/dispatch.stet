@@ -23,6 +23,8 @@ pub fn Dispatch.route(self, branch: Size) -> Route {
 
 // `counts` says how often each branch is taken. In a tie, tests are preferred to a table.
 pub fn cheapest(counts: [Cost], prices: Prices) -> Dispatch {
+  claim result.branches == counts.size
+
   var best = Dispatch { branches: counts.size, tested: 0 }, least = Cost.max_value()
   var remaining = counts.sum(), testing: Cost = 0
   for tested, count in counts {

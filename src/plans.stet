@@ -135,6 +135,8 @@ pub fn Problem.all_immediates(self) -> Plan? {
 }
 
 pub fn Problem.offer(self, plan: [Storage], at: Size) -> Offer {
+  proved require @is_offered(plan), at < plan.size
+
   @candidates[at].offer(plan[at]) else panic("a plan only uses what was offered")
 }
 
@@ -158,14 +160,71 @@ pub fn Problem.has_room(self, plan: [Storage]) -> Bool {
   own + shared <= all_room
 }
 
+pub spec fn Problem.step_room(self, plan: [Storage], step: Step) -> Int {
+  if step is :alternative(at) {
+    @own_room(at, plan.get(at) else :header)
+  } else {
+    @reference_room()
+  }
+}
+
+// Every alternative has a branch of the kind that its storage needs, and every branch has an
+// alternative.
+pub spec fn Sequence.covers(self, plan: [Storage]) -> Bool {
+  @on_word.branches == @by_word.size
+    and @on_header.branches == @by_header.size
+    and (every at in @by_header { plan.get(at) == :header })
+    and (every step in @by_word {
+      if step is :alternative(at) {
+        at < plan.size and plan[at] != :header
+      } else {
+        @by_header.size > 0
+      }
+    })
+    and every at, storage in plan {
+      if storage == :header {
+        @by_word.has(:headers) and @by_header.has(at)
+      } else {
+        @by_word.has(:alternative(at))
+      }
+    }
+}
+
 // Puts the most inspected first. The alternatives with headers count as one, by their total.
 pub fn Problem.sequence(self, plan: [Storage]) -> Sequence {
+  proved require @is_offered(plan)
+  claim result.covers(plan)
+  claim result.by_word.sum(step => @step_room(plan, step)) == @room_needed(plan)
+
+  proof ordering_has_each_once(@hottest_first, plan.size)
+  proof permutation_sum(
+    @hottest_first.map(at => Int(at)),
+    range_list(0, plan.size),
+    at => @own_room(at, plan.get(at) else :header),
+  )
   by_header = @hottest_first.filter(at => plan[at] == :header)
   header_counts = by_header.map(at => Cost(@candidates[at].inspected))
   header_count = header_counts.sum()
 
   var by_word = List<Step>(), are_headers_placed = by_header.is_empty()
-  for at in @hottest_first {
+  for rank, at in @hottest_first {
+    invariant every step in by_word {
+      if step is :alternative(each) {
+        each < plan.size and plan[each] != :header
+      } else {
+        not by_header.is_empty()
+      }
+    }
+
+    invariant every each in @hottest_first[..rank] {
+      plan[each] == :header or by_word.has(:alternative(each))
+    }
+
+    invariant are_headers_placed == (by_header.is_empty() or by_word.has(:headers))
+    invariant by_word.sum(step => @step_room(plan, step))
+      == (if by_word.has(:headers) { @reference_room() } else { 0 })
+        + @hottest_first[..rank].sum(each => @own_room(each, plan.get(each) else :header))
+
     if plan[at] == :header { continue }
     if not are_headers_placed and @candidates[at].inspected < header_count {
       by_word.push(:headers)
@@ -215,6 +274,8 @@ pub fn Sequence.routes(self, count: Size) -> List<Route> {
 
 // Returns what each alternative costs over all its creations and inspections.
 pub fn Problem.costs(self, plan: [Storage]) -> List<Cost> {
+  proved require @is_offered(plan)
+
   sequence = @sequence(plan)
   routes = sequence.routes(plan.size)
   List.filled_by(plan.size, at => {
@@ -223,9 +284,14 @@ pub fn Problem.costs(self, plan: [Storage]) -> List<Cost> {
   })
 }
 
-pub fn Problem.cost(self, plan: [Storage]) -> Cost { @costs(plan).sum() }
+pub fn Problem.cost(self, plan: [Storage]) -> Cost {
+  proved require @is_offered(plan)
+
+  @costs(plan).sum()
+}
 
 pub fn Problem.score(self, plan: [Storage]) -> Score {
+  proved require @is_offered(plan)
   claim result.cost == @cost(plan) and result.objects >= 0
   claim (result.objects == 0) == plan.all(storage => storage == :immediate)
 

@@ -80,8 +80,23 @@ fn encoding(machine: Machine, variant: Variant, type_widths: [Width?]) -> Encodi
 
 // Returns each alternative's tag.
 fn assign_tags(problem: Problem, plan: Plan, sequence: Sequence) -> List<Tag> {
+  proved require problem.is_feasible(plan), sequence.covers(plan)
+  proved require sequence.by_word.sum(step => problem.step_room(plan, step))
+    == problem.room_needed(plan)
+  claim result.size == plan.size
+  claim every at, tag in result {
+    tag.width <= (problem.candidates[at].offer(plan[at])?.longest_tag else -1)
+  }
+
   longest =
     sequence.by_word.map(step => { problem.offer(plan, sequence.members(step)[0]).longest_tag })
+
+  prove every position, step in sequence.by_word {
+    plans.room_for(longest[position]) == problem.step_room(plan, step)
+  }
+
+  prove longest.map(width => Int(plans.room_for(width)))
+    == sequence.by_word.map(step => problem.step_room(plan, step))
 
   var tag_of = List.filled(plan.size, Tag { width: 0, value: 0 })
   for position, tag in tags.assign(longest) {
@@ -92,6 +107,12 @@ fn assign_tags(problem: Problem, plan: Plan, sequence: Sequence) -> List<Tag> {
 }
 
 fn layout(machine: Machine, storage: Storage, tag: Tag, widths: [Width?]) -> Layout {
+  proved require if storage == :immediate {
+    fit_in_word(machine, tag, widths)
+  } else {
+    tag.width <= machine.tag_bits
+  }
+
   slots = match storage {
     :immediate => word_slots(machine, tag, widths)
     :tagged => object_slots(machine, tag, widths, first_word: 0)
@@ -101,7 +122,14 @@ fn layout(machine: Machine, storage: Storage, tag: Tag, widths: [Width?]) -> Lay
   Layout { storage, tag, slots }
 }
 
+spec fn fit_in_word(machine: Machine, tag: Tag, widths: [Width?]) -> Bool {
+  widths.all(width => width is not none)
+    and tag.width + widths.sum(width => width else 0) <= machine.word_bits
+}
+
 fn word_slots(machine: Machine, tag: Tag, widths: [Width?]) -> List<Slot> {
+  proved require fit_in_word(machine, tag, widths)
+
   // Each field gets all the bits that it needs, above the tag and the fields before it, and inside
   // the word.
   claim result.size == widths.size
@@ -114,13 +142,15 @@ fn word_slots(machine: Machine, tag: Tag, widths: [Width?]) -> List<Slot> {
   }
 
   var slots = List<Slot>(), offset: Size = tag.width
-  for known in widths {
+  for at, known in widths {
+    invariant offset == tag.width + widths[..at].sum(width => width else 0)
+    invariant every slot in slots { slot.offset + slot.width <= offset }
+
     width = known else panic("a reference was put in an immediate")
     slots.push(Slot { offset, width })
     offset += width
   }
 
-  if offset > machine.word_bits { panic("an immediate doesn't fit in the word") }
   slots
 }
 

@@ -8,7 +8,7 @@ pub data Tag { width: Width, value: u64 } where value <= bits.mask(width)
 
 pub fn Tag.matches(self, word: u64) -> Bool { word & bits.mask(@width) == @value }
 
-spec fn are_distinct(a: Tag, b: Tag) -> Bool {
+pub spec fn are_distinct(a: Tag, b: Tag) -> Bool {
   every word: u64 { not (a.matches(word) and b.matches(word)) }
 }
 
@@ -22,6 +22,7 @@ fn Tag.overlaps(self, other: Tag) -> Bool {
 // Returns a tag for each limit on a tag's length. Earlier ones get lower values.
 pub fn assign(longest: [Width]) -> List<Tag> {
   require has_room(longest, 64)
+  proved require longest.sum(width => plans.room_for(width)) <= plans.all_room
 
   // No word matches two of the tags, and none is longer than it may be.
   claim result.size == longest.size
