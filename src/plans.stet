@@ -119,7 +119,7 @@ pub fn Problem.new(take candidates: List<Candidate>, prices: Prices) -> Problem 
 }
 
 pub fn Problem.all_headers(self) -> Plan {
-  claim @is_feasible(result)
+  claim @is_feasible(result) and result.all(storage => storage == :header)
 
   List.filled(@candidates.size, Storage.header)
 }
@@ -275,6 +275,7 @@ pub fn Sequence.routes(self, count: Size) -> List<Route> {
 // Returns what each alternative costs over all its creations and inspections.
 pub fn Problem.costs(self, plan: [Storage]) -> List<Cost> {
   proved require @is_offered(plan)
+  claim result.size == plan.size
 
   sequence = @sequence(plan)
   routes = sequence.routes(plan.size)

@@ -106,6 +106,16 @@ fn stored_form(field: Field) -> Text {
 }
 
 fn costs_table(variant: Variant, encoding: Encoding) -> Text {
+  // The table ends with the two totals, and the first is never the greater.
+  spec chosen = encoding.costs.sum()
+  spec with_headers = encoding.all_header_costs.sum()
+  claim before unicode.format_table(shown, _) {
+    shown.last() is some([.., first, second])
+      and spells(first.bytes, chosen)
+      and spells(second.bytes, with_headers)
+      and chosen <= with_headers
+  }
+
   routes = encoding.sequence.routes(variant.alternatives.size)
   var rows: List<List<Text>> = [
     ["alternative", "created", "inspected", "tests", "jumps", "cost", "with all headers"],
@@ -136,11 +146,42 @@ fn search_outcome(is_cheapest: Bool) -> Text {
 
 // Rounds down, so that it never overstates the saving.
 fn saving(cost: Cost, baseline: Cost) -> Text {
+  proved require cost <= baseline
+
   if cost == baseline { return "This costs the same as giving everything a header." }
   thousandths = (baseline - cost) * 1000 / baseline
   "This costs {thousandths / 10}.{thousandths % 10}% less than giving everything a header."
 }
 
+spec fn spells(text: [u8], number: Int) -> Bool {
+  text.filter(c => c != ',') == signed_decimal(number)
+}
+
 fn with_commas(cost: Cost) -> Text {
+  claim spells(result.bytes, cost)
+
+  proof last_three_digits(cost)
   if cost < 1000 { "{cost}" } else { "{with_commas(cost / 1000)},{Int(cost % 1000).zero_pad(3)}" }
+}
+
+proof fn last_three_digits(number: Int) {
+  claim if number >= 1000 {
+    signed_decimal(number) == signed_decimal(number / 1000) + zero_padded(number % 1000, 3)
+  }
+
+  claim spells(signed_decimal(number), number)
+  claim zero_padded(number % 1000, 3).filter(c => c != ',') == zero_padded(number % 1000, 3)
+
+  if number >= 1000 {
+    prove decimal(number)
+        == decimal(number / 1000)
+          + [u8(48 + number / 100 % 10), u8(48 + number / 10 % 10), u8(48 + number % 10)] by {
+      unfold decimal(number) 3
+    }
+
+    prove zero_padded(number % 1000, 3)
+        == [u8(48 + number / 100 % 10), u8(48 + number / 10 % 10), u8(48 + number % 10)] by {
+      unfold decimal(number % 1000) 3
+    }
+  }
 }

@@ -10,13 +10,16 @@ import ./tags { Tag }
 // The lists here and in an Encoding are in the same order as the schema's.
 pub data Scheme { machine: Machine, schema: Schema, encodings: List<Encoding> }
 
-pub data Encoding {
-  layouts: List<Layout>,
-  sequence: Sequence,
-  costs: List<Cost>,
-  all_header_costs: List<Cost>,
-  is_cheapest: Bool,
+pub type Encoding {
+  pub readonly layouts: List<Layout>,
+  pub readonly sequence: Sequence,
+  pub readonly costs: List<Cost>,
+  pub readonly all_header_costs: List<Cost>,
+  pub readonly is_cheapest: Bool,
 }
+  // Each alternative has both costs, and together they're no dearer than with all headers.
+  claim @costs.size == @layouts.size and @all_header_costs.size == @layouts.size
+  claim @costs.sum() <= @all_header_costs.sum()
 
 // A header holds the position of its alternative in the type.
 pub data Layout { storage: Storage, tag: Tag, slots: List<Slot> }
@@ -52,6 +55,19 @@ fn Encoding.width(self) -> Width? {
 }
 
 fn encoding(machine: Machine, variant: Variant, type_widths: [Width?]) -> Encoding {
+  // The costs are those of the storage that's laid out, and of all headers, at this machine's
+  // prices.
+  claim if succeeds {
+    any Problem.new(_, prices) returned problem {
+      plan = result.layouts.map(chosen => chosen.storage)
+      prices == machine.prices
+        and problem.is_feasible(plan)
+        and result.sequence == problem.sequence(plan)
+        and result.costs == problem.costs(plan)
+        and result.all_header_costs == problem.costs(problem.all_headers())
+    }
+  }
+
   if variant.alternatives.size > i128(1) << machine.word_bits {
     fail TooManyAlternatives { variant: variant.name }
   }
@@ -69,8 +85,11 @@ fn encoding(machine: Machine, variant: Variant, type_widths: [Width?]) -> Encodi
   plan = choice.plan
   sequence = problem.sequence(plan)
   tag_of = assign_tags(problem, plan, sequence)
+  layouts = List.filled_by(plan.size, at => layout(machine, plan[at], tag_of[at], widths[at]))
+  prove layouts.map(chosen => chosen.storage) == plan
+
   Encoding {
-    layouts: List.filled_by(plan.size, at => layout(machine, plan[at], tag_of[at], widths[at])),
+    layouts,
     sequence,
     costs: problem.costs(plan),
     all_header_costs: problem.costs(problem.all_headers()),
@@ -112,6 +131,8 @@ fn layout(machine: Machine, storage: Storage, tag: Tag, widths: [Width?]) -> Lay
   } else {
     tag.width <= machine.tag_bits
   }
+
+  claim result.storage == storage and result.tag == tag
 
   slots = match storage {
     :immediate => word_slots(machine, tag, widths)

@@ -38,7 +38,7 @@ data Rest { least: Score = Score {}, inspected: Cost = 0, small_tags: Room = 0 }
 
 pub fn choose(problem: Problem, effort: Int = usual_effort) -> Choice {
   claim problem.is_feasible(result.plan)
-  claim problem.cost(result.plan) <= problem.cost(problem.all_headers())
+  claim problem.costs(result.plan).sum() <= problem.costs(problem.all_headers()).sum()
 
   // Even if the search gives up, a type that could be packed has an object only if that costs less.
   spec packed = List.filled(problem.candidates.size, Storage.immediate)
