@@ -1,10 +1,13 @@
 // Orders the types so that each is encoded after those in its fields. A field whose type turns out
 // to be all immediates can then be packed into a word like a number.
+import ./ordering
 import ./schema { Schema }
 
 // Returns every type's position. Those that contain a recursive type have no such order, and come
 // last. They lose nothing by that, since they can never be all immediates.
 pub fn innermost_first(types: Schema) -> List<Size> {
+  claim ordering.is_ordering(result, types.variants.size)
+
   count = types.variants.size
   var users = List.filled(count, List<Size>()), waiting_for = List.filled(count, 0)
   for at, variant in types.variants {
@@ -20,7 +23,11 @@ pub fn innermost_first(types: Schema) -> List<Size> {
   positions = List<Size>.filled_by(count, at => at)
   var order = positions.filter(at => waiting_for[at] == 0), done = 0
   while done < order.size {
+    invariant is_listed_if_ready(order, waiting_for)
+
     for user in users[order[done]] {
+      invariant is_listed_if_ready(order, waiting_for)
+
       waiting_for[user] -= 1
       if waiting_for[user] == 0 { order.push(user) }
     }
@@ -28,5 +35,24 @@ pub fn innermost_first(types: Schema) -> List<Size> {
     done += 1
   }
 
-  order + positions.filter(at => waiting_for[at] > 0)
+  recursive = positions.filter(at => waiting_for[at] > 0)
+  prove every at: Size {
+    positions.count_of(at) == if at < count { 1 } else { 0 }
+  }
+
+  prove every at: Size {
+    recursive.count_of(at) == if at < count and waiting_for[at] > 0 { 1 } else { 0 }
+  }
+
+  whole = order + recursive
+  prove every at: Size { whole.count_of(at) == positions.count_of(at) }
+  proof ordering.reordered(whole, positions, count)
+  whole
+}
+
+// A type is listed once if it's waiting for no other, and otherwise not yet.
+spec fn is_listed_if_ready(order: [Size], waiting_for: [Int]) -> Bool {
+  every at: Size {
+    order.count_of(at) == if at < waiting_for.size and waiting_for[at] <= 0 { 1 } else { 0 }
+  }
 }

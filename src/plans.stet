@@ -4,6 +4,7 @@ import ./dispatch { Dispatch, Route }
 import ./machine { Prices }
 import ./offers { Candidate, Cost, Offer, Storage }
 import ./schema { Width }
+import ./ordering
 
 pub type Plan = List<Storage>
 
@@ -27,40 +28,11 @@ pub type Problem {
   pub readonly prices: Prices,
   pub readonly hottest_first: List<Size>,  // the candidates' positions, most inspected first
 }
-  claim is_ordering(@hottest_first, @candidates.size)
+  claim ordering.is_ordering(@hottest_first, @candidates.size)
 
   // The headers share one tag, so they agree on how long it may be.
   claim @candidates.size > 0
   claim every each in @candidates { each.header.longest_tag == @candidates[0].header.longest_tag }
-
-// Each of the positions below `count` is there once.
-pub spec fn is_ordering(order: [Size], count: Int) -> Bool {
-  is_permutation(order.map(at => Int(at)), range_list(0, count))
-}
-
-pub proof fn ordering_has_each_once(order: [Size], count: Int) {
-  require is_ordering(order, count), count >= 0
-  claim order.size == count and every at in order { at < count }
-  claim every at in 0..count {
-    any each in order { each == at }
-  }
-
-  claim every j in 0..order.size {
-    every i in 0..j { order[i] != order[j] }
-  }
-}
-
-pub proof fn reordered(order: [Size], original: [Size], count: Int) {
-  require is_ordering(original, count), is_permutation(order, original)
-  claim is_ordering(order, count)
-
-  permutation_map(order, original, at => Int(at))
-  permutation_transitive(
-    order.map(at => Int(at)),
-    original.map(at => Int(at)),
-    range_list(0, count),
-  )
-}
 
 // The branches on the word and on the header, in the order that they're tried.
 pub data Sequence {
@@ -196,7 +168,7 @@ pub fn Problem.sequence(self, plan: [Storage]) -> Sequence {
   claim result.covers(plan)
   claim result.by_word.sum(step => @step_room(plan, step)) == @room_needed(plan)
 
-  proof ordering_has_each_once(@hottest_first, plan.size)
+  proof ordering.has_each_once(@hottest_first, plan.size)
   proof permutation_sum(
     @hottest_first.map(at => Int(at)),
     range_list(0, plan.size),

@@ -2,13 +2,30 @@
 import ./machine { Machine }
 import ./nesting
 import ./offers { Cost, Storage }
+import ./ordering
 import ./plans { Plan, Problem, Sequence, Step }
-import ./schema { Schema, Variant, Width }
+import ./schema { Alternative, Kind, Schema, Variant, Width }
 import ./search
 import ./tags { Tag }
 
 // The lists here and in an Encoding are in the same order as the schema's.
-pub data Scheme { machine: Machine, schema: Schema, encodings: List<Encoding> }
+pub type Scheme {
+  pub readonly machine: Machine,
+  pub readonly schema: Schema,
+  pub readonly encodings: List<Encoding>,
+  pub readonly type_widths: ProofOnly<List<Width?>>,
+}
+  claim @encodings.size == @schema.variants.size and @type_widths.size == @encodings.size
+
+  // A type has a width only if all its words are immediates that end within that many bits.
+  claim every at, known in @type_widths {
+    if known is some(width) { @encodings[at].fits_in(width) }
+  }
+
+  // Every field has a place of its own, which is as wide as its kind needs.
+  claim every at, chosen in @encodings {
+    chosen.lays_out(@machine, @schema.variants[at], @type_widths)
+  }
 
 pub type Encoding {
   pub readonly layouts: List<Layout>,
@@ -29,22 +46,103 @@ pub data Slot { offset: Size, width: Width }
 
 pub data TooManyAlternatives { variant: Text }
 
+pub spec fn Encoding.fits_in(self, width: Int) -> Bool {
+  every chosen in @layouts {
+    chosen.storage == :immediate and chosen.packed_width() <= width
+  }
+}
+
+pub spec fn Layout.packed_width(self) -> Int { @tag.width + @slots.sum(slot => slot.width) }
+
+pub spec fn Encoding.lays_out(
+  self,
+  machine: Machine,
+  variant: Variant,
+  type_widths: [Width?],
+) -> Bool {
+  @layouts.size == variant.alternatives.size and every at, chosen in @layouts {
+    chosen.is_arranged(machine) and chosen.holds(machine, variant.alternatives[at], type_widths)
+  }
+}
+
+// Each field starts where the one before it ends. An immediate ends inside the word, and a
+// reference's tag has only spare bits.
+pub spec fn Layout.is_arranged(self, machine: Machine) -> Bool {
+  (every at, slot in @slots { slot.offset == @end_of(machine, at) })
+    and if @storage == :immediate {
+      @packed_width() <= machine.word_bits
+    } else {
+      @tag.width <= machine.tag_bits
+    }
+}
+
+// Returns where the first `count` fields end, along with the tag or the header that's before them.
+pub spec fn Layout.end_of(self, machine: Machine, count: Int) -> Int {
+  require 0 <= count <= @slots.size
+
+  if @storage == :immediate { return @tag.width + @slots[..count].sum(slot => slot.width) }
+  header = if @storage == :header { 1 } else { 0 }
+  (header + @slots[..count].sum(slot => machine.words_for(slot.width))) * machine.word_bits
+}
+
+pub spec fn Layout.holds(
+  self,
+  machine: Machine,
+  alternative: Alternative,
+  type_widths: [Width?],
+) -> Bool {
+  @slots.size == alternative.fields.size and every at, slot in @slots {
+    is_wide_enough(machine, @storage, slot.width, alternative.fields[at].kind, type_widths)
+  }
+}
+
+// What may be a reference needs a whole word of an object.
+pub spec fn is_wide_enough(
+  machine: Machine,
+  storage: Storage,
+  width: Width,
+  kind: Kind,
+  type_widths: [Width?],
+) -> Bool {
+  is_whole_word = storage != :immediate and width == machine.word_bits
+  match kind {
+    :scalar(scalar) => width == scalar.range.width()
+    :text => is_whole_word
+    :variant(at) => at < type_widths.size and (type_widths[at] == width or is_whole_word)
+  }
+}
+
 pub fn choose(machine: Machine, take schema: Schema) -> Scheme {
+  claim if succeeds { result.machine == machine and result.schema == old schema }
+
   var type_widths = List<Width?>.filled(schema.variants.size, none)
-  var found = List<(Size, Encoding)>()
-  for at in nesting.innermost_first(schema) {
+  var found = List<Encoding?>.filled(schema.variants.size, none)
+  order = nesting.innermost_first(schema)
+  proof ordering.has_each_once(order, schema.variants.size)
+  for rank, at in order {
+    invariant every later in rank..order.size { type_widths[order[later]] is none }
+    invariant every each, known in type_widths {
+      if known is some(width) { found[each] is some(done) and done.fits_in(width) }
+    }
+
+    invariant every each, known in found {
+      if known is some(done) { done.lays_out(machine, schema.variants[each], type_widths) }
+    }
+
     chosen = encoding(machine, schema.variants[at], type_widths)
     type_widths[at] = chosen.width()
-    found.push((at, chosen))
+    found[at] = chosen
   }
 
-  found.sort_by_int(((at, _)) => at)
-  encodings = found.map(((_, chosen)) => chosen)
-  Scheme { machine, schema, encodings }
+  encodings = found.map(known => known else panic("the order has every type"))
+  Scheme { machine, schema, encodings, type_widths: proof_only(type_widths) }
 }
 
 // Returns how many low bits the type's words can use, or none if one of them may be a reference.
 fn Encoding.width(self) -> Width? {
+  claim (result is not none) == @layouts.all(chosen => chosen.storage == :immediate)
+  claim if result is some(width) { @fits_in(width) and (width == 0 or not @fits_in(width - 1)) }
+
   var widest: Width = 0
   for chosen in @layouts {
     if chosen.storage != :immediate { return none }
@@ -55,6 +153,8 @@ fn Encoding.width(self) -> Width? {
 }
 
 fn encoding(machine: Machine, variant: Variant, type_widths: [Width?]) -> Encoding {
+  claim if succeeds { result.lays_out(machine, variant, type_widths) }
+
   // The costs are those of the storage that's laid out, and of all headers, at this machine's
   // prices.
   claim if succeeds {
@@ -132,7 +232,9 @@ fn layout(machine: Machine, storage: Storage, tag: Tag, widths: [Width?]) -> Lay
     tag.width <= machine.tag_bits
   }
 
-  claim result.storage == storage and result.tag == tag
+  claim result.storage == storage and result.tag == tag and result.is_arranged(machine)
+  claim result.slots.size == widths.size
+  claim every at, slot in result.slots { slot.width == (widths[at] else machine.word_bits) }
 
   slots = match storage {
     :immediate => word_slots(machine, tag, widths)
@@ -177,6 +279,13 @@ fn word_slots(machine: Machine, tag: Tag, widths: [Width?]) -> List<Slot> {
 
 fn object_slots(machine: Machine, tag: Tag, widths: [Width?], first_word: Size) -> List<Slot> {
   require tag.width <= machine.tag_bits
+  claim result.size == widths.size
+  claim every at, slot in result {
+    slot.width == (widths[at] else machine.word_bits)
+      and slot.offset
+        == (first_word + result[..at].sum(each => machine.words_for(each.width)))
+          * machine.word_bits
+  }
 
   var slots = List<Slot>(), word = first_word
   for known in widths {

@@ -11,6 +11,7 @@ import ./greedy
 import ./machine { Prices }
 import ./offers { Candidate, Cost, Storage }
 import ./plans { Plan, Problem, Room, Score }
+import ./ordering
 
 // How many partial plans may be tried for one type. This takes about a second. Those that cost the
 // same as another have an equal allowance of their own, so that they don't use up this one.
@@ -158,7 +159,7 @@ fn is_free(candidate: Candidate, prices: Prices) -> Bool {
 
 // The most inspected come first. The free ones come last, from the smallest to the largest.
 fn deciding_order(problem: Problem) -> List<Size> {
-  claim plans.is_ordering(result, problem.candidates.size)
+  claim ordering.is_ordering(result, problem.candidates.size)
 
   (candidates, prices) = (problem.candidates[..], problem.prices)
   var free = problem.hottest_first.filter(at => is_free(candidates[at], prices))
@@ -167,7 +168,7 @@ fn deciding_order(problem: Problem) -> List<Size> {
   })
 
   order = problem.hottest_first.filter(at => not is_free(candidates[at], prices)) + free
-  proof plans.reordered(order, problem.hottest_first, candidates.size)
+  proof ordering.reordered(order, problem.hottest_first, candidates.size)
   order
 }
 
@@ -304,12 +305,12 @@ fn count_ties(partials: [Partial]) -> Size {
 }
 
 fn trace_back(problem: Problem, order: [Size], decisions: [Decision], last: Decision) -> Plan {
-  proved require plans.is_ordering(order, problem.candidates.size)
+  proved require ordering.is_ordering(order, problem.candidates.size)
   proved require are_linked(decisions), follows(decisions, last), last.path.size == order.size
   claim result.size == problem.candidates.size
   claim every rank, at in order { result.get(at) == last.path[rank] }
 
-  proof plans.ordering_has_each_once(order, problem.candidates.size)
+  proof ordering.has_each_once(order, problem.candidates.size)
   var plan = problem.all_headers(), decision = last
   for rank, at in reverse order {
     invariant follows(decisions, decision) and decision.path == last.path[..rank]

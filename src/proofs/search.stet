@@ -1,6 +1,8 @@
 // Why the search's plan uses only what was offered, and has enough tags.
 part of search
 
+import ../ordering
+
 spec fn Chains.has_headers(self) -> Bool { @header != :unstarted }
 
 // The move that starts the headers' chain is charged for their tag, and none joins it before that.
@@ -106,12 +108,12 @@ proof fn is_feasible_in_any_order(
   path: [Storage],
   plan: [Storage],
 ) {
-  require plans.is_ordering(order, problem.candidates.size), is_complete(problem, order, path)
+  require ordering.is_ordering(order, problem.candidates.size), is_complete(problem, order, path)
   require plan.size == problem.candidates.size,
     every rank, at in order { plan.get(at) == path[rank] }
   claim problem.is_feasible(plan)
 
-  plans.ordering_has_each_once(order, plan.size)
+  ordering.has_each_once(order, plan.size)
   permutation_sum(
     order.map(at => Int(at)),
     range_list(0, plan.size),
