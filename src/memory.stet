@@ -12,6 +12,31 @@ pub type Memory {
   pub readonly objects: List<Object> = [],  // in order of address
   free_from: i128 = lowest_address,
 }
+  // Objects don't overlap, and each holds only words of this machine.
+  claim @free_from >= 0 and every object in @objects { end_of(@machine, object) <= @free_from }
+  claim every j in 0..@objects.size {
+    every i in 0..j { end_of(@machine, @objects[i]) <= @objects[j].address }
+  }
+
+  claim every object in @objects {
+    object.words.size > 0 and every word in object.words { word <= bits.mask(@machine.word_bits) }
+  }
+
+spec fn end_of(machine: Machine, object: Object) -> Int {
+  object.address + object.words.size * machine.word_bytes()
+}
+
+// Returns the words of the object at an address, or no words if there's no object there.
+pub spec fn words_at(objects: [Object], address: Int) -> [u64] {
+  at = objects.find_where(object => object.address == address) else return []
+  objects[at].words
+}
+
+// Allocating changes no object that's there already.
+pub proof fn objects_are_kept(before: [Object], after: [Object], address: Int) {
+  require before.is_prefix_of(after)
+  claim words_at(before, address).size == 0 or words_at(after, address) == words_at(before, address)
+}
 
 pub data Full {}
 
@@ -20,6 +45,13 @@ pub fn Memory.new(machine: Machine) -> Memory { Memory { machine } }
 // Returns the new object's address.
 pub fn Memory.allocate(edit self, take words: List<u64>) -> u64 {
   require not words.is_empty(), words.all(word => word <= bits.mask(@machine.word_bits))
+  claim @machine == old @machine and (old @objects).is_prefix_of(@objects)
+  claim if succeeds { words_at(@objects, result) == old words }
+
+  // The address fits in a word, and its spare bits are zero.
+  claim if succeeds {
+    result <= bits.mask(@machine.word_bits) and result & bits.mask(@machine.tag_bits) == 0
+  }
 
   alignment = i128(1) << @machine.tag_bits
   address = (@free_from + alignment - 1) / alignment * alignment
@@ -33,6 +65,9 @@ pub fn Memory.allocate(edit self, take words: List<u64>) -> u64 {
 
 // Returns the word that's `index` words into the object at `address`.
 pub fn Memory.load(self, address: u64, index: Size) -> u64 {
+  claim words_at(@objects, address).get(index) == result
+  claim result <= bits.mask(@machine.word_bits)
+
   object = @objects[@objects.partition_point(each => each.address < address)]
   if object.address != address { panic("a reference doesn't point at an object") }
   object.words[index]

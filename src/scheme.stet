@@ -38,6 +38,12 @@ pub type Encoding {
   claim @costs.size == @layouts.size and @all_header_costs.size == @layouts.size
   claim @costs.sum() <= @all_header_costs.sum()
 
+  // The test sequence reaches every alternative, and the tag or else the header tells which it is.
+  claim @sequence.covers(@layouts.map(chosen => chosen.storage))
+  claim every i, a in @layouts {
+    every j, b in @layouts { i == j or are_told_apart(a.storage, a.tag, b.storage, b.tag) }
+  }
+
 // A header holds the position of its alternative in the type.
 pub data Layout { storage: Storage, tag: Tag, slots: List<Slot> }
 
@@ -45,6 +51,11 @@ pub data Layout { storage: Storage, tag: Tag, slots: List<Slot> }
 pub data Slot { offset: Size, width: Width }
 
 pub data TooManyAlternatives { variant: Text }
+
+// Those with headers share a tag. No word matches the tags of any other two.
+pub spec fn are_told_apart(a: Storage, a_tag: Tag, b: Storage, b_tag: Tag) -> Bool {
+  if a == :header and b == :header { a_tag == b_tag } else { tags.are_distinct(a_tag, b_tag) }
+}
 
 pub spec fn Encoding.fits_in(self, width: Int) -> Bool {
   every chosen in @layouts {
@@ -207,6 +218,10 @@ fn assign_tags(problem: Problem, plan: Plan, sequence: Sequence) -> List<Tag> {
     tag.width <= (problem.candidates[at].offer(plan[at])?.longest_tag else -1)
   }
 
+  claim every i, a in result {
+    every j, b in result { i == j or are_told_apart(plan[i], a, plan[j], b) }
+  }
+
   longest =
     sequence.by_word.map(step => { problem.offer(plan, sequence.members(step)[0]).longest_tag })
 
@@ -218,11 +233,40 @@ fn assign_tags(problem: Problem, plan: Plan, sequence: Sequence) -> List<Tag> {
     == sequence.by_word.map(step => problem.step_room(plan, step))
 
   var tag_of = List.filled(plan.size, Tag { width: 0, value: 0 })
-  for position, tag in tags.assign(longest) {
-    for at in sequence.members(sequence.by_word[position]) { tag_of[at] = tag }
+  assigned = tags.assign(longest)
+  for position, tag in assigned {
+    invariant every at in 0..plan.size {
+      if sequence.by_word[..position].has(step_to(plan, at)) {
+        any found in 0..position {
+          sequence.by_word[found] == step_to(plan, at) and tag_of[at] == assigned[found]
+        }
+      }
+    }
+
+    invariant every a in sequence.by_header {
+      every b in sequence.by_header { tag_of[a] == tag_of[b] }
+    }
+
+    spec before = tag_of
+    members = sequence.members(sequence.by_word[position])
+    for rank, at in members {
+      invariant every each in 0..plan.size {
+        tag_of[each] == if members[..rank].has(each) { tag } else { before[each] }
+      }
+
+      tag_of[at] = tag
+    }
+
+    prove every at in 0..plan.size {
+      members.has(at) == (sequence.by_word[position] == step_to(plan, at))
+    }
   }
 
   tag_of
+}
+
+spec fn step_to(plan: [Storage], at: Size) -> Step {
+  if plan.get(at) == :header { :headers } else { :alternative(at) }
 }
 
 fn layout(machine: Machine, storage: Storage, tag: Tag, widths: [Width?]) -> Layout {
