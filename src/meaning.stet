@@ -1,0 +1,161 @@
+// Says which value a word stands for, and proves that it never stands for two. Nothing here runs.
+// The encoder and the decoder are each proved against it.
+import ./bits
+import ./machine { Machine }
+import ./memory { Object }
+import ./schema { Kind, Value }
+import ./scheme { Layout, Scheme }
+
+// `stored` is a field's bits, or a whole word, and `objects` is the memory that it may lead to.
+pub spec fn stands_for(
+  scheme: Scheme,
+  objects: [Object],
+  kind: Kind,
+  stored: u64,
+  value: Value,
+) -> Bool {
+  match value {
+    :scalar(number) => kind is :scalar(scalar)
+      and scalar.range.has(number)
+      and stored == bits.from_number(scalar.range, number)
+    :text(text) =>
+      kind == :text and spells(scheme.machine, memory.words_at(objects, stored), text.bytes)
+    :instance(instance) => {
+      :variant(variant) = kind else return false
+      if not has_alternative(scheme, variant, instance.alternative) { return false }
+      layout = scheme.encodings[variant].layouts[instance.alternative]
+      fields = scheme.schema.variants[variant].alternatives[instance.alternative].fields
+      words = object_of(layout, objects, stored)
+      is_marked(layout, instance.alternative, stored, words)
+        and instance.fields.size == fields.size
+        and every at, field in instance.fields {
+          stands_for(
+            scheme,
+            objects,
+            fields[at].kind,
+            bits_in(scheme.machine, layout, at, stored, words),
+            field,
+          )
+        }
+    }
+  }
+}
+
+pub spec fn has_alternative(scheme: Scheme, variant: Size, alternative: Size) -> Bool {
+  variant < scheme.encodings.size and alternative < scheme.encodings[variant].layouts.size
+}
+
+// Returns the words of the object that a word refers to. An immediate has none.
+pub spec fn object_of(layout: Layout, objects: [Object], word: u64) -> [u64] {
+  if layout.storage == :immediate { [] } else { memory.words_at(objects, word - layout.tag.value) }
+}
+
+// The word has this alternative's tag, and refers to its header and its fields if it should.
+pub spec fn is_marked(layout: Layout, alternative: Size, word: u64, words: [u64]) -> Bool {
+  layout.tag.matches(word)
+    and (layout.storage == :immediate or words.size > 0)
+    and (layout.storage != :header or words[0] == alternative)
+}
+
+// Returns the bits of the field at this position, from the word or from its object's words.
+pub spec fn bits_in(machine: Machine, layout: Layout, at: Int, word: u64, words: [u64]) -> u64 {
+  slot = layout.slots.get(at) else return 0
+  if layout.storage == :immediate {
+    return if slot.offset + slot.width <= 64 {
+      bits.extract(word, slot.offset, slot.width)
+    } else {
+      0
+    }
+  }
+
+  first = slot.offset / machine.word_bits
+  end = first + machine.words_for(slot.width)
+  if end <= words.size { joined(machine, words[first..end]) } else { 0 }
+}
+
+// A field's words are lowest first.
+pub spec fn joined(machine: Machine, words: [u64]) -> u64 {
+  last = words.last() else return 0
+  shift = (words.size - 1) * machine.word_bits
+  joined(machine, words[..words.size - 1]) | if shift < 64 { last <<% shift } else { 0 }
+}
+
+// A text's object has its size in bytes, and then its bytes, lowest first.
+pub spec fn spells(machine: Machine, words: [u64], text: [u8]) -> Bool {
+  words.first() == text.size and every at, byte in text { byte_in(machine, words, at) == byte }
+}
+
+pub spec fn byte_in(machine: Machine, words: [u64], at: Size) -> u64? {
+  word = try words.get(1 + at / machine.word_bytes())
+  bits.extract(word, at % machine.word_bytes() * 8, 8)
+}
+
+// No two different values share an encoding.
+pub proof fn is_unambiguous(
+  scheme: Scheme,
+  objects: [Object],
+  kind: Kind,
+  stored: u64,
+  a: Value,
+  b: Value,
+) {
+  require stands_for(scheme, objects, kind, stored, a), stands_for(scheme, objects, kind, stored, b)
+  claim a == b
+
+  if kind is :variant(variant) and a is :instance(first) and b is :instance(second) {
+    prove first.alternative == second.alternative
+    layout = scheme.encodings[variant].layouts[first.alternative]
+    fields = scheme.schema.variants[variant].alternatives[first.alternative].fields
+    words = object_of(layout, objects, stored)
+    prove every at, field in first.fields { field == second.fields[at] } by {
+      is_unambiguous(
+        scheme,
+        objects,
+        fields[at].kind,
+        bits_in(scheme.machine, layout, at, stored, words),
+        field,
+        second.fields[at],
+      )
+    }
+  }
+}
+
+// A word goes on standing for its value as more objects are allocated.
+pub proof fn is_kept(
+  scheme: Scheme,
+  before: [Object],
+  after: [Object],
+  kind: Kind,
+  stored: u64,
+  value: Value,
+) {
+  require before.is_prefix_of(after), stands_for(scheme, before, kind, stored, value)
+  claim stands_for(scheme, after, kind, stored, value)
+
+  memory.objects_are_kept(before, after, stored)
+  if kind is :variant(variant) and value is :instance(instance) {
+    layout = scheme.encodings[variant].layouts[instance.alternative]
+    fields = scheme.schema.variants[variant].alternatives[instance.alternative].fields
+    words = object_of(layout, before, stored)
+    memory.objects_are_kept(before, after, stored - layout.tag.value)
+    prove object_of(layout, after, stored) == words
+    prove every at, field in instance.fields {
+      stands_for(
+        scheme,
+        after,
+        fields[at].kind,
+        bits_in(scheme.machine, layout, at, stored, words),
+        field,
+      )
+    } by {
+      is_kept(
+        scheme,
+        before,
+        after,
+        fields[at].kind,
+        bits_in(scheme.machine, layout, at, stored, words),
+        field,
+      )
+    }
+  }
+}
