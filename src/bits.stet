@@ -8,6 +8,7 @@ pub fn mask(width: Width) -> u64 {
 // Adds a field above those that the word already has.
 pub fn insert(word: u64, offset: Width, width: Width, field: u64) -> u64 {
   require offset + width <= 64, word <= mask(offset), field <= mask(width)
+  proved require offset + width <= 64, word <= mask(offset), field <= mask(width)
 
   // The field can be read back, and nothing is changed below it or set above it.
   claim extract(result, offset, width) == field
@@ -21,6 +22,13 @@ pub fn extract(word: u64, offset: Width, width: Width) -> u64 {
   require offset + width <= 64
 
   if width == 0 { 0 } else { (word >> offset) & mask(width) }
+}
+
+// Words that agree on their low bits agree on every field among those bits.
+pub proof fn low_fields_agree(a: u64, b: u64, low: Width, offset: Width, width: Width) {
+  require a & mask(low) == b, offset + width <= low
+  claim extract(a, offset, width) == extract(b, offset, width)
+  claim a & mask(width) == b & mask(width)
 }
 
 // Returns the bits that stand for a number, of which there are `range.width()`.

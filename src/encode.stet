@@ -1,9 +1,13 @@
 // Turns a value into a word, and the objects that the word leads to.
+part proofs/encode
+
 import ./bits
 import ./machine { Machine }
-import ./memory { Memory }
+import ./meaning { stands_for }
+import ./memory { Memory, Object }
 import ./schema { Instance, Kind, Value }
-import ./scheme { Scheme }
+import ./scheme { Layout, Scheme }
+import ./tags { Tag }
 
 pub data Encoded { word: u64, memory: Memory }
 
@@ -12,42 +16,143 @@ type Encoder {
   memory: Memory,
   constants: Map<(Size, Size), u64> = Map(),  // the shared objects, by type and alternative
 }
+  claim @memory.machine == @scheme.machine
+  claim every key, word in @constants { is_constant(@scheme, @memory.objects, key.0, key.1, word) }
 
 pub fn encode(scheme: Scheme, variant: Size, instance: Instance) -> Encoded {
+  claim if succeeds {
+    result.memory.machine == scheme.machine
+      and result.word <= bits.mask(scheme.machine.word_bits)
+      and stands_for(
+        scheme,
+        result.memory.objects,
+        :variant(variant),
+        result.word,
+        :instance(instance),
+      )
+  }
+
   var encoder = Encoder { scheme, memory: Memory(scheme.machine) }
   word = encoder.instance(variant, instance)
   Encoded { word, memory: take encoder.memory }
 }
 
+// Two different values of a type never get the same word and the same objects.
+pub proof fn different_values_differ(scheme: Scheme, variant: Size, a: Instance, b: Instance) {
+  claim if a != b
+      and encode(scheme, variant, a) returns first
+      and encode(scheme, variant, b) returns second {
+    first.word != second.word or first.memory.objects != second.memory.objects
+  }
+}
+
 fn Encoder.instance(edit self, variant: Size, instance: Instance) -> u64 {
+  claim @extends(old self)
+  claim if succeeds { @has_encoded(:variant(variant), :instance(instance), result) }
+
   scheme = @scheme
   layout = scheme.encodings[variant].layouts[instance.alternative]
   fields = scheme.schema.variants[variant].alternatives[instance.alternative].fields
-  if layout.storage == :immediate {
-    var word = layout.tag.value
-    for at, slot in layout.slots {
-      word =
-        bits.insert(word, slot.offset, slot.width, @field(fields[at].kind, instance.fields[at]))
+  if instance.fields.size != fields.size { panic("a value has its alternative's fields") }
+  if @constants.get((variant, instance.alternative)) is some(shared) { return shared }
+
+  var stored = List<u64>()
+  for at, field in fields {
+    invariant @extends(old self) and stored.size == at
+    invariant every done in 0..at {
+      @has_encoded(fields[done].kind, instance.fields[done], stored[done])
     }
 
-    return word
+    stored.push(@field(field.kind, instance.fields[at]))
   }
 
-  if @constants.get((variant, instance.alternative)) is some(shared) { return shared }
-  var words = List<u64>()
-  if layout.storage == :header { words.push(u64(instance.alternative)) }
-  for at, slot in layout.slots {
-    field = @field(fields[at].kind, instance.fields[at])
-    push_words(edit words, scheme.machine, field, scheme.machine.words_for(slot.width))
-  }
+  prove every at, slot in layout.slots { stored[at] <= bits.mask(slot.width) }
+  if layout.storage == :immediate { return immediate_word(scheme.machine, layout, stored) }
+
+  words = object_words(scheme.machine, layout, instance.alternative, stored)
+  spec object = words
 
   // allow(slow-guard): checking the words takes no longer than building them did.
-  reference = @memory.allocate(words) | layout.tag.value
+  address = @memory.allocate(words)
+  reference = add_tag(scheme.machine, address, layout.tag)
+  prove meaning.object_of(layout, @memory.objects, reference) == object
+  prove every at, field in fields {
+    stands_for(scheme, @memory.objects, field.kind, stored[at], instance.fields[at])
+  }
+
   if fields.is_empty() { @constants[(variant, instance.alternative)] = reference }
   reference
 }
 
+fn add_tag(machine: Machine, address: u64, tag: Tag) -> u64 {
+  proved require tag.width <= machine.tag_bits,
+    address & bits.mask(machine.tag_bits) == 0,
+    address <= bits.mask(machine.word_bits)
+  claim tag.matches(result)
+    and result - tag.value == address
+    and result <= bits.mask(machine.word_bits)
+
+  address | tag.value
+}
+
+// `stored` has the bits of each field.
+fn immediate_word(machine: Machine, layout: Layout, stored: [u64]) -> u64 {
+  proved require layout.storage == :immediate, layout.is_arranged(machine), fit(layout, stored)
+  claim layout.tag.matches(result) and result < 1 << layout.packed_width()
+  claim every at, field in stored { meaning.bits_in(machine, layout, at, result, []) == field }
+
+  var word = layout.tag.value
+  for at, slot in layout.slots {
+    invariant layout.tag.matches(word) and word < 1 << layout.end_of(machine, at)
+    invariant every done in 0..at {
+      meaning.bits_in(machine, layout, done, word, []) == stored[done]
+    }
+
+    spec before = word
+    word = bits.insert(word, slot.offset, slot.width, stored[at])
+    proof bits.low_fields_agree(word, before, slot.offset, 0, layout.tag.width)
+    prove every done in 0..at {
+      meaning.bits_in(machine, layout, done, word, []) == stored[done]
+    } by {
+      bits.low_fields_agree(
+        word,
+        before,
+        slot.offset,
+        layout.slots[done].offset,
+        layout.slots[done].width,
+      )
+    }
+  }
+
+  word
+}
+
+fn object_words(machine: Machine, layout: Layout, alternative: Size, stored: [u64]) -> List<u64> {
+  proved require layout.storage != :immediate, layout.is_arranged(machine), fit(layout, stored)
+  claim if layout.storage == :header { result.first() == alternative }
+  claim every at, field in stored { meaning.bits_in(machine, layout, at, 0, result) == field }
+
+  var words = List<u64>()
+  if layout.storage == :header { words.push(u64(alternative)) }
+  for at, slot in layout.slots {
+    invariant words.size * machine.word_bits == layout.end_of(machine, at)
+    invariant if layout.storage == :header { words.first() == alternative }
+    invariant every done in 0..at {
+      layout.slots[done].offset / machine.word_bits + machine.words_for(layout.slots[done].width)
+          <= words.size
+        and meaning.bits_in(machine, layout, done, 0, words) == stored[done]
+    }
+
+    push_words(edit words, machine, stored[at], machine.words_for(slot.width))
+  }
+
+  words
+}
+
 fn Encoder.field(edit self, kind: Kind, value: Value) -> u64 {
+  claim @extends(old self)
+  claim if succeeds { @has_encoded(kind, value, result) }
+
   match (kind, value) {
     (:scalar(scalar), :scalar(number)) => bits.from_number(scalar.range, number)
     (:text, :text(text)) => @text(text)
@@ -58,22 +163,65 @@ fn Encoder.field(edit self, kind: Kind, value: Value) -> u64 {
 
 // A text is an object of its own, with its size in bytes and then its UTF-8, lowest byte first.
 fn Encoder.text(edit self, text: Str) -> u64 {
+  claim @extends(old self)
+  claim if succeeds {
+    meaning.spells(@scheme.machine, memory.words_at(@memory.objects, result), text.bytes)
+      and result <= bits.mask(@scheme.machine.word_bits)
+  }
+
   machine = @memory.machine
   if u64(text.size) > bits.mask(machine.word_bits) { fail memory.Full {} }
 
+  @memory.allocate(text_words(machine, text.bytes))
+}
+
+fn text_words(machine: Machine, text: [u8]) -> List<u64> {
+  claim meaning.spells(machine, result, text)
+
   var words: List<u64> = [u64(text.size)]
-  for chunk in text.bytes.chunks(machine.word_bytes()) {
-    var word = u64(0)
-    for at, byte in chunk { word = bits.insert(word, at * 8, 8, byte) }
-    words.push(word)
+  size = machine.word_bytes()
+  for index in 0..text.size.ceil_div(size) {
+    invariant words.size == index + 1 and words[0] == text.size
+    invariant every at in 0..min(index * size, text.size) {
+      meaning.byte_in(machine, words, at) == text[at]
+    }
+
+    words.push(joined_bytes(text[index * size..].first_items(size)))
   }
 
-  @memory.allocate(words)
+  words
+}
+
+fn joined_bytes(bytes: [u8]) -> u64 {
+  proved require bytes.size <= 8
+  claim every at, byte in bytes { bits.extract(result, at * 8, 8) == byte }
+
+  var word = u64(0)
+  for at, byte in bytes {
+    invariant word <= bits.mask(at * 8)
+    invariant every done in 0..at { bits.extract(word, done * 8, 8) == bytes[done] }
+
+    spec before = word
+    word = bits.insert(word, at * 8, 8, byte)
+    prove every done in 0..at { bits.extract(word, done * 8, 8) == bytes[done] } by {
+      bits.low_fields_agree(word, before, at * 8, done * 8, 8)
+    }
+  }
+
+  word
 }
 
 // Splits a field into words, lowest first.
 fn push_words(edit words: List<u64>, machine: Machine, field: u64, count: Size) {
+  proved require count * machine.word_bits <= 64, field < 1 << (count * machine.word_bits)
+  claim (old words).is_prefix_of(words) and words.size == old words.size + count
+  claim meaning.joined(machine, words[old words.size..]) == field
+
   for at in 0..count {
+    invariant (old words).is_prefix_of(words) and words.size == old words.size + at
+    invariant meaning.joined(machine, words[old words.size..])
+      == field & bits.mask(at * machine.word_bits)
+
     words.push(bits.extract(field, at * machine.word_bits, machine.word_bits))
   }
 }

@@ -99,7 +99,10 @@ pub proof fn is_unambiguous(
   a: Value,
   b: Value,
 ) {
+  about stands_for(scheme, objects, kind, stored, a), stands_for(scheme, objects, kind, stored, b)
+
   require stands_for(scheme, objects, kind, stored, a), stands_for(scheme, objects, kind, stored, b)
+
   claim a == b
 
   if kind is :variant(variant) and a is :instance(first) and b is :instance(second) {
@@ -129,7 +132,10 @@ pub proof fn is_kept(
   stored: u64,
   value: Value,
 ) {
+  about before.is_prefix_of(after), stands_for(scheme, before, kind, stored, value)
+
   require before.is_prefix_of(after), stands_for(scheme, before, kind, stored, value)
+
   claim stands_for(scheme, after, kind, stored, value)
 
   memory.objects_are_kept(before, after, stored)
