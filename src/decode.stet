@@ -1,13 +1,19 @@
 // Turns a word back into a value, by running the test sequences as the report prints them.
 import ./bits
 import ./dispatch { Dispatch, Route }
-import ./memory { Memory }
+import ./meaning { stands_for }
+import ./memory { Memory, words_at }
 import ./schema { Instance, Kind, Value }
 import ./scheme { Encoding, Scheme, Slot }
 
 pub data Recognized { alternative: Size, route: Route, has_loaded_header: Bool }
 
 pub fn recognize(encoding: Encoding, memory: Memory, word: u64) -> Recognized {
+  claim every at, layout in encoding.layouts {
+    words = meaning.object_of(layout, memory.objects, word)
+    if meaning.is_marked(layout, at, word, words) { result.alternative == at }
+  }
+
   sequence = encoding.sequence
   var route = Route {}
   step = branch(sequence.on_word, edit route, position => {
@@ -44,12 +50,26 @@ fn branch(dispatch: Dispatch, edit route: Route, matches: fn(Size) -> Bool) -> S
 }
 
 pub fn decode(scheme: Scheme, variant: Size, memory: Memory, word: u64) -> Instance {
+  proved require memory.machine == scheme.machine
+  claim every value: Instance {
+    if stands_for(scheme, memory.objects, :variant(variant), word, :instance(value)) {
+      result == value
+    }
+  }
+
   encoding = scheme.encodings[variant]
   alternative = recognize(encoding, memory, word).alternative
   layout = encoding.layouts[alternative]
 
   var fields = List<Value>()
   for at, field in scheme.schema.variants[variant].alternatives[alternative].fields {
+    invariant fields.size == at and every value: Instance {
+      if stands_for(scheme, memory.objects, :variant(variant), word, :instance(value)) {
+        value.alternative == alternative
+          and every done in 0..at { fields[done] == value.fields[done] }
+      }
+    }
+
     slot = layout.slots[at]
     stored = if layout.storage == :immediate {
       bits.extract(word, slot.offset, slot.width)
@@ -57,6 +77,13 @@ pub fn decode(scheme: Scheme, variant: Size, memory: Memory, word: u64) -> Insta
       load_field(memory, word - layout.tag.value, slot)
     }
 
+    prove stored == meaning.bits_in(
+      scheme.machine,
+      layout,
+      at,
+      word,
+      meaning.object_of(layout, memory.objects, word),
+    )
     fields.push(decode_field(scheme, field.kind, memory, stored))
   }
 
@@ -64,6 +91,11 @@ pub fn decode(scheme: Scheme, variant: Size, memory: Memory, word: u64) -> Insta
 }
 
 fn decode_field(scheme: Scheme, kind: Kind, memory: Memory, stored: u64) -> Value {
+  proved require memory.machine == scheme.machine
+  claim every value: Value {
+    if stands_for(scheme, memory.objects, kind, stored, value) { result == value }
+  }
+
   match kind {
     :scalar(scalar) => :scalar(bits.to_number(scalar.range, stored))
     :text => :text(load_text(memory, stored))
@@ -72,9 +104,21 @@ fn decode_field(scheme: Scheme, kind: Kind, memory: Memory, stored: u64) -> Valu
 }
 
 fn load_field(memory: Memory, address: u64, slot: Slot) -> u64 {
+  spec words = words_at(memory.objects, address)
+  spec first = slot.offset / memory.machine.word_bits
+  spec end = first + memory.machine.words_for(slot.width)
+  claim end <= words.size and result == meaning.joined(memory.machine, words[first..end])
+
   word_bits = memory.machine.word_bits
   var field = u64(0)
   for at in 0..memory.machine.words_for(slot.width) {
+    invariant field <= bits.mask(at * word_bits)
+    invariant if at == 0 {
+      field == 0
+    } else {
+      first + at <= words.size and field == meaning.joined(memory.machine, words[first..first + at])
+    }
+
     word = memory.load(address, slot.offset / word_bits + at)
     field = bits.insert(field, at * word_bits, word_bits, word)
   }
@@ -83,6 +127,8 @@ fn load_field(memory: Memory, address: u64, slot: Slot) -> u64 {
 }
 
 fn load_text(memory: Memory, address: u64) -> Text {
+  claim meaning.spells(memory.machine, words_at(memory.objects, address), result.bytes)
+
   word_bytes = memory.machine.word_bytes()
   bytes = List.filled_by(Size(memory.load(address, 0)), at => {
     u8(bits.extract(memory.load(address, 1 + at / word_bytes), at % word_bytes * 8, 8))

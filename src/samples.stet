@@ -14,6 +14,15 @@ pub data Demonstration {
 
 pub data TooLarge { variant: Text }
 
+// An encoded value never decodes to another. `demonstrate` checks that as well.
+pub proof fn round_trip(scheme: Scheme, variant: Size, value: Instance) {
+  claim if encode.encode(scheme, variant, value) returns encoded {
+    if decode.decode(scheme, variant, encoded.memory, encoded.word) returns decoded {
+      decoded == value
+    }
+  }
+}
+
 pub fn demonstrate(scheme: Scheme, variant: Size, sample: Instance) -> Demonstration {
   encoded = encode.encode(scheme, variant, sample) catch memory.Full {} {
     fail TooLarge { variant: scheme.schema.variants[variant].name }
