@@ -1,5 +1,7 @@
 // Tags are patterns in a word's low bits. They can have different lengths, so that an integer of 63
 // bits can have a tag of one bit while a reference has a tag of three.
+part proofs/tags
+
 import ./bits
 import ./plans
 import ./schema { Width }
@@ -34,10 +36,7 @@ pub fn assign(longest: [Width]) -> List<Tag> {
   // Short tags keep the masks small, and leave an immediate's high bits clear.
   var limit: Width = 0
   while not has_room(longest, limit) { limit += 1 }
-  tags = with_widths(longest.map(width => min(width, limit)))
-
-  if not are_valid(tags, longest) { panic("the tags overlap, or one is too long") }
-  tags
+  with_widths(longest.map(width => min(width, limit)))
 }
 
 fn has_room(longest: [Width], limit: Width) -> Bool {
@@ -46,40 +45,71 @@ fn has_room(longest: [Width], limit: Width) -> Bool {
 
 // Hands out the shortest tags first. Each value that's left then splits into two longer ones.
 fn with_widths(widths: [Width]) -> List<Tag> {
+  proved require widths.sum(width => plans.room_for(width)) <= plans.all_room
+  claim result.size == widths.size and every at, tag in result { tag.width == widths[at] }
+  claim every i in 0..result.size {
+    every j in 0..i { not result[i].overlaps(result[j]) }
+  }
+
   var tags = List.filled(widths.size, Tag { width: 0, value: 0 })
   var free: List<u64> = [0]
   for width in 0..=64 {
+    invariant tags.size == widths.size and are_free(free, width)
+    invariant every i, given in tags {
+      if widths[i] < width { given.width == widths[i] and avoids(given, free) }
+    }
+
+    invariant every i in 0..tags.size {
+      every j in 0..i {
+        if widths[i] < width and widths[j] < width { not tags[i].overlaps(tags[j]) }
+      }
+    }
+
+    invariant has_enough(widths, width, free.size)
+
+    proof enough_for_width(widths, width, free.size)
     var used = 0
     for at, wanted in widths {
+      invariant tags.size == widths.size
+        and used == widths[..at].count(each => each == width)
+        and used <= free.size
+      invariant every i, given in tags {
+        if is_done(widths, width, at, i) {
+          given.width == widths[i] and avoids(given, free[used..])
+        }
+      }
+
+      invariant every i in 0..tags.size {
+        every j in 0..i {
+          if is_done(widths, width, at, i) and is_done(widths, width, at, j) {
+            not tags[i].overlaps(tags[j])
+          }
+        }
+      }
+
       if wanted != width { continue }
-      tags[at] = Tag { width, value: free[used] }
+
+      // There's always a value left.
+      prove used < free.size
+      tag = Tag { width, value: free[used] }
+      prove every i, other in tags {
+        if is_done(widths, width, at, i) { not tag.overlaps(other) and not other.overlaps(tag) }
+      } by {
+        longer_tag_is_apart(other, tag)
+      }
+
+      tags[at] = tag
       used += 1
     }
 
     free.remove_range(0, used)
+    spec left = free
     if width < 64 { free.append(free.map(value => value | (u64(1) << width))) }
+    proof if width < 64 { split(left, width, free) }
     free.truncate(widths.size)  // More can't be needed, and they double with each bit.
   }
 
   tags
-}
-
-fn are_valid(tags: [Tag], longest: [Width]) -> Bool {
-  claim if result {
-    every i in 0..tags.size {
-      every j in 0..i { not tags[i].overlaps(tags[j]) }
-    }
-  }
-
-  if tags.size != longest.size { return false }
-  for i, tag in tags {
-    if tag.width > longest[i] { return false }
-    for j in 0..i {
-      if tag.overlaps(tags[j]) { return false }
-    }
-  }
-
-  true
 }
 
 // Shows the low bits, with the lowest last.

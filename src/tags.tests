@@ -24,9 +24,3 @@ test "no word matches two tags" (drawn: List<Short>) {
     expect tags.count(tag => word % (1 << tag.width) == tag.value) <= 1
   }
 }
-
-test "the check refuses a tag that overlaps, is too long or is missing" {
-  (zero, two) = (Tag { width: 1, value: 0 }, Tag { width: 2, value: 2 })
-  expect not are_valid([zero, two], [2, 2])
-  expect not are_valid([two], [1]) and not are_valid([two], [2, 2])
-}
