@@ -2,6 +2,8 @@
 import ./schema { Number, Range, Width }
 
 pub fn mask(width: Width) -> u64 {
+  claim result == (1 << width) - 1
+
   if width == 64 { u64.max_value() } else { (u64(1) << width) - 1 }
 }
 
@@ -20,6 +22,7 @@ pub fn insert(word: u64, offset: Width, width: Width, field: u64) -> u64 {
 
 pub fn extract(word: u64, offset: Width, width: Width) -> u64 {
   require offset + width <= 64
+  claim result == word / (1 << offset) % (1 << width)
 
   if width == 0 { 0 } else { (word >> offset) & mask(width) }
 }

@@ -19,4 +19,9 @@ pub data Prices {
 pub fn Machine.word_bytes(self) -> Size { @word_bits / 8 }
 
 // In an object, each field has whole words to itself.
-pub fn Machine.words_for(self, bits: Size) -> Size { max(bits.ceil_div(@word_bits), 1) }
+pub fn Machine.words_for(self, bits: Size) -> Size {
+  claim result >= 1 and bits <= result * @word_bits
+  claim result == 1 or (result - 1) * @word_bits < bits
+
+  max(bits.ceil_div(@word_bits), 1)
+}
