@@ -129,12 +129,16 @@ fn immediate_word(machine: Machine, layout: Layout, stored: [u64]) -> u64 {
 
 fn object_words(machine: Machine, layout: Layout, alternative: Size, stored: [u64]) -> List<u64> {
   proved require layout.storage != :immediate, layout.is_arranged(machine), fit(layout, stored)
+  proved require alternative <= bits.mask(machine.word_bits),
+    layout.storage == :header or stored.size > 0
+  claim memory.can_be_object(machine, result)
   claim if layout.storage == :header { result.first() == alternative }
   claim every at, field in stored { meaning.bits_in(machine, layout, at, 0, result) == field }
 
   var words = List<u64>()
   if layout.storage == :header { words.push(u64(alternative)) }
   for at, slot in layout.slots {
+    invariant every word in words { word <= bits.mask(machine.word_bits) }
     invariant words.size * machine.word_bits == layout.end_of(machine, at)
     invariant if layout.storage == :header { words.first() == alternative }
     invariant every done in 0..at {
@@ -172,15 +176,18 @@ fn Encoder.text(edit self, text: Str) -> u64 {
   machine = @memory.machine
   if u64(text.size) > bits.mask(machine.word_bits) { fail memory.Full {} }
 
+  // allow(slow-guard): checking the words takes no longer than building them did.
   @memory.allocate(text_words(machine, text.bytes))
 }
 
 fn text_words(machine: Machine, text: [u8]) -> List<u64> {
-  claim meaning.spells(machine, result, text)
+  proved require text.size <= bits.mask(machine.word_bits)
+  claim memory.can_be_object(machine, result) and meaning.spells(machine, result, text)
 
   var words: List<u64> = [u64(text.size)]
   size = machine.word_bytes()
   for index in 0..text.size.ceil_div(size) {
+    invariant memory.can_be_object(machine, words)
     invariant words.size == index + 1 and words[0] == text.size
     invariant every at in 0..min(index * size, text.size) {
       meaning.byte_in(machine, words, at) == text[at]
@@ -194,6 +201,7 @@ fn text_words(machine: Machine, text: [u8]) -> List<u64> {
 
 fn joined_bytes(bytes: [u8]) -> u64 {
   proved require bytes.size <= 8
+  claim result <= bits.mask(bytes.size * 8)
   claim every at, byte in bytes { bits.extract(result, at * 8, 8) == byte }
 
   var word = u64(0)
@@ -216,6 +224,7 @@ fn push_words(edit words: List<u64>, machine: Machine, field: u64, count: Size) 
   proved require count * machine.word_bits <= 64, field < 1 << (count * machine.word_bits)
   claim (old words).is_prefix_of(words) and words.size == old words.size + count
   claim meaning.joined(machine, words[old words.size..]) == field
+  claim every at in old words.size..words.size { words[at] <= bits.mask(machine.word_bits) }
 
   for at in 0..count {
     invariant (old words).is_prefix_of(words) and words.size == old words.size + at

@@ -18,9 +18,11 @@ pub type Memory {
     every i in 0..j { end_of(@machine, @objects[i]) <= @objects[j].address }
   }
 
-  claim every object in @objects {
-    object.words.size > 0 and every word in object.words { word <= bits.mask(@machine.word_bits) }
-  }
+  claim every object in @objects { can_be_object(@machine, object.words) }
+
+pub spec fn can_be_object(machine: Machine, words: [u64]) -> Bool {
+  words.size > 0 and every word in words { word <= bits.mask(machine.word_bits) }
+}
 
 spec fn end_of(machine: Machine, object: Object) -> Int {
   object.address + object.words.size * machine.word_bytes()
@@ -45,6 +47,7 @@ pub fn Memory.new(machine: Machine) -> Memory { Memory { machine } }
 // Returns the new object's address.
 pub fn Memory.allocate(edit self, take words: List<u64>) -> u64 {
   require not words.is_empty(), words.all(word => word <= bits.mask(@machine.word_bits))
+  proved require can_be_object(@machine, words)
   claim @machine == old @machine and (old @objects).is_prefix_of(@objects)
   claim if succeeds { words_at(@objects, result) == old words }
 

@@ -52,6 +52,9 @@ pub fn candidate(machine: Machine, alternative: Alternative, widths: [Width?]) -
     == (widths.all(width => width is not none) and payload <= machine.word_bits)
   claim if result.immediate is some(offer) { offer.longest_tag + payload == machine.word_bits }
 
+  // A tagged reference needs fields to point at.
+  claim (result.tagged is none) == widths.is_empty()
+
   // A reference's tag may use only the spare bits.
   claim if result.tagged is some(offer) { offer.longest_tag == machine.tag_bits }
   claim result.header.longest_tag == machine.tag_bits

@@ -71,9 +71,11 @@ pub spec fn Encoding.lays_out(
   variant: Variant,
   type_widths: [Width?],
 ) -> Bool {
-  @layouts.size == variant.alternatives.size and every at, chosen in @layouts {
-    chosen.is_arranged(machine) and chosen.holds(machine, variant.alternatives[at], type_widths)
-  }
+  @layouts.size == variant.alternatives.size
+    and @layouts.size <= 1 << machine.word_bits
+    and every at, chosen in @layouts {
+      chosen.is_arranged(machine) and chosen.holds(machine, variant.alternatives[at], type_widths)
+    }
 }
 
 // Each field starts where the one before it ends. An immediate ends inside the word, and a
@@ -102,9 +104,11 @@ pub spec fn Layout.holds(
   alternative: Alternative,
   type_widths: [Width?],
 ) -> Bool {
-  @slots.size == alternative.fields.size and every at, slot in @slots {
-    is_wide_enough(machine, @storage, slot.width, alternative.fields[at].kind, type_widths)
-  }
+  @slots.size == alternative.fields.size
+    and (@storage != :tagged or @slots.size > 0)
+    and every at, slot in @slots {
+      is_wide_enough(machine, @storage, slot.width, alternative.fields[at].kind, type_widths)
+    }
 }
 
 // What may be a reference needs a whole word of an object.
