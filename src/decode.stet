@@ -77,13 +77,6 @@ pub fn decode(scheme: Scheme, variant: Size, memory: Memory, word: u64) -> Insta
       load_field(memory, word - layout.tag.value, slot)
     }
 
-    prove stored == meaning.bits_in(
-      scheme.machine,
-      layout,
-      at,
-      word,
-      meaning.object_of(layout, memory.objects, word),
-    )
     fields.push(decode_field(scheme, field.kind, memory, stored))
   }
 

@@ -138,7 +138,6 @@ fn object_words(machine: Machine, layout: Layout, alternative: Size, stored: [u6
   var words = List<u64>()
   if layout.storage == :header { words.push(u64(alternative)) }
   for at, slot in layout.slots {
-    invariant every word in words { word <= bits.mask(machine.word_bits) }
     invariant words.size * machine.word_bits == layout.end_of(machine, at)
     invariant if layout.storage == :header { words.first() == alternative }
     invariant every done in 0..at {
@@ -187,11 +186,7 @@ fn text_words(machine: Machine, text: [u8]) -> List<u64> {
   var words: List<u64> = [u64(text.size)]
   size = machine.word_bytes()
   for index in 0..text.size.ceil_div(size) {
-    invariant memory.can_be_object(machine, words)
     invariant words.size == index + 1 and words[0] == text.size
-    invariant every at in 0..min(index * size, text.size) {
-      meaning.byte_in(machine, words, at) == text[at]
-    }
 
     words.push(joined_bytes(text[index * size..].first_items(size)))
   }

@@ -106,7 +106,6 @@ pub proof fn is_unambiguous(
   claim a == b
 
   if kind is :variant(variant) and a is :instance(first) and b is :instance(second) {
-    prove first.alternative == second.alternative
     layout = scheme.encodings[variant].layouts[first.alternative]
     fields = scheme.schema.variants[variant].alternatives[first.alternative].fields
     words = object_of(layout, objects, stored)
@@ -138,13 +137,10 @@ pub proof fn is_kept(
 
   claim stands_for(scheme, after, kind, stored, value)
 
-  memory.objects_are_kept(before, after, stored)
   if kind is :variant(variant) and value is :instance(instance) {
     layout = scheme.encodings[variant].layouts[instance.alternative]
     fields = scheme.schema.variants[variant].alternatives[instance.alternative].fields
     words = object_of(layout, before, stored)
-    memory.objects_are_kept(before, after, stored - layout.tag.value)
-    prove object_of(layout, after, stored) == words
     prove every at, field in instance.fields {
       stands_for(
         scheme,

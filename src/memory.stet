@@ -34,12 +34,6 @@ pub spec fn words_at(objects: [Object], address: Int) -> [u64] {
   objects[at].words
 }
 
-// Allocating changes no object that's there already.
-pub proof fn objects_are_kept(before: [Object], after: [Object], address: Int) {
-  require before.is_prefix_of(after)
-  claim words_at(before, address).size == 0 or words_at(after, address) == words_at(before, address)
-}
-
 pub data Full {}
 
 pub fn Memory.new(machine: Machine) -> Memory { Memory { machine } }

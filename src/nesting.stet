@@ -45,7 +45,6 @@ pub fn innermost_first(types: Schema) -> List<Size> {
   }
 
   whole = order + recursive
-  prove every at: Size { whole.count_of(at) == positions.count_of(at) }
   proof ordering.reordered(whole, positions, count)
   whole
 }

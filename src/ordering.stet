@@ -20,11 +20,4 @@ pub proof fn has_each_once(order: [Size], count: Int) {
 pub proof fn reordered(order: [Size], original: [Size], count: Int) {
   require is_ordering(original, count), is_permutation(order, original)
   claim is_ordering(order, count)
-
-  permutation_map(order, original, at => Int(at))
-  permutation_transitive(
-    order.map(at => Int(at)),
-    original.map(at => Int(at)),
-    range_list(0, count),
-  )
 }

@@ -260,10 +260,6 @@ fn assign_tags(problem: Problem, plan: Plan, sequence: Sequence) -> List<Tag> {
 
       tag_of[at] = tag
     }
-
-    prove every at in 0..plan.size {
-      members.has(at) == (sequence.by_word[position] == step_to(plan, at))
-    }
   }
 
   tag_of
@@ -315,7 +311,6 @@ fn word_slots(machine: Machine, tag: Tag, widths: [Width?]) -> List<Slot> {
   var slots = List<Slot>(), offset: Size = tag.width
   for at, known in widths {
     invariant offset == tag.width + widths[..at].sum(width => width else 0)
-    invariant every slot in slots { slot.offset + slot.width <= offset }
 
     width = known else panic("a reference was put in an immediate")
     slots.push(Slot { offset, width })

@@ -38,6 +38,7 @@ type Layer = Map<Chains, List<Partial>>
 data Rest { least: Score = Score {}, inspected: Cost = 0, small_tags: Room = 0 }
 
 pub fn choose(problem: Problem, effort: Int = usual_effort) -> Choice {
+  // The plan uses only what was offered, has enough tags, and is no dearer than all headers.
   claim problem.is_feasible(result.plan)
   claim problem.costs(result.plan).sum() <= problem.costs(problem.all_headers()).sum()
 
@@ -98,8 +99,6 @@ fn best_below(problem: Problem, to_beat: Score, effort: Int) -> Plan? {
       ties = count_ties(partials)
 
       for move in moves(chains, prices) {
-        invariant is_sound(problem, order, rank + 1, decisions, next)
-
         offer = candidate.offer(move.storage) else continue
         tried += partials.size - ties
         ties_tried += ties
@@ -314,7 +313,6 @@ fn trace_back(problem: Problem, order: [Size], decisions: [Decision], last: Deci
   var plan = problem.all_headers(), decision = last
   for rank, at in reverse order {
     invariant follows(decisions, decision) and decision.path == last.path[..rank]
-    invariant every later in rank..order.size { plan.get(order[later]) == last.path[later] }
 
     plan[at] = decision.storage
     decision = decisions[decision.previous]

@@ -55,16 +55,20 @@ fn with_widths(widths: [Width]) -> List<Tag> {
   var free: List<u64> = [0]
   for width in 0..=64 {
     invariant tags.size == widths.size and are_free(free, width)
+
+    // No free value starts with a tag that's been handed out.
     invariant every i, given in tags {
       if widths[i] < width { given.width == widths[i] and avoids(given, free) }
     }
 
+    // So those tags don't overlap.
     invariant every i in 0..tags.size {
       every j in 0..i {
         if widths[i] < width and widths[j] < width { not tags[i].overlaps(tags[j]) }
       }
     }
 
+    // The room that's left is enough for the longer tags.
     invariant has_enough(widths, width, free.size)
 
     proof enough_for_width(widths, width, free.size)

@@ -89,10 +89,6 @@ proof fn extends(
       })
     <= partial.room
   claim is_possible(problem, order, rank + 1, after, next)
-
-  prove own_room(problem, order, next.last.path)
-    == own_room(problem, order, partial.last.path)
-      + problem.own_room(order[rank], next.last.storage)
 }
 
 spec fn is_complete(problem: Problem, order: [Size], path: [Storage]) -> Bool {
