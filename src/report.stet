@@ -109,6 +109,7 @@ fn costs_table(variant: Variant, encoding: Encoding) -> Text {
   // The table ends with the two totals, and the first is never the greater.
   spec chosen = encoding.costs.sum()
   spec with_headers = encoding.all_header_costs.sum()
+  claim unicode.format_table.calls.size == 1
   claim before unicode.format_table(shown, _) {
     shown.last() is some([.., first, second])
       and spells(first.bytes, chosen)
