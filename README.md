@@ -74,32 +74,47 @@ it. So "No other choice of storage costs less" is about that one type, and not t
 With several hundred alternatives the search may give up after about a second, and the report then
 says that a cheaper scheme may exist. The type is still all immediates if that fits and costs no more
 than the scheme found. A type with 10,000 alternatives takes about a second, and one with 100,000
-about half a minute.
+up to a minute.
 
 ## What's proved, checked and tested
 
+The proofs start from the types and samples as they were read. They end at the chosen scheme, the
+samples' words and objects, and the two totals. They're about runs that finish: they rule out wrong
+answers, but only those crashes that are named here.
+
 Proved:
-- The chosen storage never costs more than giving everything a header. Both sides use the same cost
+- **No two different values of a type get the same word and objects.** That covers whole values, with
+  nested types, texts and shared constants. src/meaning.stet says which value a word stands for. A
+  float counts as its bits, so 0 and -0 differ.
+- **Whatever the decoder returns for an encoded value is that value.** It follows the chosen test
+  sequence. That it returns at all is only tested.
+- **An immediate holds all its possible values.** Each field has the bits that its range or its type
+  needs, and they end inside the word. A type is packed into another only if it's all immediates,
+  and its width is that of its widest alternative, with the tag.
+- An alternative is considered for an immediate exactly when its fields' widths add up to a word or
+  less.
+- **The chosen storage was offered, and there are enough tags for it,** whether or not the search
+  gives up. So handing out the tags and laying out the fields can't stop the command for lack of
+  either.
+- No word matches the tags of two alternatives, unless both have headers. A reference's tag uses only
+  spare bits. A sample's objects are aligned and don't overlap, and its words fit the machine.
+- **The first total in the table of costs is never above the second.** They're the sums for the
+  storage that's laid out and for all headers, and the row has their digits. Both come from one cost
   function, which is only tested.
 - If a type's alternatives can all be immediates at once, they are, unless the chosen storage costs
-  strictly less. That holds even if the search gives up. The cost function, and the one that says
-  whether there are enough tags, are only tested.
-- A number field has enough bits for its whole range, and its bits give back the same number.
-- An alternative is considered for an immediate exactly when its fields' widths add up to a word or
-  less, and its tag is then limited to the bits that are left.
-- A field that's added to a word can be read back, and changes none of the bits below it.
+  strictly less by that function. That holds even if the search gives up.
 
 Checked on every run, so that a bug would stop the command before it prints anything:
-- No word matches two of a type's tags. That the check is enough for this is proved.
-- An immediate's fields lie inside the word, and a reference's tag uses only spare bits.
+- A plan that the search finds is better than the greedy one that it started from. The last two
+  rules above are proved outright for the greedy plan, and rest on this check for the search's.
 - Every sample decodes to itself.
 
 Only tested:
-- That different values have different encodings as a whole. Generated values make the round trip on
-  generated machines, and one type is tried on all 65,536 words of a 16-bit machine.
-- That the search finds the cheapest scheme, and the most immediates among the cheapest, against
-  trying them all for up to six alternatives.
+- That the search finds the cheapest scheme, and the most immediates among the cheapest. It's
+  compared with trying them all for up to six alternatives, and with a plain search that has none of
+  its shortcuts for up to fifty. Both try the most inspected alternatives first, as it does.
 - That small types are packed into each other, whatever their depth and order.
-- That the costs are those of the work that the encoder and the decoder do.
-- Reading the input, finding the width of a nested type, and printing. A separate decoder follows
-  the printed report alone, for integers and nested types.
+- That the costs are those of the work that the encoder and the decoder do. A script also works out
+  each row's cost, both totals and the saving from the printed encodings and test sequences.
+- Reading the input, making up samples, and printing. A separate decoder follows the printed report
+  alone, for every kind of field, as an immediate and in objects, on each size of word.
