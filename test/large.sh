@@ -18,6 +18,17 @@ awk 'BEGIN {
 expect_count 18001 '  decoded  '  # Two samples each, but one for Nil and for those that hold it.
 expect_count 1 '% less than giving everything a header'
 
+# A wide integer is nearly all of the profile. It needs the one tag that the headers leave, so rare
+# alternatives mustn't take a sliver of that, whether or not the search finishes.
+awk 'BEGIN {
+  split("u8 u48 u56 text", kinds)
+  print "type T { Fixnum(n: i63) created 100000000 inspected 100000000"
+  for (i = 1; i <= 2000; i++)
+    printf "A%d(x: %s) created %d inspected %d\n", i, kinds[i % 4 + 1], i * 7919 % 1009, i * 31 % 997
+  print "}"
+}' | "$PROGRAM" --tag-bits 1 > out
+expect_count 1 'signed n in bits 1-63'
+
 # The search finishes if the profile saw only a few alternatives, and all that fit are immediates.
 awk 'BEGIN {
   split("u8 text", kinds)
