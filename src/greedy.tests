@@ -1,7 +1,7 @@
-import ./machine { Machine }
+import ./machine { Machine, Prices }
 import ./offers { Candidate, Offer }
 import ./parse
-import ./worlds { World }
+import ./worlds { Profile, World }
 
 test "the busiest alternatives get the tags" {
   types = parse.parse(`
@@ -34,4 +34,32 @@ test "a plan has enough tags, and is no dearer than headers on everything" (worl
   plan = good_plan(problem)
   expect problem.has_room(plan)
   expect problem.cost(plan) <= problem.cost(problem.all_headers())
+}
+
+type Several = Int where 3 <= it <= 12
+
+test "a plan saves as much as taking the header off any one alternative would" (
+  drawn: World,
+  size: Several,
+  profile: Profile,
+  seed: u32,
+) {
+  world = World { ..drawn, tag_bits: each(0..=3) }.grown_to(size, profile, seed)
+  prices = Prices { ..world.machine().prices, test: each(0, world.machine().prices.test) }
+  problem = Problem(world.problem().candidates, prices)
+
+  // The plan doesn't weigh the tests, so it may lose what they cost. At worst that's a jump on the
+  // word and one on the header, and it's nothing if tests are free.
+  inspected = problem.candidates.sum(candidate => Cost(candidate.inspected))
+  allowance = inspected * 2 * min(prices.jump, size * prices.test)
+
+  cost = problem.cost(good_plan(problem))
+  for at, candidate in problem.candidates {
+    for storage in Storage.all {
+      if candidate.offer(storage) is none { continue }
+      var other = problem.all_headers()
+      other[at] = storage
+      if problem.has_room(other) { expect cost <= problem.cost(other) + allowance }
+    }
+  }
 }
