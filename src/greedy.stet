@@ -5,6 +5,9 @@ import ./plans { Plan, Problem, Room }
 // The saving is over a header. It leaves out the tests, which depend on the rest of the plan.
 data Change { at: Size, storage: Storage, saving: Cost, room: Room }
 
+// What decides which changes are made first.
+type Priority = saving_for_room | saving
+
 pub fn good_plan(problem: Problem) -> Plan {
   claim problem.is_feasible(result)
   claim problem.cost(result) <= problem.cost(problem.all_headers())
@@ -16,9 +19,14 @@ pub fn good_plan(problem: Problem) -> Plan {
         or problem.cost(result) < problem.cost(immediates))
   }
 
+  // Going by the saving for the room usually does best. But a tiny tag can then take a sliver of
+  // the room that a wide one needs all of, however much more the wide one would save.
+  (thrifty, bold) = (fill_tags(problem, :saving_for_room), fill_tags(problem, :saving))
+  filled = if problem.score(bold) < problem.score(thrifty) { bold } else { thrifty }
+
   // The extra tests can outweigh the savings. They aren't weighed one change at a time, since the
   // first change alone adds a test for everything, and would seldom pay for it.
-  (filled, plain) = (fill_tags(problem), problem.all_headers())
+  plain = problem.all_headers()
   best = if problem.score(filled) < problem.score(plain) { filled } else { plain }
 
   // Filling misses this plan if it needs the headers' tag, or has an immediate that saves nothing.
@@ -26,7 +34,7 @@ pub fn good_plan(problem: Problem) -> Plan {
   if problem.score(packed) < problem.score(best) { packed } else { best }
 }
 
-fn fill_tags(problem: Problem) -> Plan {
+fn fill_tags(problem: Problem, priority: Priority) -> Plan {
   claim problem.is_feasible(result)
 
   var chosen = List.filled_by(problem.candidates.size, at => {
@@ -34,7 +42,7 @@ fn fill_tags(problem: Problem) -> Plan {
   })
 
   var room = plans.all_room - problem.reference_room()  // One tag is kept for the headers.
-  for change in most_promising_first(problem) {
+  for change in most_promising_first(problem, priority) {
     invariant every at, each in chosen { each.at == at and is_on_offer(problem, each) }
     invariant room >= 0
     invariant chosen.sum(each => each.room) + room + problem.reference_room() == plans.all_room
@@ -54,7 +62,7 @@ spec fn is_on_offer(problem: Problem, change: Change) -> Bool {
     and change.room == problem.own_room(change.at, change.storage)
 }
 
-fn most_promising_first(problem: Problem) -> List<Change> {
+fn most_promising_first(problem: Problem, priority: Priority) -> List<Change> {
   claim every change in result { is_on_offer(problem, change) }
 
   var changes = List<Change>()
@@ -67,6 +75,10 @@ fn most_promising_first(problem: Problem) -> List<Change> {
     }
   }
 
-  changes.sort_by(change => -F64(change.saving) / F64(change.room))
+  match priority {
+    :saving_for_room => changes.sort_by(change => -F64(change.saving) / F64(change.room))
+    :saving => changes.sort_by(change => -change.saving)
+  }
+
   changes
 }
