@@ -67,3 +67,12 @@ awk 'BEGIN {
   for (i = 1; i < 2000; i++) printf ")"
 }' | "$PROGRAM" --test 1000000 --load 1000000 --store 1000000 --allocate 1000000 > out
 expect_count 1999 '      at '
+
+# Each of 100,000 constants has a sample. This takes about two seconds.
+awk 'BEGIN {
+  print "type T {"
+  for (i = 0; i < 100000; i++) printf "A%d created 1 inspected 1\n", i
+  print "}"
+  for (i = 0; i < 100000; i++) printf "sample T: A%d\n", i
+}' | (ulimit -t 20; "$PROGRAM") > out
+expect_count 100000 '  decoded  '
