@@ -1,6 +1,6 @@
-// Turns a word back into a value, by running the test sequences as the report prints them.
+// Turns a word back into a value, by taking the first branch of the test sequence that matches.
 import ./bits
-import ./dispatch { Dispatch, Route }
+import ./dispatch { Route }
 import ./meaning { stands_for }
 import ./memory { Memory, words_at }
 import ./schema { Instance, Kind, Value }
@@ -14,39 +14,23 @@ pub fn recognize(encoding: Encoding, memory: Memory, word: u64) -> Recognized {
     if meaning.is_marked(layout, at, word, words) { result.alternative == at }
   }
 
+  // A sequence can have a test for every alternative, so the branch is looked up.
   sequence = encoding.sequence
-  var route = Route {}
-  step = branch(sequence.on_word, edit route, position => {
-    sequence.members(sequence.by_word[position]) is [first, ..]
-      and encoding.layouts[first].tag.matches(word)
-  })
-
-  members = sequence.members(sequence.by_word[step])
-  if members is [only] {
-    return Recognized { alternative: only, route, has_loaded_header: false }
+  position = encoding.word_branches.first_match(word) else panic("a word has no branch")
+  step = sequence.by_word[position]
+  (first, route) = (sequence.first_member(step), sequence.on_word.route(position))
+  if step != :headers or not sequence.loads_header() {
+    return Recognized { alternative: first, route, has_loaded_header: false }
   }
 
-  header = memory.load(word - encoding.layouts[members[0]].tag.value, 0)
-  rank = branch(sequence.on_header, edit route, position => header == u64(members[position]))
-  Recognized { alternative: members[rank], route, has_loaded_header: true }
-}
-
-// Returns the branch that's taken, and adds the tests and jumps that were made to `route`.
-fn branch(dispatch: Dispatch, edit route: Route, matches: fn(Size) -> Bool) -> Size {
-  for position in 0..dispatch.tested {
-    route.tests += 1
-    if matches(position) { return position }
+  header = memory.load(word - encoding.layouts[first].tag.value, 0)
+  rank = encoding.header_branches.first_match(header) else panic("a header has no branch")
+  prove u64(sequence.by_header[rank]) == header
+  Recognized {
+    alternative: sequence.by_header[rank],
+    route: route.then(sequence.on_header.route(rank)),
+    has_loaded_header: true,
   }
-
-  if not dispatch.has_table() { return dispatch.tested }
-
-  // Finding the entry that matches stands in for indexing the table.
-  route.jumps += 1
-  for position in dispatch.tested..dispatch.branches {
-    if matches(position) { return position }
-  }
-
-  panic("a jump table has no entry for a value")
 }
 
 pub fn decode(scheme: Scheme, variant: Size, memory: Memory, word: u64) -> Instance {

@@ -1,9 +1,10 @@
 import random
+import ./dispatch { Dispatch }
 import ./encode { encode }
 import ./machine
 import ./parse
 import ./schema { Variant }
-import ./worlds { World }
+import ./worlds { Profile, World }
 
 // Returns a value of one alternative, or none if it has nested too deep. A third of its numbers are
 // at each end of their range.
@@ -41,7 +42,60 @@ test "every value decodes exactly" (world: World, seed: u32) {
   }
 }
 
-// Counts what the encoder and the decoder really do for the outermost object or word.
+// Runs a test sequence one test at a time, as the report prints it.
+fn walk(encoding: Encoding, memory: Memory, word: u64) -> Recognized {
+  sequence = encoding.sequence
+  var route = Route {}
+  step = branch(sequence.on_word, edit route, position => {
+    encoding.layouts[sequence.members(sequence.by_word[position])[0]].tag.matches(word)
+  })
+
+  members = sequence.members(sequence.by_word[step])
+  if members is [only] {
+    return Recognized { alternative: only, route, has_loaded_header: false }
+  }
+
+  header = memory.load(word - encoding.layouts[members[0]].tag.value, 0)
+  rank = branch(sequence.on_header, edit route, position => header == u64(members[position]))
+  Recognized { alternative: members[rank], route, has_loaded_header: true }
+}
+
+// Returns the branch that's taken, and adds the tests and jumps that were made to `route`.
+fn branch(dispatch: Dispatch, edit route: Route, matches: fn(Size) -> Bool) -> Size {
+  for position in 0..dispatch.tested {
+    route.tests += 1
+    if matches(position) { return position }
+  }
+
+  if not dispatch.has_table() { return dispatch.tested }
+
+  // Finding the entry that matches stands in for indexing the table.
+  route.jumps += 1
+  for position in dispatch.tested..dispatch.branches {
+    if matches(position) { return position }
+  }
+
+  panic("a jump table has no entry for a value")
+}
+
+type Several = Int where 1 <= it <= 20
+
+test "looking a branch up agrees with running the tests" (
+  world: World,
+  size: Several,
+  profile: Profile,
+  seed: u32,
+) {
+  chosen = scheme.choose(world.machine(), world.grown_to(size, profile, seed).schema())
+  var rng = random.new(seed)
+  for at in 0..size {
+    encoded = encode(chosen, 0, draw(edit rng, chosen.schema.variants[0], at) else continue)
+    expect recognize(chosen.encodings[0], encoded.memory, encoded.word)
+      == walk(chosen.encodings[0], encoded.memory, encoded.word)
+  }
+}
+
+// Counts what the encoder and the test sequence really do for the outermost object or word.
 test "the reported cost is that of the work done" (world: World, seed: u32) {
   prices = world.machine().prices
   chosen = scheme.choose(world.machine(), world.schema())
@@ -49,7 +103,7 @@ test "the reported cost is that of the work done" (world: World, seed: u32) {
   var rng = random.new(seed)
   for at, alternative in variant.alternatives {
     encoded = encode(chosen, 0, draw(edit rng, variant, at) else continue)
-    found = recognize(chosen.encodings[0], encoded.memory, encoded.word)
+    found = walk(chosen.encodings[0], encoded.memory, encoded.word)
     var creating = 0, inspecting = found.route.tests * prices.test + found.route.jumps * prices.jump
     if found.has_loaded_header { inspecting += prices.load }
     if encoded.memory.objects.last() is some(object) {

@@ -9,7 +9,7 @@ data Branch { test: Text, label: Text, body: List<Text> }
 
 pub fn test_sequence(variant: Variant, encoding: Encoding) -> Text {
   sequence = encoding.sequence
-  tags = sequence.by_word.map(step => encoding.layouts[sequence.members(step)[0]].tag)
+  tags = sequence.by_word.map(step => encoding.layouts[sequence.first_member(step)].tag)
   table_width = tags[sequence.on_word.tested..].map(tag => tag.width).max()
     else panic("the last branch isn't tested for")
 
@@ -21,7 +21,7 @@ pub fn test_sequence(variant: Variant, encoding: Encoding) -> Text {
       body: if step is :headers and sequence.loads_header() {
         ["header = load(word - {tag.value})"] + header_lines(variant, encoding)
       } else {
-        [variant.alternatives[sequence.members(step)[0]].name]
+        [variant.alternatives[sequence.first_member(step)].name]
       },
     }
   })

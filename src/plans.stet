@@ -227,6 +227,10 @@ pub fn Sequence.members(self, step: Step) -> List<Size> {
   }
 }
 
+pub fn Sequence.first_member(self, step: Step) -> Size {
+  if step is :alternative(at) { at } else { @by_header[0] }
+}
+
 // A header that can only say one thing needn't be read.
 pub fn Sequence.loads_header(self) -> Bool { @by_header.size > 1 }
 

@@ -1,4 +1,5 @@
 // Chooses the encoding of every type, down to the position of each field.
+import ./lookup { Lookup }
 import ./machine { Machine }
 import ./nesting
 import ./offers { Cost, Storage }
@@ -30,6 +31,8 @@ pub type Scheme {
 pub type Encoding {
   pub readonly layouts: List<Layout>,
   pub readonly sequence: Sequence,
+  pub readonly word_branches: Lookup,
+  pub readonly header_branches: Lookup,
   pub readonly costs: List<Cost>,
   pub readonly all_header_costs: List<Cost>,
   pub readonly is_cheapest: Bool,
@@ -44,6 +47,15 @@ pub type Encoding {
     every j, b in @layouts { i == j or are_told_apart(a.storage, a.tag, b.storage, b.tag) }
   }
 
+  // The lookups have what each branch of the sequence tests for.
+  claim @word_branches.tags.size == @sequence.by_word.size
+  claim every position, step in @sequence.by_word {
+    @word_branches.tags[position] == @layouts[@sequence.first_member(step)].tag
+  }
+
+  claim @header_branches.tags.size == @sequence.by_header.size
+  claim every rank, at in @sequence.by_header { @header_branches.tags[rank] == header_pattern(at) }
+
 // A header holds the position of its alternative in the type.
 pub data Layout { storage: Storage, tag: Tag, slots: List<Slot> }
 
@@ -51,6 +63,9 @@ pub data Layout { storage: Storage, tag: Tag, slots: List<Slot> }
 pub data Slot { offset: Size, width: Width }
 
 pub data TooManyAlternatives { variant: Text }
+
+// A test on a header compares all of it.
+fn header_pattern(alternative: Size) -> Tag { Tag { width: 64, value: u64(alternative) } }
 
 // Those with headers share a tag. No word matches the tags of any other two.
 pub spec fn are_told_apart(a: Storage, a_tag: Tag, b: Storage, b_tag: Tag) -> Bool {
@@ -205,6 +220,8 @@ fn encoding(machine: Machine, variant: Variant, type_widths: [Width?]) -> Encodi
 
   Encoding {
     layouts,
+    word_branches: Lookup(sequence.by_word.map(step => tag_of[sequence.first_member(step)])),
+    header_branches: Lookup(sequence.by_header.map(at => header_pattern(at))),
     sequence,
     costs: problem.costs(plan),
     all_header_costs: problem.costs(problem.all_headers()),
@@ -227,7 +244,7 @@ fn assign_tags(problem: Problem, plan: Plan, sequence: Sequence) -> List<Tag> {
   }
 
   longest =
-    sequence.by_word.map(step => { problem.offer(plan, sequence.members(step)[0]).longest_tag })
+    sequence.by_word.map(step => problem.offer(plan, sequence.first_member(step)).longest_tag)
 
   prove every position, step in sequence.by_word {
     plans.room_for(longest[position]) == problem.step_room(plan, step)
