@@ -9,20 +9,32 @@ const max_nesting = 2000
 const float_chars = ascii_set_where(c => c.is_letter() or c.is_digit() or c is '+' | '-' | '.')
 const hex_digits = ascii_set("0123456789abcdefABCDEF")
 
-pub fn parse(edit input: Scanner, types: Schema, variant: Size) -> Instance {
+// `positions` has each type's alternatives by name, since there may be very many.
+pub type Reader { types: read Schema, positions: List<Map<Text, Size>> }
+
+pub fn Reader.new(types: Schema) -> Reader {
+  positions = types.variants.map(variant => {
+    alternatives = variant.alternatives
+    Map.of_pairs(List.filled_by(alternatives.size, at => (alternatives[at].name, Size(at))))
+  })
+
+  Reader { types, positions }
+}
+
+pub fn Reader.parse(self, edit input: Scanner, variant: Size) -> Instance {
   at = tokens.start(edit input)
-  parse_instance(edit input, types, variant) catch TooDeep {} {
+  @parse_instance(edit input, variant) catch TooDeep {} {
     fail input.error_at(at, "this sample is nested more than {max_nesting} deep")
   }
 }
 
-fn parse_instance(edit input: Scanner, types: Schema, variant: Size) -> Instance {
+fn Reader.parse_instance(self, edit input: Scanner, variant: Size) -> Instance {
   max_depth max_nesting
 
-  owner = types.variants[variant]
+  owner = @types.variants[variant]
   at = tokens.start(edit input)
   name = tokens.name(edit input, "an alternative of {owner.name}")
-  alternative = owner.alternatives.find_where(each => each.name == name)
+  alternative = @positions[variant].get(name)
     else fail input.error_at(at, "{owner.name} has no alternative called {name}")
 
   var fields = List<Value>()
@@ -31,7 +43,7 @@ fn parse_instance(edit input: Scanner, types: Schema, variant: Size) -> Instance
     fields.push(match field.kind {
       :scalar(scalar) => :scalar(parse_scalar(edit input, scalar))
       :text => :text(parse_text(edit input))
-      :variant(inner) => :instance(parse_instance(edit input, types, inner))
+      :variant(inner) => :instance(@parse_instance(edit input, inner))
     })
   }
 
@@ -106,7 +118,7 @@ fn parse_code_point(edit input: Scanner) -> u32 {
   fail input.error_at(at, `expected \n, \\, \', \" or a code point such as \u{1f600}`)
 }
 
-// Writes a value as `parse` reads it.
+// Writes a value as a Reader reads it.
 pub fn show(types: Schema, variant: Size, instance: Instance) -> Text {
   var text = ""
   add_value(edit text, types, :variant(variant), :instance(instance))

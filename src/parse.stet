@@ -1,7 +1,9 @@
 // Reads the input file. README.md describes its language.
 import scan { Scanner }
 import ./literals
-import ./schema { Alternative, Count, Field, Kind, Notation, Range, Scalar, Schema, Variant }
+import ./schema {
+  Alternative, Count, Field, Instance, Kind, Notation, Range, Scalar, Schema, Variant,
+}
 import ./tokens
 
 // Types may refer to later ones, so each gets its number when it's first mentioned.
@@ -17,16 +19,18 @@ pub fn parse(text: Str) -> Schema {
   var input = tokens.scanner(text)
   var types = parse_types(edit input)
   positions = Map.of_pairs(List.filled_by(types.variants.size, at => (types.variants[at].name, at)))
+  reader = literals.Reader(types)
+  var samples = List.filled(types.variants.size, List<Instance>())
   while tokens.eat_keyword(edit input, "sample") {
     at = tokens.start(edit input)
     name = tokens.name(edit input, "the name of a type")
     variant = positions.get(name) else fail input.error_at(at, "there's no type called {name}")
     input.expect_token(":")
-    sample = literals.parse(edit input, types, variant)
-    types.variants[variant].samples.push(sample)
+    samples[variant].push(reader.parse(edit input, variant))
   }
 
   if input.skip_to_token() is not none { fail input.error("expected types, and then samples") }
+  for at, given in take samples { types.variants[at].samples = given }
   types
 }
 
