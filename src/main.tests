@@ -21,6 +21,13 @@ test "the example gives its report, from a file or from standard input" with sce
   })
 }
 
+test "a byte-order mark at the start of the input is skipped" with scenarios {
+  with_tool(() => {
+    expect run_command("", input: "\u{feff}" + lisp.utf8_lossy())
+      == CommandResult { stdout: lisp_report.utf8_lossy() }
+  })
+}
+
 fn tie_file(name: Str) -> Text {
   (_, contents) = ties.first_where(file => file.0 == name) else panic("there's no such example")
   contents.utf8_lossy()
