@@ -4,8 +4,11 @@ import ./schema { Number }
 
 const name_chars = ascii_set_where(c => c.is_letter() or c.is_digit() or c == '_')
 const number_chars = ascii_set("0123456789_-")
+const byte_order_mark = "\u{feff}"
 
-pub fn scanner(text: Str) -> Scanner { scan.new(text, scan.Comments { line: "#" }) }
+pub fn scanner(text: Str) -> Scanner {
+  scan.new(text.trim_prefix(byte_order_mark), scan.Comments { line: "#" })
+}
 
 // Returns the offset of the next token, for an error that's only noticed after it's been read.
 pub fn start(edit input: Scanner) -> Size {
