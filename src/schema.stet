@@ -40,6 +40,7 @@ pub fn signed(width: Width) -> Range {
 // Returns the fewest bits that give each number in the range a pattern of its own.
 pub fn Range.width(self) -> Width {
   claim @high - @low < 1 << result
+  claim result == 0 or @high - @low >= 1 << (result - 1)
 
   u64(@high - @low).bit_width()
 }

@@ -198,6 +198,23 @@ fn encoding(machine: Machine, variant: Variant, type_widths: [Width?]) -> Encodi
     }
   }
 
+  // The choice is among all that each alternative is offered.
+  claim before Problem.new(offered, _) {
+    offered.size == variant.alternatives.size and every at, alternative in variant.alternatives {
+      needed = alternative.fields.map(field => offers.field_width(field.kind, type_widths))
+      offered[at] == offers.candidate(machine, alternative, needed)
+    }
+  }
+
+  // What's laid out is the search's answer, so the search's claims hold of it.
+  claim if succeeds {
+    any search.choose(problem, _) returned choice {
+      result.layouts.map(chosen => chosen.storage) == choice.plan
+        and result.is_cheapest == choice.is_cheapest
+        and any Problem.new(_, _) returned made { made == problem }
+    }
+  }
+
   if variant.alternatives.size > i128(1) << machine.word_bits {
     fail TooManyAlternatives { variant: variant.name }
   }
