@@ -1,7 +1,17 @@
 # Notes
 
 ## Open questions
-None.
+1. Should a type's tags be chosen to make it narrow? Today the longest tag is made as short as it can
+   be. So `Some(n: u62)` with two constants gets three tags of two bits, and is 64 bits wide, where a
+   tag of one bit for `Some` would make it 63 at the same cost. An option of that type is then
+   allocated, and cost 16,001 in place of 3,001 in one trial. Narrowing would change some printed tags.
+2. Should a jump table's size be priced or limited? Today it's free. Forty equally common
+   alternatives that hold `u63` down to `u24` get a table of 2^39 entries, which nobody could build.
+   A limit would make such types cost more.
+3. Should a made-up sample that doesn't fit in memory be left out? Today it stops the whole report,
+   as for three `text` fields with `--word-bits 16 --tag-bits 14`.
+4. Should a wrapper such as `type Name { Name(t: text) }` be stored as the reference that it holds?
+   Today it's an object of its own. That would be a fourth kind of storage, and the spec has three.
 
 ## Rules that must always hold
 1. No two different values of a type share an encoding.
@@ -19,6 +29,7 @@ None.
 ## Other rules
 - Nothing is printed unless the whole report can be. So a sample that doesn't fit in the machine's
   memory is an error, even if it was made up. That memory starts at address 0x1000.
+- The input is UTF-8, and may start with a byte-order mark.
 - A sample may nest 2,000 deep.
 - No sample is made up for an alternative if a field's smallest value has over 1,000 parts, or if
   it has no finite value.

@@ -71,10 +71,10 @@ declaration.
 **A type never takes a scheme that costs it more,** even if that would save more in a type that holds
 it. So "No other choice of storage costs less" is about that one type, and not the file's total.
 
-With several hundred alternatives the search may give up after about a second, and the report then
-says that a cheaper scheme may exist. The type is still all immediates if that fits and costs no more
-than the scheme found. A type with 10,000 alternatives takes about a second, and one with 100,000
-up to a minute.
+The search may give up after about a second, and the report then says that a cheaper scheme may
+exist. That usually takes several hundred alternatives. But 60 with many different widths can be
+enough, and the search can then use 800 MB. The type gets a scheme from a quick method, and is still
+all immediates if that fits and costs no more. A type with 100,000 alternatives takes a few seconds.
 
 ## What's proved, checked and tested
 
@@ -86,8 +86,8 @@ Proved:
 - **No two different values of a type get the same word and objects.** That covers whole values, with
   nested types, texts and shared constants. src/meaning.stet says which value a word stands for. A
   float counts as its bits, so 0 and -0 differ.
-- **Whatever the decoder returns for an encoded value is that value.** It follows the chosen test
-  sequence. That it returns at all is only tested.
+- **Whatever the decoder returns for an encoded value is that value.** It takes the first branch of
+  the chosen test sequence that matches. That it returns at all is only tested.
 - **An immediate holds all its possible values.** Each field has the bits that its range or its type
   needs, and they end inside the word. A type is packed into another only if it's all immediates,
   and its width is that of its widest alternative, with the tag.
@@ -113,8 +113,12 @@ Only tested:
 - That the search finds the cheapest scheme, and the most immediates among the cheapest. It's
   compared with trying them all for up to six alternatives, and with a plain search that has none of
   its shortcuts for up to fifty. Both try the most inspected alternatives first, as it does.
+- That the quick method saves as much as taking the header off any one alternative would, leaving
+  aside what the tests and jumps cost.
 - That small types are packed into each other, whatever their depth and order.
-- That the costs are those of the work that the encoder and the decoder do. A script also works out
-  each row's cost, both totals and the saving from the printed encodings and test sequences.
+- That the costs, and a sample's count of tests, are those of encoding a value and running the tests
+  one at a time. A script also works out each row's cost, both totals and the saving from the printed
+  encodings and test sequences.
+- That the time outside the search grows in proportion to the input.
 - Reading the input, making up samples, and printing. A separate decoder follows the printed report
   alone, for every kind of field, as an immediate and in objects, on each size of word.
