@@ -139,7 +139,6 @@ fn object_words(machine: Machine, layout: Layout, alternative: Size, stored: [u6
   if layout.storage == :header { words.push(u64(alternative)) }
   for at, slot in layout.slots {
     invariant words.size * machine.word_bits == layout.end_of(machine, at)
-    invariant if layout.storage == :header { words.first() == alternative }
     invariant every done in 0..at {
       layout.slots[done].offset / machine.word_bits + machine.words_for(layout.slots[done].width)
           <= words.size

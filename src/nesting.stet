@@ -40,10 +40,6 @@ pub fn innermost_first(types: Schema) -> List<Size> {
     positions.count_of(at) == if at < count { 1 } else { 0 }
   }
 
-  prove every at: Size {
-    recursive.count_of(at) == if at < count and waiting_for[at] > 0 { 1 } else { 0 }
-  }
-
   whole = order + recursive
   proof ordering.reordered(whole, positions, count)
   whole

@@ -263,10 +263,6 @@ fn assign_tags(problem: Problem, plan: Plan, sequence: Sequence) -> List<Tag> {
   longest =
     sequence.by_word.map(step => problem.offer(plan, sequence.first_member(step)).longest_tag)
 
-  prove every position, step in sequence.by_word {
-    plans.room_for(longest[position]) == problem.step_room(plan, step)
-  }
-
   prove longest.map(width => Int(plans.room_for(width)))
     == sequence.by_word.map(step => problem.step_room(plan, step))
 
