@@ -1,18 +1,5 @@
 # Notes
 
-## Open questions
-1. Should a type's tags be chosen to make it narrow? Today the longest tag is made as short as it can
-   be. So `Some(n: u62)` with two constants gets three tags of two bits, and is 64 bits wide, where a
-   tag of one bit for `Some` would make it 63 at the same cost. An option of that type is then
-   allocated, and cost 16,001 in place of 3,001 in one trial. Narrowing would change some printed tags.
-2. Should a jump table's size be priced or limited? Today it's free. Forty equally common
-   alternatives that hold `u63` down to `u24` get a table of 2^39 entries, which nobody could build.
-   A limit would make such types cost more.
-3. Should a made-up sample that doesn't fit in memory be left out? Today it stops the whole report,
-   as for three `text` fields with `--word-bits 16 --tag-bits 14`.
-4. Should a wrapper such as `type Name { Name(t: text) }` be stored as the reference that it holds?
-   Today it's an object of its own. That would be a fourth kind of storage, and the spec has three.
-
 ## Rules that must always hold
 1. No two different values of a type share an encoding.
 2. Every sample decodes to exactly the value that was encoded.
@@ -25,10 +12,13 @@
 8. When it gives up, a type is still all immediates if that fits and costs no more than the scheme
    found.
 9. A type never takes a scheme that costs it more, even to help a type that holds it.
+10. No other choice of tags would make a held type that's all immediates any narrower. A type is held
+    if any field in the file has that type.
+11. A sample that I didn't write never keeps me from getting my report.
 
 ## Other rules
-- Nothing is printed unless the whole report can be. So a sample that doesn't fit in the machine's
-  memory is an error, even if it was made up. That memory starts at address 0x1000.
+- Nothing is printed unless the whole report can be. So a sample that I wrote and that doesn't fit in
+  the machine's memory is an error. Each sample has that memory to itself, from address 0x1000.
 - The input is UTF-8, and may start with a byte-order mark.
 - A sample may nest 2,000 deep.
 - No sample is made up for an alternative if a field's smallest value has over 1,000 parts, or if
