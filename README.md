@@ -71,6 +71,17 @@ declaration.
 **A type never takes a scheme that costs it more,** even if that would save more in a type that holds
 it. So "No other choice of storage costs less" is about that one type, and not the file's total.
 
+**A held type that's all immediates is as narrow as any choice of tags can make it.** A type is held
+if any field in the file has that type, whether the field ends up in an immediate or in an object.
+Its width is that of its widest alternative, with the tag. So in examples/held/pair.tags,
+`Full(k: u31)` gets a tag of one bit and two constants get two, and a pair of them fits in a word.
+Narrowing changes neither the storage nor the cost of the type itself, and is done even if the search
+gives up.
+
+Within that width, the longest tag is as short as it can be. Each other tag has that length too if
+there's room for it, and is otherwise as long as fits. A type that isn't held, or isn't all
+immediates, follows that rule with the whole word, since even tags keep its jump table small.
+
 The search may give up after about a second, and the report then says that a cheaper scheme may
 exist. That usually takes several hundred alternatives. But 60 with many different widths can be
 enough, and the search can then use 800 MB. The type gets a scheme from a quick method, and is still

@@ -4,6 +4,7 @@ import server/scenarios { CommandResult, run_command, start_command }
 const lisp: [u8] = embed "../examples/lisp.tags"
 const lisp_report: [u8] = embed "../examples/lisp.out"
 const ties = embed "../examples/ties/"
+const held = embed "../examples/held/"
 
 fn with_tool(scene: fn()) {
   scenarios.run(main, autostart: false, files: [("lisp.tags", lisp.utf8_lossy())], scene)
@@ -28,9 +29,17 @@ test "a byte-order mark at the start of the input is skipped" with scenarios {
   })
 }
 
-fn tie_file(name: Str) -> Text {
-  (_, contents) = ties.first_where(file => file.0 == name) else panic("there's no such example")
+fn example_file(folder: [(Str, [u8])], name: Str) -> Text {
+  (_, contents) = folder.first_where(file => file.0 == name) else panic("there's no such example")
   contents.utf8_lossy()
+}
+
+// NAME.tags has to give the report in NAME.out.
+fn check_example(folder: [(Str, [u8])], name: Str, options: Str) {
+  with_tool(() => {
+    expect run_command(options, input: example_file(folder, "{name}.tags"))
+      == CommandResult { stdout: example_file(folder, "{name}.out") }
+  })
 }
 
 test "an immediate wins a tie, and is packed by the types that hold it" with scenarios {
@@ -44,10 +53,19 @@ test "an immediate wins a tie, and is packed by the types that hold it" with sce
     ("dear_immediate", "--shift 100"),  // This is no tie, so the cheaper object wins.
   )
 
-  with_tool(() => {
-    expect run_command(options, input: tie_file("{name}.tags"))
-      == CommandResult { stdout: tie_file("{name}.out") }
-  })
+  check_example(ties, name, options)
+}
+
+test "a type is made narrow if a field holds it, and otherwise has even tags" with scenarios {
+  (name, options) = each(
+    ("pair", ""),
+    ("option", ""),
+    ("nested", "--word-bits 32"),
+    ("in_object", ""),
+    ("not_held", ""),
+  )
+
+  check_example(held, name, options)
 }
 
 test "samples are made up for a type that has none" with scenarios {

@@ -120,6 +120,24 @@ pub fn Problem.has_room(self, plan: [Storage]) -> Bool {
   proved require @is_offered(plan)
   claim result == @is_feasible(plan)
 
+  @room(plan) <= all_room
+}
+
+// Returns the most bits that can come off every tag's limit at once, with enough tags left. Each
+// bit that comes off doubles the room that the tags need.
+pub fn Problem.slack(self, plan: [Storage]) -> Width {
+  proved require @is_feasible(plan)
+
+  room = @room(plan)
+  var slack: Width = 0
+  while room << (slack + 1) <= all_room { slack += 1 }
+  slack
+}
+
+fn Problem.room(self, plan: [Storage]) -> Room {
+  proved require @is_offered(plan)
+  claim result == @room_needed(plan)
+
   var own: Room = 0, shared: Room = 0
   for at, storage in plan {
     invariant own == range_list(0, at).sum(each => @own_room(each, plan.get(each) else :header))
@@ -129,7 +147,7 @@ pub fn Problem.has_room(self, plan: [Storage]) -> Bool {
     if storage == :header { shared = room } else { own += room }
   }
 
-  own + shared <= all_room
+  own + shared
 }
 
 pub spec fn Problem.step_room(self, plan: [Storage], step: Step) -> Int {

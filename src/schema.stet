@@ -28,6 +28,20 @@ pub data Range { low: Number, high: Number } where 0 <= high - low < 1 << 64
 
 pub type Width = Int where 0 <= it <= 64
 
+// Returns, for each type, whether any field has that type.
+pub fn Schema.held_types(self) -> List<Bool> {
+  var is_held = List.filled(@variants.size, false)
+  for variant in @variants {
+    for alternative in variant.alternatives {
+      for field in alternative.fields {
+        if field.kind is :variant(inner) { is_held[inner] = true }
+      }
+    }
+  }
+
+  is_held
+}
+
 pub fn unsigned(width: Width) -> Range { Range { low: 0, high: (i128(1) << width) - 1 } }
 
 pub fn signed(width: Width) -> Range {

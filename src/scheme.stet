@@ -147,6 +147,7 @@ pub fn choose(machine: Machine, take schema: Schema) -> Scheme {
 
   var type_widths = List<Width?>.filled(schema.variants.size, none)
   var found = List<Encoding?>.filled(schema.variants.size, none)
+  is_held = schema.held_types()
   order = nesting.innermost_first(schema)
   proof ordering.has_each_once(order, schema.variants.size)
   for rank, at in order {
@@ -159,7 +160,7 @@ pub fn choose(machine: Machine, take schema: Schema) -> Scheme {
       if known is some(done) { done.lays_out(machine, schema.variants[each], type_widths) }
     }
 
-    chosen = encoding(machine, schema.variants[at], type_widths)
+    chosen = encoding(machine, schema.variants[at], type_widths, is_held[at])
     type_widths[at] = chosen.width()
     found[at] = chosen
   }
@@ -182,7 +183,7 @@ fn Encoding.width(self) -> Width? {
   widest
 }
 
-fn encoding(machine: Machine, variant: Variant, type_widths: [Width?]) -> Encoding {
+fn encoding(machine: Machine, variant: Variant, type_widths: [Width?], is_held: Bool) -> Encoding {
   claim if succeeds { result.lays_out(machine, variant, type_widths) }
 
   // The costs are those of the storage that's laid out, and of all headers, at this machine's
@@ -231,7 +232,12 @@ fn encoding(machine: Machine, variant: Variant, type_widths: [Width?]) -> Encodi
   choice = search.choose(problem)
   plan = choice.plan
   sequence = problem.sequence(plan)
-  tag_of = assign_tags(problem, plan, sequence)
+
+  // A narrow type leaves more bits for those that hold it. Any other is better off with even tags,
+  // which keep its jump table small.
+  is_narrowed = is_held and plan.all(storage => storage == :immediate)
+  narrow_by = if is_narrowed { problem.slack(plan) } else { 0 }
+  tag_of = assign_tags(problem, plan, sequence, narrow_by)
   layouts = List.filled_by(plan.size, at => layout(machine, plan[at], tag_of[at], widths[at]))
   prove layouts.map(chosen => chosen.storage) == plan
 
@@ -246,8 +252,8 @@ fn encoding(machine: Machine, variant: Variant, type_widths: [Width?]) -> Encodi
   }
 }
 
-// Returns each alternative's tag.
-fn assign_tags(problem: Problem, plan: Plan, sequence: Sequence) -> List<Tag> {
+// Returns each alternative's tag, which is at least `narrow_by` bits shorter than its offer allows.
+fn assign_tags(problem: Problem, plan: Plan, sequence: Sequence, narrow_by: Width) -> List<Tag> {
   proved require problem.is_feasible(plan), sequence.covers(plan)
   proved require sequence.by_word.sum(step => problem.step_room(plan, step))
     == problem.room_needed(plan)
@@ -267,7 +273,7 @@ fn assign_tags(problem: Problem, plan: Plan, sequence: Sequence) -> List<Tag> {
     == sequence.by_word.map(step => problem.step_room(plan, step))
 
   var tag_of = List.filled(plan.size, Tag { width: 0, value: 0 })
-  assigned = tags.assign(longest)
+  assigned = tags.assign(longest.map(width => width - narrow_by))
   for position, tag in assigned {
     invariant every at in 0..plan.size {
       if sequence.by_word[..position].has(step_to(plan, at)) {

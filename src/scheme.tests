@@ -73,12 +73,73 @@ test "small types are never allocated, at any depth and in any order" (levels: L
   }
 }
 
+// Returns the encoding of the first type, when another holds it.
+fn when_held(machine: Machine, types: Schema) -> Encoding {
+  fields: List<schema.Field> = [schema.Field { name: "inner", kind: :variant(0) }]
+  only = Alternative { name: "Holder", fields, created: 1, inspected: 1 }
+  holder = Variant { name: "Holder", alternatives: [only] }
+  choose(machine, Schema { variants: types.variants + [holder] }).encodings[0]
+}
+
+// Finds the least width in another way than the code does. One more bit tells the two narrowest
+// apart, and they then count as one, as in Huffman's method.
+fn least_width(take widths: List<Int>) -> Int {
+  while widths.size > 1 {
+    widths.sort()
+    _ = widths.remove(0)
+    widths[0] += 1
+  }
+
+  widths[0]
+}
+
+// Follows README.md's rule for the lengths of the tags within a width.
+fn tag_lengths(payloads: [Int], width: Int) -> List<Int> {
+  for longest in 0..=width {
+    lengths = payloads.map(payload => min(longest, width - payload))
+    if lengths.sum(length => i128(1) << (longest - length)) <= i128(1) << longest { return lengths }
+  }
+
+  panic("no tags fit in this width")
+}
+
+type Drawn = List<(u8, Few)> where it.size > 0
+
+test "a held type has the least width, and even tags within it" (word: worlds.Word, drawn: Drawn) {
+  payloads = drawn.map(((bits, _)) => Int(bits) % (word.bits + 1))
+  alternatives = List.filled_by(drawn.size, at => {
+    "A{at}(n: 0..{(i128(1) << payloads[at]) - 1}) created 1 inspected {drawn[at].1}"
+  })
+
+  // With free jumps, a type is all immediates whenever that fits.
+  target = Machine { word_bits: word.bits, prices: machine.Prices { jump: 0 } }
+  chosen = when_held(target, parse.parse("type T \{ {alternatives.join(" ")} }"))
+  least = least_width(payloads)
+  if least > word.bits {
+    expect chosen.width() is none
+  } else {
+    expect chosen.width() == least
+    expect chosen.layouts.map(each => Int(each.tag.width)) == tag_lengths(payloads, least)
+  }
+}
+
+test "being held changes no storage or cost, and no tag of a type with an object" (world: World) {
+  alone = choose(world.machine(), world.schema()).encodings[0]
+  held = when_held(world.machine(), world.schema())
+  expect held.layouts.map(each => each.storage) == alone.layouts.map(each => each.storage)
+  expect held.sequence == alone.sequence and held.costs == alone.costs
+  if alone.width() is none { expect held.layouts == alone.layouts }
+}
+
 test "a type can't have more alternatives than a header can number" {
   constant = schema.Alternative { name: "A", fields: [], created: 0, inspected: 0 }
   huge = Variant { name: "T", alternatives: List.filled(65_537, constant) }
-  expect encoding(Machine { word_bits: 16 }, huge, [none]) fails TooManyAlternatives {
-    variant: "T",
-  }
+  expect encoding(
+    Machine { word_bits: 16 },
+    huge,
+    [none],
+    is_held: false,
+  ) fails TooManyAlternatives { variant: "T" }
 }
 
 test "an immediate has room for all its values, and a reference's tag is spare" (world: World) {

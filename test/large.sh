@@ -29,6 +29,17 @@ awk 'BEGIN {
 }' | "$PROGRAM" --tag-bits 1 > out
 expect_count 1 'signed n in bits 1-63'
 
+# Dear jumps make the search give up. The type is narrowed all the same, so two of it fit in a word.
+awk 'BEGIN {
+  print "type Two { Two(a: T, b: T) created 1 inspected 1 }"
+  print "type T { Wide(n: u31) created 1 inspected 1"
+  for (i = 1; i <= 1000; i++)
+    printf "A%d(x: u%d) created %d inspected %d\n", i, i % 16 + 1, i * 7919 % 10007, i * 31 % 997
+  print "}"
+}' | "$PROGRAM" --jump 1000000 > out
+expect_count 1 'There were too many choices to try them all'
+expect_count 1 'a in bits 0-31, b in bits 32-63'
+
 # The search finishes if the profile saw only a few alternatives, and all that fit are immediates.
 awk 'BEGIN {
   split("u8 text", kinds)
