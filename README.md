@@ -58,6 +58,10 @@ Recognizing a value costs `test` for each test, `jump` for each jump table, and 
 has to be read. An alternative without fields is free to create, even with a header, since one
 object serves every use. Padding, the size of a table and the bytes of a text aren't counted.
 
+A jump table's size isn't limited either. One on the word has one more entry than its mask's value.
+If that's over 4,096, the type's Costs section ends with a line that gives the exact number. A table
+on the header gets no such line.
+
 The prices are `--test 1 --jump 5 --shift 1 --load 4 --store 1 --allocate 10` unless you give others.
 The machine has `--word-bits 64`, and `--tag-bits` is what aligning objects to a word leaves spare.
 

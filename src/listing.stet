@@ -1,20 +1,19 @@
 // Writes a type's test sequence as pseudocode.
 import ./bits
 import ./dispatch { Dispatch }
-import ./schema { Variant }
+import ./schema { Variant, Width }
 import ./scheme { Encoding }
+import ./tags { Tag }
 
 // `test` selects the branch if it's tested for, and `label` if it's in the table.
 data Branch { test: Text, label: Text, body: List<Text> }
 
 pub fn test_sequence(variant: Variant, encoding: Encoding) -> Text {
   sequence = encoding.sequence
-  tags = sequence.by_word.map(step => encoding.layouts[sequence.first_member(step)].tag)
-  table_width = tags[sequence.on_word.tested..].map(tag => tag.width).max()
-    else panic("the last branch isn't tested for")
-
-  branches = List.filled_by(tags.size, position => {
-    (step, tag) = (sequence.by_word[position], tags[position])
+  tag_at = branch_tags(encoding)
+  table_width = word_table_width(encoding)
+  branches = List.filled_by(tag_at.size, position => {
+    (step, tag) = (sequence.by_word[position], tag_at[position])
     Branch {
       test: "word & 0x{bits.mask(tag.width).hex(1)} == 0x{tag.value.hex(1)}",
       label: "{tag}".pad_start(table_width, 'x'),
@@ -27,6 +26,18 @@ pub fn test_sequence(variant: Variant, encoding: Encoding) -> Text {
   })
 
   lines(sequence.on_word, "word & 0x{bits.mask(table_width).hex(1)}", branches).join("\n")
+}
+
+// Returns how many low bits a table on the word is indexed by, if there is one. A tag that's tested
+// for first isn't in the table.
+pub fn word_table_width(encoding: Encoding) -> Width {
+  branch_tags(encoding)[encoding.sequence.on_word.tested..].map(tag => tag.width).max()
+    else panic("the last branch isn't tested for")
+}
+
+fn branch_tags(encoding: Encoding) -> List<Tag> {
+  sequence = encoding.sequence
+  sequence.by_word.map(step => encoding.layouts[sequence.first_member(step)].tag)
 }
 
 fn header_lines(variant: Variant, encoding: Encoding) -> List<Text> {

@@ -5,6 +5,7 @@ const lisp: [u8] = embed "../examples/lisp.tags"
 const lisp_report: [u8] = embed "../examples/lisp.out"
 const ties = embed "../examples/ties/"
 const held = embed "../examples/held/"
+const extremes = embed "../examples/extremes/"
 
 fn with_tool(scene: fn()) {
   scenarios.run(main, autostart: false, files: [("lisp.tags", lisp.utf8_lossy())], scene)
@@ -66,6 +67,10 @@ test "a type is made narrow if a field holds it, and otherwise has even tags" wi
   )
 
   check_example(held, name, options)
+}
+
+test "a jump table of 8,192 entries is pointed out, and one of 4,096 isn't" with scenarios {
+  check_example(extremes, "large_table", "--word-bits 16")
 }
 
 test "samples are made up for a type that has none" with scenarios {

@@ -9,6 +9,9 @@ import ./samples { Demonstration }
 import ./schema { Alternative, Field, Variant }
 import ./scheme { Encoding, Layout, Scheme }
 
+// A jump table on the word is pointed out if it has more entries than this.
+const max_quiet_entries = 4096
+
 pub fn describe_machine(machine: Machine) -> Text {
   prices = machine.prices
   spare = machine.tag_bits.with_noun("spare bit")
@@ -138,11 +141,19 @@ fn costs_table(variant: Variant, encoding: Encoding) -> Text {
   rows.push(["(total)", "", "", "", "", with_commas(cost), with_commas(baseline)])
   unicode.format_table(rows, [:left, :right, :right, :right, :right, :right, :right])
     + "{saving(cost, baseline)}\n{search_outcome(encoding.is_cheapest)}\n"
+    + large_table_note(encoding)
 }
 
 fn search_outcome(is_cheapest: Bool) -> Text {
   if is_cheapest { return "No other choice of storage costs less." }
   "There were too many choices to try them all, so a cheaper one may exist."
+}
+
+fn large_table_note(encoding: Encoding) -> Text {
+  if not encoding.sequence.on_word.has_table() { return "" }
+  entries = i128(1) << listing.word_table_width(encoding)
+  if entries <= max_quiet_entries { return "" }
+  "The jump table on the word has {with_commas(entries)} entries, and its size isn't priced.\n"
 }
 
 // Rounds down, so that it never overstates the saving.

@@ -17,6 +17,38 @@ test "each field's place and stored form are given" {
     .contains("a at +0 (2 words), b at +8\n")
 }
 
+// Each alternative is a bit narrower than the one before it, so its tag has to be a bit longer.
+fn staircase(count: Size, inspected: fn(Size) -> Int) -> Text {
+  List
+    .filled_by(count, at => {
+      top = (i128(1) << max(63 - at, 0)) - 1
+      "A{at}(n: 0..{top}) created 100 inspected {inspected(at)}"
+    })
+    .join(" ")
+}
+
+test "the size of a large table on the word is exact" {
+  (count, entries) = each((40, "549,755,813,888"), (65, "18,446,744,073,709,551,616"))
+  expect described(staircase(count, _ => 1)).ends_with(
+    "costs less.\n    The jump table on the word has {entries} entries, and its size isn't priced.\n"
+  )
+}
+
+test "long tags that aren't in a table don't count toward its size" {
+  no_table = described(staircase(20, _ => 0))
+  expect no_table.contains("otherwise: A19") and no_table.ends_with("costs less.\n")
+
+  small_table = described(staircase(14, at => if at < 12 { 1 } else { 1000 }))
+  expect small_table.contains("if word & 0x1fff ==")
+  expect small_table.contains("jump on word & 0xfff:") and small_table.ends_with("costs less.\n")
+}
+
+test "a large table on the header isn't pointed out" {
+  alternatives = List.filled_by(5000, at => "A{at}(n: u64) created 1 inspected 1")
+  text = described(alternatives.join(" "), Machine { tag_bits: 0 })
+  expect text.contains("jump on header:") and text.ends_with("costs less.\n")
+}
+
 test "a saving is rounded down" {
   expect saving(1, 3) == "This costs 66.6% less than giving everything a header."
   expect saving(0, 0) == "This costs the same as giving everything a header."

@@ -193,7 +193,13 @@ def least_to_recognize_headers(prices, counts):
 
 
 def check_costs(text, kinds, prices, parts):
-    *rows, total, saving, _ = (line.replace(",", "").split() for line in parts["Costs"][1:])
+    lines = parts["Costs"][1:]
+    mask = re.search(r"jump on word & (\w+)", "\n".join(parts["Test sequence"]))
+    if mask and (entries := int(mask[1], 16) + 1) > 4096:
+        note = lines.pop().strip()
+        assert note == f"The jump table on the word has {entries:,} entries, and its size isn't priced."
+
+    *rows, total, saving, _ = (line.replace(",", "").split() for line in lines)
     baseline, counts = 0, []
     for encoding, (name, *numbers) in zip(parts["Encodings"][1:], rows, strict=True):
         created, inspected, tests, jumps, cost, _ = map(int, numbers)

@@ -87,3 +87,4 @@ awk 'BEGIN {
   for (i = 0; i < 100000; i++) printf "sample T: A%d\n", i
 }' | (ulimit -t 20; "$PROGRAM") > out
 expect_count 100000 '  decoded  '
+expect_count 1 'The jump table on the word has 131,072 entries'
