@@ -32,6 +32,9 @@ option or a file that can't be read, and 3 if output was lost.
 | a type in the file | `Cons(1, Nil)` |
 
 Samples are optional. A type that has none gets each alternative with its lowest and highest fields.
+Each of those that doesn't fit in the described machine's memory is left out, and if none is left the
+report says "None: its values are endless or very large." A sample that you wrote and that doesn't
+fit is an error, and nothing is printed.
 
 ## Reading the report
 

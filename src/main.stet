@@ -49,8 +49,7 @@ fn describe(machine: Machine, text: Str) -> Text {
   var output = report.describe_machine(machine)
   for at, variant in chosen.schema.variants {
     output.add(report.describe_type(machine, variant, chosen.encodings[at]))
-    values = if variant.samples.is_empty() { inventor.samples(at) } else { variant.samples }
-    shown = values.map(sample => samples.demonstrate(chosen, at, sample))
+    shown = samples.demonstrate_type(chosen, inventor, at)
     output.add(report.describe_samples(chosen, at, shown))
   }
 

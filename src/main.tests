@@ -83,6 +83,21 @@ test "samples are made up for a type that has none" with scenarios {
   })
 }
 
+const small_memory = "--word-bits 16 --tag-bits 14"  // This has room for three objects.
+
+test "a made-up sample that doesn't fit in memory is left out" with scenarios {
+  check_example(extremes, "small_memory", small_memory)
+}
+
+test "a written sample that doesn't fit in memory is an error" with scenarios {
+  (name, alternative) = each(("Entry", "Person"), ("Row", "Row"))
+  sample = "sample {name}: {alternative}" + `("a", "b", "c")`
+  with_tool(() => {
+    expect run_command(small_memory, input: example_file(extremes, "small_memory.tags") + sample)
+      == refusal(1, "a sample of {name} doesn't fit in this machine's memory")
+  })
+}
+
 test "options describe the machine" with scenarios {
   with_tool(() => {
     options = "--word-bits 32 --test 2 --jump 13 --shift 3 --load 5 --store 7 --allocate 11"

@@ -1,6 +1,7 @@
 // Tries a scheme on sample values.
 import ./decode { Recognized }
 import ./encode { Encoded }
+import ./invent { Inventor }
 import ./memory
 import ./schema { Instance }
 import ./scheme { Scheme }
@@ -23,7 +24,19 @@ pub proof fn round_trip(scheme: Scheme, variant: Size, value: Instance) {
   }
 }
 
-pub fn demonstrate(scheme: Scheme, variant: Size, sample: Instance) -> Demonstration {
+// Tries the samples that the user wrote for a type, or else the made-up ones that fit in memory.
+pub fn demonstrate_type(scheme: Scheme, inventor: Inventor, variant: Size) -> List<Demonstration> {
+  written = scheme.schema.variants[variant].samples
+  if not written.is_empty() {
+    return written.map(sample => demonstrate(scheme, variant, sample))
+  }
+
+  inventor.samples(variant).filter_map(sample => {
+    demonstrate(scheme, variant, sample) catch TooLarge { .. } { none }
+  })
+}
+
+fn demonstrate(scheme: Scheme, variant: Size, sample: Instance) -> Demonstration {
   encoded = encode.encode(scheme, variant, sample) catch memory.Full {} {
     fail TooLarge { variant: scheme.schema.variants[variant].name }
   }
