@@ -26,5 +26,5 @@
 - A count is from 0 to 2^63 - 1, and a price from 0 to 1,000,000.
 - A header holds its alternative's position in the type, from 0. A type with more alternatives than
   a word can number is refused.
-- A field that may be a reference is never part of an immediate, even in a type with one alternative.
+- A field that may be a reference is never part of an immediate.
 - A `char` is any code point up to U+10FFFF, including the surrogates. A `text` can't hold those.

@@ -47,6 +47,8 @@ fit is an error, and nothing is printed.
   complement at its own width. A field whose type is all immediates is packed like a number.
 - In an **object**, `at +8` is an offset in bytes. Each field has whole words, lowest first. A text
   points to its size in bytes and then its UTF-8.
+- There are only three kinds of storage. So a wrapper around one reference, such as `Name(t: text)`,
+  is an object of its own, even in a type with one alternative.
 - In a **jump table**, an `x` stands for either bit. Samples' words and addresses are in hex.
 
 ## What things cost

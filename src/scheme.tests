@@ -44,6 +44,10 @@ test "a field whose type is all immediates is packed like a number" {
   expect pixels[0].slots == [Slot { offset: 1, width: 5 }, Slot { offset: 6, width: 8 }]
 }
 
+test "a wrapper around one reference stays an object" {
+  expect layouts(`type Name { Name(t: text) created 9 inspected 9 }`)[0].storage == :tagged
+}
+
 type Few = Int where 0 <= it <= 2
 data Small { holds_next: Bool, holds_number: Bool, created: Few, inspected: Few }
 type Level = List<Small> where 1 <= it.size <= 4
