@@ -111,6 +111,9 @@ Proved:
 - **An immediate holds all its possible values.** Each field has the bits that its range or its type
   needs, and they end inside the word. A type is packed into another only if it's all immediates,
   and its width is that of its widest alternative, with the tag.
+- **No other choice of tags would make a held type that's all immediates any narrower.** That covers
+  every choice in which no word matches two tags, with the fields as wide as they're laid out, and
+  holds even if the search gives up.
 - An alternative is considered for an immediate exactly when its fields' widths add up to a word or
   less.
 - **The chosen storage was offered, and there are enough tags for it,** whether or not the search
@@ -123,6 +126,8 @@ Proved:
   function, which is only tested.
 - If a type's alternatives can all be immediates at once, they are, unless the chosen storage costs
   strictly less by that function. That holds even if the search gives up.
+- Only a sample that you wrote can be refused for not fitting in the described machine's memory, and
+  none that you wrote is left out.
 
 Checked on every run, so that a bug would stop the command before it prints anything:
 - A plan that the search finds is better than the greedy one that it started from. The last two
@@ -136,6 +141,9 @@ Only tested:
 - That the quick method saves as much as taking the header off any one alternative would, leaving
   aside what the tests and jumps cost.
 - That small types are packed into each other, whatever their depth and order.
+- That narrowing changes no storage or cost, that tags are as even as the width allows, and that
+  other types aren't narrowed.
+- That each made-up sample that fits is shown, and the line about a large jump table.
 - That the costs, and a sample's count of tests, are those of encoding a value and running the tests
   one at a time. A script also works out each row's cost, both totals and the saving from the printed
   encodings and test sequences.

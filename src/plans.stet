@@ -127,10 +127,14 @@ pub fn Problem.has_room(self, plan: [Storage]) -> Bool {
 // bit that comes off doubles the room that the tags need.
 pub fn Problem.slack(self, plan: [Storage]) -> Width {
   proved require @is_feasible(plan)
+  claim @room_needed(plan) <= room_for(result)
+  claim every more: Width {
+    if @room_needed(plan) <= room_for(more) { more <= result }
+  }
 
   room = @room(plan)
   var slack: Width = 0
-  while room << (slack + 1) <= all_room { slack += 1 }
+  while slack < 64 and room <= room_for(slack + 1) { slack += 1 }
   slack
 }
 

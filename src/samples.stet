@@ -26,6 +26,12 @@ pub proof fn round_trip(scheme: Scheme, variant: Size, value: Instance) {
 
 // Tries the samples that the user wrote for a type, or else the made-up ones that fit in memory.
 pub fn demonstrate_type(scheme: Scheme, inventor: Inventor, variant: Size) -> List<Demonstration> {
+  require variant < scheme.schema.variants.size
+
+  // Only a sample that the user wrote can make this fail, and none of those is left out.
+  spec given = scheme.schema.variants[variant].samples
+  claim if given.is_empty() { succeeds } else { fails or result.map(each => each.sample) == given }
+
   written = scheme.schema.variants[variant].samples
   if not written.is_empty() {
     return written.map(sample => demonstrate(scheme, variant, sample))

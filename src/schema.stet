@@ -28,8 +28,18 @@ pub data Range { low: Number, high: Number } where 0 <= high - low < 1 << 64
 
 pub type Width = Int where 0 <= it <= 64
 
-// Returns, for each type, whether any field has that type.
+// A type is held if any field has that type.
+pub spec fn Schema.is_held(self, at: Size) -> Bool {
+  any variant in @variants {
+    any alternative in variant.alternatives {
+      any field in alternative.fields { field.kind == :variant(at) }
+    }
+  }
+}
+
 pub fn Schema.held_types(self) -> List<Bool> {
+  claim result.size == @variants.size and every at, found in result { found == @is_held(at) }
+
   var is_held = List.filled(@variants.size, false)
   for variant in @variants {
     for alternative in variant.alternatives {

@@ -1,4 +1,6 @@
 // Chooses the encoding of every type, down to the position of each field.
+part proofs/scheme
+
 import ./lookup { Lookup }
 import ./machine { Machine }
 import ./nesting
@@ -26,6 +28,11 @@ pub type Scheme {
   // Every field has a place of its own, which is as wide as its kind needs.
   claim every at, chosen in @encodings {
     chosen.lays_out(@machine, @schema.variants[at], @type_widths)
+  }
+
+  // No other choice of tags would make a held type that's all immediates any narrower.
+  claim every at, chosen in @encodings {
+    if @schema.is_held(at) and chosen.is_all_immediates() { chosen.is_narrowest() }
   }
 
 pub type Encoding {
@@ -79,6 +86,26 @@ pub spec fn Encoding.fits_in(self, width: Int) -> Bool {
 }
 
 pub spec fn Layout.packed_width(self) -> Int { @tag.width + @slots.sum(slot => slot.width) }
+
+pub spec fn Encoding.is_all_immediates(self) -> Bool {
+  every chosen in @layouts { chosen.storage == :immediate }
+}
+
+// The type fits in any width that it would fit in with other tags.
+pub spec fn Encoding.is_narrowest(self) -> Bool {
+  every others: List<Tag> {
+    every width: Width {
+      if would_fit(@layouts, others, width) { @fits_in(width) }
+    }
+  }
+}
+
+// The other tags tell the alternatives apart, and leave room for their fields within the width.
+pub spec fn would_fit(layouts: [Layout], others: [Tag], width: Int) -> Bool {
+  others.size == layouts.size and tags.are_all_distinct(others) and every at, tag in others {
+    tag.width + layouts[at].slots.sum(slot => slot.width) <= width
+  }
+}
 
 pub spec fn Encoding.lays_out(
   self,
@@ -160,6 +187,10 @@ pub fn choose(machine: Machine, take schema: Schema) -> Scheme {
       if known is some(done) { done.lays_out(machine, schema.variants[each], type_widths) }
     }
 
+    invariant every each, known in found {
+      if known is some(done) and is_held[each] and done.is_all_immediates() { done.is_narrowest() }
+    }
+
     chosen = encoding(machine, schema.variants[at], type_widths, is_held[at])
     type_widths[at] = chosen.width()
     found[at] = chosen
@@ -185,6 +216,7 @@ fn Encoding.width(self) -> Width? {
 
 fn encoding(machine: Machine, variant: Variant, type_widths: [Width?], is_held: Bool) -> Encoding {
   claim if succeeds { result.lays_out(machine, variant, type_widths) }
+  claim if succeeds and is_held and result.is_all_immediates() { result.is_narrowest() }
 
   // The costs are those of the storage that's laid out, and of all headers, at this machine's
   // prices.
@@ -240,6 +272,20 @@ fn encoding(machine: Machine, variant: Variant, type_widths: [Width?], is_held: 
   tag_of = assign_tags(problem, plan, sequence, narrow_by)
   layouts = List.filled_by(plan.size, at => layout(machine, plan[at], tag_of[at], widths[at]))
   prove layouts.map(chosen => chosen.storage) == plan
+  proof if is_narrowed {
+    prove every at, chosen in layouts {
+      problem.offer(plan, at).longest_tag + chosen.slots.sum(slot => slot.width)
+        == machine.word_bits
+    }
+
+    prove every others: List<Tag> {
+      every width: Width {
+        if would_fit(layouts, others, width) { machine.word_bits - width <= narrow_by }
+      }
+    } by {
+      other_tags_leave_slack(machine, problem, plan, layouts, others, width)
+    }
+  }
 
   Encoding {
     layouts,
@@ -257,23 +303,18 @@ fn assign_tags(problem: Problem, plan: Plan, sequence: Sequence, narrow_by: Widt
   proved require problem.is_feasible(plan), sequence.covers(plan)
   proved require sequence.by_word.sum(step => problem.step_room(plan, step))
     == problem.room_needed(plan)
+  proved require problem.room_needed(plan) <= plans.room_for(narrow_by)
   claim result.size == plan.size
   claim every at, tag in result {
-    tag.width <= (problem.candidates[at].offer(plan[at])?.longest_tag else -1)
+    tag.width + narrow_by <= (problem.candidates[at].offer(plan[at])?.longest_tag else -1)
   }
 
   claim every i, a in result {
     every j, b in result { i == j or are_told_apart(plan[i], a, plan[j], b) }
   }
 
-  longest =
-    sequence.by_word.map(step => problem.offer(plan, sequence.first_member(step)).longest_tag)
-
-  prove longest.map(width => Int(plans.room_for(width)))
-    == sequence.by_word.map(step => problem.step_room(plan, step))
-
   var tag_of = List.filled(plan.size, Tag { width: 0, value: 0 })
-  assigned = tags.assign(longest.map(width => width - narrow_by))
+  assigned = tags.assign(tag_limits(problem, plan, sequence, narrow_by))
   for position, tag in assigned {
     invariant every at in 0..plan.size {
       if sequence.by_word[..position].has(step_to(plan, at)) {
@@ -299,6 +340,33 @@ fn assign_tags(problem: Problem, plan: Plan, sequence: Sequence, narrow_by: Widt
   }
 
   tag_of
+}
+
+// Returns how long the tag of each branch on the word may be.
+fn tag_limits(problem: Problem, plan: Plan, sequence: Sequence, narrow_by: Width) -> List<Width> {
+  proved require problem.is_offered(plan), sequence.covers(plan)
+  proved require sequence.by_word.sum(step => problem.step_room(plan, step))
+    <= plans.room_for(narrow_by)
+  claim result.sum(width => plans.room_for(width)) <= plans.all_room
+  claim result.size == sequence.by_word.size
+  claim every position, step in sequence.by_word {
+    result[position] + narrow_by == problem.offer(plan, sequence.first_member(step)).longest_tag
+  }
+
+  longest =
+    sequence.by_word.map(step => problem.offer(plan, sequence.first_member(step)).longest_tag)
+
+  prove longest.map(width => Int(plans.room_for(width)))
+    == sequence.by_word.map(step => problem.step_room(plan, step))
+
+  // No limit is lowered past 0.
+  prove every width in longest { width >= narrow_by } by {
+    prove plans.room_for(width) <= plans.room_for(narrow_by)
+  }
+
+  lowered: List<Width> = longest.map(width => width - narrow_by)
+  proof lowered_limits_have_room(longest, lowered, narrow_by)
+  lowered
 }
 
 spec fn step_to(plan: [Storage], at: Size) -> Step {

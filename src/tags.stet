@@ -14,6 +14,21 @@ pub spec fn are_distinct(a: Tag, b: Tag) -> Bool {
   every word: u64 { not (a.matches(word) and b.matches(word)) }
 }
 
+pub spec fn are_all_distinct(tags: [Tag]) -> Bool {
+  every i in 0..tags.size {
+    every j in 0..i { are_distinct(tags[i], tags[j]) }
+  }
+}
+
+// However tags are chosen, they can't be told apart unless there's room for them (Kraft's
+// inequality).
+pub proof fn distinct_tags_have_room(tags: [Tag]) {
+  require are_all_distinct(tags)
+  claim tags.sum(tag => plans.room_for(tag.width)) <= plans.all_room
+
+  fit_within(tags, Tag { width: 0, value: 0 })
+}
+
 // Returns whether some word matches both tags.
 fn Tag.overlaps(self, other: Tag) -> Bool {
   claim if not result { are_distinct(self, other) }

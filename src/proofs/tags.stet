@@ -60,3 +60,49 @@ proof fn longer_tag_is_apart(shorter: Tag, longer: Tag) {
     not shorter.overlaps(longer) and not longer.overlaps(shorter)
   }
 }
+
+// The room that a tag takes, if it starts with `start`.
+spec fn room_within(tag: Tag, start: Tag) -> Int {
+  if start.width <= tag.width and start.matches(tag.value) { plans.room_for(tag.width) } else { 0 }
+}
+
+// Either `start` is one of the tags, and no other starts with it, or those that do are divided by
+// their next bit.
+proof fn fit_within(tags: [Tag], start: Tag) {
+  require are_all_distinct(tags)
+  claim tags.sum(tag => room_within(tag, start)) <= plans.room_for(start.width)
+  decreases 64 - start.width
+
+  if tags.find(start) is some(at) {
+    prove every i, tag in tags { i == at or room_within(tag, start) == 0 } by {
+      prove tag.matches(tag.value)
+    }
+
+    sum_differs_at(tags, at, tag => room_within(tag, start), _ => 0)
+  } else if start.width == 64 {
+    sum_bounds(tags, tag => room_within(tag, start), 0, 0)
+  } else {
+    fit_within(tags, start.then(0))
+    fit_within(tags, start.then(1))
+    prove every tag in tags {
+      room_within(tag, start) == room_within(tag, start.then(0)) + room_within(tag, start.then(1))
+    } by {
+      next_bit_divides(tag, start)
+    }
+
+    prove tags.sum(tag => room_within(tag, start))
+      == tags.sum(tag => room_within(tag, start.then(0)))
+        + tags.sum(tag => room_within(tag, start.then(1)))
+  }
+}
+
+spec fn Tag.then(self, bit: u64) -> Tag {
+  require @width < 64, bit <= 1
+
+  Tag { width: @width + 1, value: @value | (bit << @width) }
+}
+
+proof fn next_bit_divides(tag: Tag, start: Tag) {
+  require start.width < 64, tag != start
+  claim room_within(tag, start) == room_within(tag, start.then(0)) + room_within(tag, start.then(1))
+}
