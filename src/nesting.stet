@@ -26,8 +26,6 @@ pub fn innermost_first(types: Schema) -> List<Size> {
     invariant is_listed_if_ready(order, waiting_for)
 
     for user in users[order[done]] {
-      invariant is_listed_if_ready(order, waiting_for)
-
       waiting_for[user] -= 1
       if waiting_for[user] == 0 { order.push(user) }
     }

@@ -360,9 +360,7 @@ fn tag_limits(problem: Problem, plan: Plan, sequence: Sequence, narrow_by: Width
     == sequence.by_word.map(step => problem.step_room(plan, step))
 
   // No limit is lowered past 0.
-  prove every width in longest { width >= narrow_by } by {
-    prove plans.room_for(width) <= plans.room_for(narrow_by)
-  }
+  prove every width in longest { width >= narrow_by }
 
   lowered: List<Width> = longest.map(width => width - narrow_by)
   proof lowered_limits_have_room(longest, lowered, narrow_by)

@@ -9,8 +9,6 @@ proof fn lowered_limits_have_room(longest: [Width], lowered: [Width], narrow_by:
 
   prove every at, width in lowered {
     plans.room_for(width) == (1 << narrow_by) * plans.room_for(longest[at])
-  } by {
-    shorter_takes_more(longest[at], narrow_by)
   }
 
   prove lowered.map(width => Int(plans.room_for(width)))
@@ -22,7 +20,6 @@ proof fn lowered_limits_have_room(longest: [Width], lowered: [Width], narrow_by:
     width => plans.room_for(width),
     width => (1 << narrow_by) * plans.room_for(width),
   )
-  shorter_takes_more(narrow_by, narrow_by)
 }
 
 // If any tags fit the alternatives in `width` bits, the plan's slack covers the rest of the word.
@@ -70,13 +67,10 @@ proof fn other_tags_leave_slack(
     prove positions.map(at => Int(plans.room_for(others.get(at)?.width else 0)))
       == others.map(tag => Int(plans.room_for(tag.width)))
     prove (1 << rest) * problem.room_needed(plan) <= plans.all_room
-    shorter_takes_more(rest, rest)
   }
 }
 
 proof fn shorter_takes_more(width: Width, fewer: Width) {
   require fewer <= width
   claim plans.room_for(width - fewer) == (1 << fewer) * plans.room_for(width)
-
-  shift_of_sum(fewer, 64 - width)
 }

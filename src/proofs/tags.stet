@@ -77,11 +77,7 @@ proof fn fit_within(tags: [Tag], start: Tag) {
     prove every i, tag in tags { i == at or room_within(tag, start) == 0 } by {
       prove tag.matches(tag.value)
     }
-
-    sum_differs_at(tags, at, tag => room_within(tag, start), _ => 0)
-  } else if start.width == 64 {
-    sum_bounds(tags, tag => room_within(tag, start), 0, 0)
-  } else {
+  } else if start.width < 64 {
     fit_within(tags, start.then(0))
     fit_within(tags, start.then(1))
     prove every tag in tags {
