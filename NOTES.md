@@ -1,5 +1,12 @@
 # Notes
 
+## Open question
+Should made-up samples have a limit on their total size? Each one that fits the described machine is
+shown, and only a single field's value is limited. An alternative with 1,000 fields, each of a type
+with 999 texts, gives a report of 148 MB and takes 750 MB to make. With tens of thousands of such
+fields the command itself could run out of memory, against rule 11. A limit would leave out samples
+that fit.
+
 ## Rules that must always hold
 1. No two different values of a type share an encoding.
 2. Every sample decodes to exactly the value that was encoded.
