@@ -121,13 +121,13 @@ Proved:
   either.
 - No word matches the tags of two alternatives, unless both have headers. A reference's tag uses only
   spare bits. A sample's objects are aligned and don't overlap, and its words fit the machine.
+- Only a sample that you wrote can be refused for not fitting in the described machine's memory, and
+  none that you wrote is left out.
 - **The first total in the table of costs is never above the second.** They're the sums for the
   storage that's laid out and for all headers, and the row has their digits. Both come from one cost
   function, which is only tested.
 - If a type's alternatives can all be immediates at once, they are, unless the chosen storage costs
   strictly less by that function. That holds even if the search gives up.
-- Only a sample that you wrote can be refused for not fitting in the described machine's memory, and
-  none that you wrote is left out.
 
 Checked on every run, so that a bug would stop the command before it prints anything:
 - A plan that the search finds is better than the greedy one that it started from. The last two
