@@ -1,12 +1,5 @@
 # Notes
 
-## Open question
-Should made-up samples have a limit on their total size? Each one that fits the described machine is
-shown, and only a single field's value is limited. An alternative with 1,000 fields, each of a type
-with 999 texts, gives a report of 148 MB and takes 750 MB to make. With tens of thousands of such
-fields the command itself could run out of memory, against rule 11. A limit would leave out samples
-that fit.
-
 ## Rules that must always hold
 1. No two different values of a type share an encoding.
 2. Every sample decodes to exactly the value that was encoded.
@@ -15,13 +8,18 @@ that fit.
 5. A reference's tag uses only the spare bits that I said there are.
 6. The costs that I'm shown are those of the encodings and test sequences that I'm shown.
 7. When the search finishes, no other scheme for that type costs less, or costs the same with more
-   immediates.
+   immediates. With `--pack`, none that ties on both has fewer headers.
 8. When it gives up, a type is still all immediates if that fits and costs no more than the scheme
    found.
 9. A type never takes a scheme that costs it more, even to help a type that holds it.
 10. No other choice of tags would make a held type that's all immediates any narrower. A type is held
     if any field in the file has that type.
-11. A sample that I didn't write never keeps me from getting my report.
+11. A sample that I didn't write never keeps me from getting my report by not fitting in the
+    described machine's memory.
+12. In an object, no bit belongs to two fields, or to a field and the header, and a field that may be
+    a reference has a whole word to itself.
+13. Packing never makes an object longer, or dearer on my counts, than the unpacked layout for the
+    same storage.
 
 ## Other rules
 - Nothing is printed unless the whole report can be. So a sample that I wrote and that doesn't fit in
@@ -33,5 +31,7 @@ that fit.
 - A count is from 0 to 2^63 - 1, and a price from 0 to 1,000,000.
 - A header holds its alternative's position in the type, from 0. A type with more alternatives than
   a word can number is refused.
+- A packed field of no bits is in no word. So it needs no load, and doesn't make a header or another
+  field count as sharing its word.
 - A field that may be a reference is never part of an immediate.
 - A `char` is any code point up to U+10FFFF, including the surrogates. A `text` can't hold those.
