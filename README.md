@@ -36,6 +36,9 @@ Each of those that doesn't fit in the described machine's memory is left out, an
 report says "None: its values are endless or very large." A sample that you wrote and that doesn't
 fit is an error, and nothing is printed.
 
+Made-up samples have no limit on their total size, so they can make a report very large: 1,000 fields
+that each hold 999 texts give 148 MB. Writing one sample for the type avoids that.
+
 ## Reading the report
 
 - Each type has its own tags, so the same word can mean different things in different types. For a
