@@ -4,7 +4,8 @@ import ./dispatch { Route }
 import ./meaning { stands_for }
 import ./memory { Memory, words_at }
 import ./schema { Instance, Kind, Value }
-import ./scheme { Encoding, Scheme, Slot }
+import ./scheme { Encoding, Scheme }
+import ./shapes { Slot }
 
 pub data Recognized { alternative: Size, route: Route, has_loaded_header: Bool }
 
@@ -82,7 +83,7 @@ fn decode_field(scheme: Scheme, kind: Kind, memory: Memory, stored: u64) -> Valu
 
 fn load_field(memory: Memory, address: u64, slot: Slot) -> u64 {
   spec words = words_at(memory.objects, address)
-  spec first = slot.offset / memory.machine.word_bits
+  spec first = slot.word
   spec end = first + memory.machine.words_for(slot.width)
   claim end <= words.size and result == meaning.joined(memory.machine, words[first..end])
 
@@ -96,7 +97,7 @@ fn load_field(memory: Memory, address: u64, slot: Slot) -> u64 {
       first + at <= words.size and field == meaning.joined(memory.machine, words[first..first + at])
     }
 
-    word = memory.load(address, slot.offset / word_bits + at)
+    word = memory.load(address, slot.word + at)
     field = bits.insert(field, at * word_bits, word_bits, word)
   }
 

@@ -7,6 +7,7 @@ import ./meaning { stands_for }
 import ./memory { Memory, Object }
 import ./schema { Instance, Kind, Value }
 import ./scheme { Layout, Scheme }
+import ./shapes { Slot }
 import ./tags { Tag }
 
 pub data Encoded { word: u64, memory: Memory }
@@ -103,7 +104,7 @@ fn immediate_word(machine: Machine, layout: Layout, stored: [u64]) -> u64 {
 
   var word = layout.tag.value
   for at, slot in layout.slots {
-    invariant layout.tag.matches(word) and word < 1 << layout.end_of(machine, at)
+    invariant layout.tag.matches(word) and word < 1 << layout.end_of(at)
     invariant every done in 0..at {
       meaning.bits_in(machine, layout, done, word, []) == stored[done]
     }
@@ -135,19 +136,9 @@ fn object_words(machine: Machine, layout: Layout, alternative: Size, stored: [u6
   claim if layout.storage == :header { result.first() == alternative }
   claim every at, field in stored { meaning.bits_in(machine, layout, at, 0, result) == field }
 
-  var words = List<u64>()
-  if layout.storage == :header { words.push(u64(alternative)) }
-  for at, slot in layout.slots {
-    invariant words.size * machine.word_bits == layout.end_of(machine, at)
-    invariant every done in 0..at {
-      layout.slots[done].offset / machine.word_bits + machine.words_for(layout.slots[done].width)
-          <= words.size
-        and meaning.bits_in(machine, layout, done, 0, words) == stored[done]
-    }
-
-    push_words(edit words, machine, stored[at], machine.words_for(slot.width))
-  }
-
+  var words = List.filled(layout.words, u64(0))
+  if layout.storage == :header { write(edit words, machine, layout.header, u64(alternative)) }
+  for at, slot in layout.slots { write(edit words, machine, slot, stored[at]) }
   words
 }
 
@@ -213,18 +204,12 @@ fn joined_bytes(bytes: [u8]) -> u64 {
   word
 }
 
-// Splits a field into words, lowest first.
-fn push_words(edit words: List<u64>, machine: Machine, field: u64, count: Size) {
-  proved require count * machine.word_bits <= 64, field < 1 << (count * machine.word_bits)
-  claim (old words).is_prefix_of(words) and words.size == old words.size + count
-  claim meaning.joined(machine, words[old words.size..]) == field
-  claim every at in old words.size..words.size { words[at] <= bits.mask(machine.word_bits) }
+// Puts a field or a header in its slot of an object, lowest word first.
+fn write(edit words: List<u64>, machine: Machine, slot: Slot, field: u64) {
+  proved require slot.is_inside(machine, words.size), field <= bits.mask(slot.width)
+  claim words.size == old words.size and meaning.bits_at(machine, slot, words) == field
 
-  for at in 0..count {
-    invariant (old words).is_prefix_of(words) and words.size == old words.size + at
-    invariant meaning.joined(machine, words[old words.size..])
-      == field & bits.mask(at * machine.word_bits)
-
-    words.push(bits.extract(field, at * machine.word_bits, machine.word_bits))
+  for at in 0..machine.words_for(slot.width) {
+    words[slot.word + at] = bits.extract(field, at * machine.word_bits, machine.word_bits)
   }
 }

@@ -15,7 +15,7 @@ test "the busiest alternatives get the tags" {
     `)
   machine = Machine { tag_bits: 2 }
   candidates = types.variants[0].alternatives.map(alternative => {
-    offers.candidate(machine, alternative, alternative.fields.map(_ => none))
+    offers.candidate(machine, alternative, alternative.fields.map(_ => none), header_bits: 3)
   })
 
   expect good_plan(Problem(candidates, machine.prices))

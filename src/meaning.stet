@@ -5,6 +5,7 @@ import ./machine { Machine }
 import ./memory { Object }
 import ./schema { Kind, Value }
 import ./scheme { Layout, Scheme }
+import ./shapes { Slot }
 
 // `stored` is a field's bits, or a whole word, and `objects` is the memory that it may lead to.
 pub spec fn stands_for(
@@ -68,9 +69,13 @@ pub spec fn bits_in(machine: Machine, layout: Layout, at: Int, word: u64, words:
     }
   }
 
-  first = slot.offset / machine.word_bits
-  end = first + machine.words_for(slot.width)
-  if end <= words.size { joined(machine, words[first..end]) } else { 0 }
+  bits_at(machine, slot, words)
+}
+
+// Returns what a slot of an object holds.
+pub spec fn bits_at(machine: Machine, slot: Slot, words: [u64]) -> u64 {
+  end = slot.end(machine)
+  if end <= words.size { joined(machine, words[slot.word..end]) } else { 0 }
 }
 
 // A field's words are lowest first.

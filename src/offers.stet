@@ -1,6 +1,7 @@
 // The ways in which one alternative could be stored, and what each of them would cost.
 import ./machine { Machine }
 import ./schema { Alternative, Count, Kind, Width }
+import ./shapes
 
 pub type Storage =
   | immediate  // the fields are in the word, above its tag
@@ -43,8 +44,14 @@ pub fn payload_width(widths: [Width?]) -> Size? {
   total
 }
 
-// `widths` has the result of `field_width` for each of the alternative's fields.
-pub fn candidate(machine: Machine, alternative: Alternative, widths: [Width?]) -> Candidate {
+// `widths` has the result of `field_width` for each of the alternative's fields, and `header_bits`
+// is the width of its type's headers.
+pub fn candidate(
+  machine: Machine,
+  alternative: Alternative,
+  widths: [Width?],
+  header_bits: Width,
+) -> Candidate {
   // An immediate is offered exactly when the fields fit in a word, and its tag may use only the
   // rest.
   spec payload = widths.sum(width => width else 0)
@@ -61,8 +68,6 @@ pub fn candidate(machine: Machine, alternative: Alternative, widths: [Width?]) -
 
   prices = machine.prices
   (created, inspected) = (Cost(alternative.created), Cost(alternative.inspected))
-  words = widths.sum(width => machine.words_for(width else machine.word_bits))
-  boxed = created * (prices.allocate + words * prices.store) + inspected * words * prices.load
 
   var immediate: Offer? = none
   if payload_width(widths) is some(needed) and needed <= machine.word_bits {
@@ -82,10 +87,12 @@ pub fn candidate(machine: Machine, alternative: Alternative, widths: [Width?]) -
     }
   }
 
+  tagged = shapes.unpacked(machine, 0, widths).cost(prices, alternative)
+  with_header = shapes.unpacked(machine, header_bits, widths).cost(prices, alternative)
   Candidate {
     inspected: alternative.inspected,
     immediate,
-    tagged: Offer { cost: boxed, longest_tag },
-    header: Offer { cost: boxed + created * prices.store, longest_tag },
+    tagged: Offer { cost: tagged, longest_tag },
+    header: Offer { cost: with_header, longest_tag },
   }
 }

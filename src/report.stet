@@ -80,7 +80,7 @@ fn contents(machine: Machine, alternative: Alternative, header: Size, layout: La
   for at, slot in layout.slots {
     place = if layout.storage != :immediate {
       words = machine.words_for(slot.width)
-      "at +{slot.offset / 8}" + if words > 1 { " ({words} words)" } else { "" }
+      "at +{slot.word * machine.word_bytes()}" + if words > 1 { " ({words} words)" } else { "" }
     } else if slot.width == 0 {
       "in no bits"
     } else if slot.width == 1 {

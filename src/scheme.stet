@@ -9,6 +9,7 @@ import ./ordering
 import ./plans { Plan, Problem, Sequence, Step }
 import ./schema { Alternative, Kind, Schema, Variant, Width }
 import ./search
+import ./shapes { Shape, Slot }
 import ./tags { Tag }
 
 // The lists here and in an Encoding are in the same order as the schema's.
@@ -63,11 +64,14 @@ pub type Encoding {
   claim @header_branches.tags.size == @sequence.by_header.size
   claim every rank, at in @sequence.by_header { @header_branches.tags[rank] == header_pattern(at) }
 
-// A header holds the position of its alternative in the type.
-pub data Layout { storage: Storage, tag: Tag, slots: List<Slot> }
-
-// Where a field is. The offset counts bits from the bottom of the word or the start of the object.
-pub data Slot { offset: Size, width: Width }
+// A header holds the position of its alternative in the type. `words` is the size of the object.
+pub data Layout {
+  storage: Storage,
+  tag: Tag,
+  slots: List<Slot>,
+  header: Slot = Slot { width: 0 },
+  words: Size = 0,
+}
 
 pub data TooManyAlternatives { variant: Text }
 
@@ -120,25 +124,25 @@ pub spec fn Encoding.lays_out(
     }
 }
 
-// Each field starts where the one before it ends. An immediate ends inside the word, and a
-// reference's tag has only spare bits.
+// In an immediate, each field starts where the one before it ends, and the last ends inside the
+// word. A reference's tag has only spare bits, and nothing in its object overlaps.
 pub spec fn Layout.is_arranged(self, machine: Machine) -> Bool {
-  (every at, slot in @slots { slot.offset == @end_of(machine, at) })
-    and if @storage == :immediate {
-      @packed_width() <= machine.word_bits
-    } else {
-      @tag.width <= machine.tag_bits
-    }
+  if @storage == :immediate {
+    (every at, slot in @slots { slot.offset == @end_of(at) })
+      and @packed_width() <= machine.word_bits
+  } else {
+    @tag.width <= machine.tag_bits and @words > 0 and @shape().is_sound(machine)
+  }
 }
 
-// Returns where the first `count` fields end, along with the tag or the header that's before them.
-pub spec fn Layout.end_of(self, machine: Machine, count: Int) -> Int {
+// Returns where an immediate's tag and its first `count` fields end.
+pub spec fn Layout.end_of(self, count: Int) -> Int {
   require 0 <= count <= @slots.size
 
-  if @storage == :immediate { return @tag.width + @slots[..count].sum(slot => slot.width) }
-  header = if @storage == :header { 1 } else { 0 }
-  (header + @slots[..count].sum(slot => machine.words_for(slot.width))) * machine.word_bits
+  @tag.width + @slots[..count].sum(slot => slot.width)
 }
+
+pub spec fn Layout.shape(self) -> Shape { Shape { header: @header, slots: @slots, words: @words } }
 
 pub spec fn Layout.holds(
   self,
@@ -149,7 +153,7 @@ pub spec fn Layout.holds(
   @slots.size == alternative.fields.size
     and (@storage != :tagged or @slots.size > 0)
     and every at, slot in @slots {
-      is_wide_enough(machine, @storage, slot.width, alternative.fields[at].kind, type_widths)
+      is_wide_enough(machine, @storage, slot, alternative.fields[at].kind, type_widths)
     }
 }
 
@@ -157,15 +161,15 @@ pub spec fn Layout.holds(
 pub spec fn is_wide_enough(
   machine: Machine,
   storage: Storage,
-  width: Width,
+  slot: Slot,
   kind: Kind,
   type_widths: [Width?],
 ) -> Bool {
-  is_whole_word = storage != :immediate and width == machine.word_bits
+  is_whole_word = storage != :immediate and slot.is_whole and slot.width == machine.word_bits
   match kind {
-    :scalar(scalar) => width == scalar.range.width()
+    :scalar(scalar) => slot.width == scalar.range.width()
     :text => is_whole_word
-    :variant(at) => at < type_widths.size and (type_widths[at] == width or is_whole_word)
+    :variant(at) => at < type_widths.size and (type_widths[at] == slot.width or is_whole_word)
   }
 }
 
@@ -235,7 +239,12 @@ fn encoding(machine: Machine, variant: Variant, type_widths: [Width?], is_held: 
   claim before Problem.new(offered, _) {
     offered.size == variant.alternatives.size and every at, alternative in variant.alternatives {
       needed = alternative.fields.map(field => offers.field_width(field.kind, type_widths))
-      offered[at] == offers.candidate(machine, alternative, needed)
+      offered[at] == offers.candidate(
+        machine,
+        alternative,
+        needed,
+        shapes.header_width(variant.alternatives.size),
+      )
     }
   }
 
@@ -256,8 +265,9 @@ fn encoding(machine: Machine, variant: Variant, type_widths: [Width?], is_held: 
     alternative.fields.map(field => offers.field_width(field.kind, type_widths))
   })
 
+  header_bits = shapes.header_width(variant.alternatives.size)
   candidates = List.filled_by(widths.size, at => {
-    offers.candidate(machine, variant.alternatives[at], widths[at])
+    offers.candidate(machine, variant.alternatives[at], widths[at], header_bits)
   })
 
   problem = Problem(candidates, machine.prices)
@@ -270,7 +280,8 @@ fn encoding(machine: Machine, variant: Variant, type_widths: [Width?], is_held: 
   is_narrowed = is_held and plan.all(storage => storage == :immediate)
   narrow_by = if is_narrowed { problem.slack(plan) } else { 0 }
   tag_of = assign_tags(problem, plan, sequence, narrow_by)
-  layouts = List.filled_by(plan.size, at => layout(machine, plan[at], tag_of[at], widths[at]))
+  layouts =
+    List.filled_by(plan.size, at => layout(machine, plan[at], tag_of[at], widths[at], header_bits))
   prove layouts.map(chosen => chosen.storage) == plan
   proof if is_narrowed {
     prove every at, chosen in layouts {
@@ -371,24 +382,29 @@ spec fn step_to(plan: [Storage], at: Size) -> Step {
   if plan.get(at) == :header { :headers } else { :alternative(at) }
 }
 
-fn layout(machine: Machine, storage: Storage, tag: Tag, widths: [Width?]) -> Layout {
-  proved require if storage == :immediate {
-    fit_in_word(machine, tag, widths)
-  } else {
-    tag.width <= machine.tag_bits
+fn layout(
+  machine: Machine,
+  storage: Storage,
+  tag: Tag,
+  widths: [Width?],
+  header_bits: Width,
+) -> Layout {
+  proved require match storage {
+    :immediate => fit_in_word(machine, tag, widths)
+    :tagged => tag.width <= machine.tag_bits and widths.size > 0
+    :header => tag.width <= machine.tag_bits and header_bits > 0
   }
 
   claim result.storage == storage and result.tag == tag and result.is_arranged(machine)
-  claim result.slots.size == widths.size
-  claim every at, slot in result.slots { slot.width == (widths[at] else machine.word_bits) }
+  claim result.shape().holds(machine, if storage == :header { header_bits } else { 0 }, widths)
 
-  slots = match storage {
-    :immediate => word_slots(machine, tag, widths)
-    :tagged => object_slots(machine, tag, widths, first_word: 0)
-    :header => object_slots(machine, tag, widths, first_word: 1)
+  shape = match storage {
+    :immediate => return Layout { storage, tag, slots: word_slots(machine, tag, widths) }
+    :tagged => shapes.unpacked(machine, 0, widths)
+    :header => shapes.unpacked(machine, header_bits, widths)
   }
 
-  Layout { storage, tag, slots }
+  Layout { storage, tag, header: shape.header, words: shape.words, slots: shape.slots }
 }
 
 spec fn fit_in_word(machine: Machine, tag: Tag, widths: [Width?]) -> Bool {
@@ -417,26 +433,6 @@ fn word_slots(machine: Machine, tag: Tag, widths: [Width?]) -> List<Slot> {
     width = known else panic("a reference was put in an immediate")
     slots.push(Slot { offset, width })
     offset += width
-  }
-
-  slots
-}
-
-fn object_slots(machine: Machine, tag: Tag, widths: [Width?], first_word: Size) -> List<Slot> {
-  require tag.width <= machine.tag_bits
-  claim result.size == widths.size
-  claim every at, slot in result {
-    slot.width == (widths[at] else machine.word_bits)
-      and slot.offset
-        == (first_word + result[..at].sum(each => machine.words_for(each.width)))
-          * machine.word_bits
-  }
-
-  var slots = List<Slot>(), word = first_word
-  for known in widths {
-    width = known else machine.word_bits
-    slots.push(Slot { offset: word * machine.word_bits, width })
-    word += machine.words_for(width)
   }
 
   slots

@@ -16,11 +16,14 @@ test "a list has an immediate end and tagged cells" {
       `,
     Machine { word_bits: 32, tag_bits: 2 },
   )
-  slots: List<Slot> = [Slot { offset: 0, width: 40 }, Slot { offset: 64, width: 32 }]
+  slots: List<Slot> = [
+    Slot { word: 0, width: 40, is_whole: true },
+    Slot { word: 2, width: 32, is_whole: true },
+  ]
 
   expect list == [
     Layout { storage: :immediate, tag: Tag { width: 1, value: 1 }, slots: [] },
-    Layout { storage: :tagged, tag: Tag { width: 1, value: 0 }, slots },
+    Layout { storage: :tagged, tag: Tag { width: 1, value: 0 }, slots, words: 3 },
   ]
 }
 

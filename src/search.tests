@@ -150,7 +150,7 @@ test "a search that gives up still finds all immediates, unless they cost more" 
 
 fn holding(width: Width?, count: Int, machine: Machine = Machine {}) -> Candidate {
   alternative = Alternative { name: "A", fields: [], created: count, inspected: count }
-  offers.candidate(machine, alternative, [width])
+  offers.candidate(machine, alternative, [width], header_bits: 11)
 }
 
 test "a thousand alternatives that cost nothing take little effort" {

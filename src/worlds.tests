@@ -4,6 +4,7 @@ import ./machine { Machine, Prices }
 import ./offers
 import ./plans { Problem }
 import ./schema { Alternative, Field, Kind, Range, Scalar, Schema, Variant }
+import ./shapes
 
 pub data World {
   word: Word,
@@ -128,9 +129,10 @@ fn World.kind(self, field: DrawnField) -> Kind {
 fn integer(range: Range) -> Kind { :scalar(Scalar { notation: :integer, range }) }
 
 pub fn World.problem(self) -> Problem {
-  candidates = @schema().variants[0].alternatives.map(alternative => {
+  alternatives = @schema().variants[0].alternatives
+  candidates = alternatives.map(alternative => {
     widths = alternative.fields.map(field => offers.field_width(field.kind, [none]))
-    offers.candidate(@machine(), alternative, widths)
+    offers.candidate(@machine(), alternative, widths, shapes.header_width(alternatives.size))
   })
 
   Problem(candidates, @machine().prices)
