@@ -20,6 +20,14 @@ pub fn insert(word: u64, offset: Width, width: Width, field: u64) -> u64 {
   if width == 0 { word } else { word | (field << offset) }
 }
 
+// Replaces a run of bits, wherever it is in the word.
+pub fn deposit(word: u64, offset: Width, width: Width, field: u64) -> u64 {
+  require offset + width <= 64, field <= mask(width)
+  claim extract(result, offset, width) == field
+
+  if width == 0 { word } else { (word & ~(mask(width) <<% offset)) | (field <<% offset) }
+}
+
 pub fn extract(word: u64, offset: Width, width: Width) -> u64 {
   require offset + width <= 64
   claim result == word / (1 << offset) % (1 << width)

@@ -9,3 +9,10 @@ test "signed numbers are in two's complement, and others count from their low en
   expect from_number(Range { low: 1900, high: 2155 }, 1901) == 1
   expect from_number(Range { low: -2, high: 2 }, -1) == 1
 }
+
+test "a field is deposited between others, or at either end" {
+  expect deposit(0xf0f, 4, 4, 0x5) == 0xf5f
+  expect deposit(0x1, 60, 4, 0xf) == 0xf000_0000_0000_0001
+  expect deposit(0xff, 0, 4, 0x2) == 0xf2
+  expect deposit(0xff, 64, 0, 0) == 0xff
+}

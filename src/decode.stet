@@ -84,8 +84,14 @@ fn decode_field(scheme: Scheme, kind: Kind, memory: Memory, stored: u64) -> Valu
 fn load_field(memory: Memory, address: u64, slot: Slot) -> u64 {
   spec words = words_at(memory.objects, address)
   spec first = slot.word
-  spec end = first + memory.machine.words_for(slot.width)
-  claim end <= words.size and result == meaning.joined(memory.machine, words[first..end])
+  claim if slot.is_inside(memory.machine, slot.end(memory.machine)) {
+    result == meaning.bits_at(memory.machine, slot, words)
+  }
+
+  if slot.is_empty() { return 0 }
+  if not slot.is_whole {
+    return bits.extract(memory.load(address, slot.word), slot.offset, slot.width)
+  }
 
   word_bits = memory.machine.word_bits
   var field = u64(0)

@@ -209,7 +209,11 @@ fn write(edit words: List<u64>, machine: Machine, slot: Slot, field: u64) {
   proved require slot.is_inside(machine, words.size), field <= bits.mask(slot.width)
   claim words.size == old words.size and meaning.bits_at(machine, slot, words) == field
 
-  for at in 0..machine.words_for(slot.width) {
-    words[slot.word + at] = bits.extract(field, at * machine.word_bits, machine.word_bits)
+  if slot.is_whole {
+    for at in 0..machine.words_for(slot.width) {
+      words[slot.word + at] = bits.extract(field, at * machine.word_bits, machine.word_bits)
+    }
+  } else if not slot.is_empty() {
+    words[slot.word] = bits.deposit(words[slot.word], slot.offset, slot.width, field)
   }
 }

@@ -55,7 +55,12 @@ pub spec fn object_of(layout: Layout, objects: [Object], word: u64) -> [u64] {
 pub spec fn is_marked(layout: Layout, alternative: Size, word: u64, words: [u64]) -> Bool {
   layout.tag.matches(word)
     and (layout.storage == :immediate or words.size > 0)
-    and (layout.storage != :header or words[0] == alternative)
+    and (layout.storage != :header or has_header(layout.header, words[0], alternative))
+}
+
+// A header that has its word to itself reads the same without a mask.
+pub spec fn has_header(header: Slot, word: u64, alternative: Size) -> Bool {
+  word & bits.mask(header.width) == alternative and (not header.is_whole or word == alternative)
 }
 
 // Returns the bits of the field at this position, from the word or from its object's words.
@@ -74,8 +79,9 @@ pub spec fn bits_in(machine: Machine, layout: Layout, at: Int, word: u64, words:
 
 // Returns what a slot of an object holds.
 pub spec fn bits_at(machine: Machine, slot: Slot, words: [u64]) -> u64 {
-  end = slot.end(machine)
-  if end <= words.size { joined(machine, words[slot.word..end]) } else { 0 }
+  if slot.is_empty() or not slot.is_inside(machine, words.size) { return 0 }
+  if slot.is_whole { return joined(machine, words[slot.word..slot.end(machine)]) }
+  bits.extract(words[slot.word], slot.offset, slot.width)
 }
 
 // A field's words are lowest first.

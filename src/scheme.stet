@@ -62,7 +62,15 @@ pub type Encoding {
   }
 
   claim @header_branches.tags.size == @sequence.by_header.size
-  claim every rank, at in @sequence.by_header { @header_branches.tags[rank] == header_pattern(at) }
+  claim every rank, at in @sequence.by_header {
+    @header_branches.tags[rank] == header_pattern(at, shapes.header_width(@layouts.size))
+  }
+
+  // Every header has the fewest bits that number the alternatives.
+  claim every chosen in @layouts {
+    chosen.header.width
+      == if chosen.storage == :header { shapes.header_width(@layouts.size) } else { 0 }
+  }
 
 // A header holds the position of its alternative in the type. `words` is the size of the object.
 pub data Layout {
@@ -75,8 +83,8 @@ pub data Layout {
 
 pub data TooManyAlternatives { variant: Text }
 
-// A test on a header compares all of it.
-fn header_pattern(alternative: Size) -> Tag { Tag { width: 64, value: u64(alternative) } }
+// A test on a header compares only its own bits, since there may be fields above them.
+fn header_pattern(alternative: Size, width: Width) -> Tag { Tag { width, value: u64(alternative) } }
 
 // Those with headers share a tag. No word matches the tags of any other two.
 pub spec fn are_told_apart(a: Storage, a_tag: Tag, b: Storage, b_tag: Tag) -> Bool {
@@ -301,7 +309,7 @@ fn encoding(machine: Machine, variant: Variant, type_widths: [Width?], is_held: 
   Encoding {
     layouts,
     word_branches: Lookup(sequence.by_word.map(step => tag_of[sequence.first_member(step)])),
-    header_branches: Lookup(sequence.by_header.map(at => header_pattern(at))),
+    header_branches: Lookup(sequence.by_header.map(at => header_pattern(at, header_bits))),
     sequence,
     costs: problem.costs(plan),
     all_header_costs: problem.costs(problem.all_headers()),
