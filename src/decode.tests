@@ -56,6 +56,7 @@ fn walk(encoding: Encoding, memory: Memory, word: u64) -> Recognized {
   }
 
   header = memory.load(word - encoding.layouts[members[0]].tag.value, 0)
+    & (encoding.header_mask() else u64.max_value())
   rank = branch(sequence.on_header, edit route, position => header == u64(members[position]))
   Recognized { alternative: members[rank], route, has_loaded_header: true }
 }
@@ -95,6 +96,10 @@ test "looking a branch up agrees with running the tests" (
   }
 }
 
+fn is_in_word(target: machine.Machine, slot: Slot, word: Size) -> Bool {
+  not slot.is_empty() and slot.word <= word < slot.word + target.words_for(slot.width)
+}
+
 // Counts what the encoder and the test sequence really do for the outermost object or word.
 test "the reported cost is that of the work done" (world: World, seed: u32) {
   prices = world.machine().prices
@@ -106,18 +111,26 @@ test "the reported cost is that of the work done" (world: World, seed: u32) {
     found = walk(chosen.encodings[0], encoded.memory, encoded.word)
     var creating = 0, inspecting = found.route.tests * prices.test + found.route.jumps * prices.jump
     if found.has_loaded_header { inspecting += prices.load }
+    var shifts = alternative.fields.size
     if encoded.memory.objects.last() is some(object) {
-      header_words = if chosen.encodings[0].layouts[at].storage == :header { 1 } else { 0 }
       if alternative.fields.size > 0 {
         creating += prices.allocate + object.words.size * prices.store
       }
 
-      inspecting += (object.words.size - header_words) * prices.load
-    } else {
-      creating += alternative.fields.size * prices.shift
-      inspecting += alternative.fields.size * prices.shift
+      layout = chosen.encodings[0].layouts[at]
+      for word in 0..object.words.size {
+        held = layout.slots.filter(slot => is_in_word(chosen.machine, slot, word))
+        has_header = word == 0 and layout.storage == :header
+        if held.size > 0 and not (has_header and found.has_loaded_header) {
+          inspecting += prices.load
+        }
+
+        if held is [alone] and alone.word == word and not has_header { shifts -= 1 }
+      }
     }
 
+    creating += shifts * prices.shift
+    inspecting += shifts * prices.shift
     expect chosen.encodings[0].costs[at]
       == alternative.created * creating + alternative.inspected * inspecting
   }

@@ -46,7 +46,7 @@ test "a plan saves as much as taking the header off any one alternative would" (
 ) {
   world = World { ..drawn, tag_bits: each(0..=3) }.grown_to(size, profile, seed)
   prices = Prices { ..world.machine().prices, test: each(0, world.machine().prices.test) }
-  problem = Problem(world.problem().candidates, prices)
+  problem = Problem(world.problem().candidates, prices, world.packs)
 
   // The plan doesn't weigh the tests, so it may lose what they cost. At worst that's a jump on the
   // word and one on the header, and it's nothing if tests are free.

@@ -1,7 +1,8 @@
 // The ways in which one alternative could be stored, and what each of them would cost.
 import ./machine { Machine }
+import ./packing
 import ./schema { Alternative, Count, Kind, Width }
-import ./shapes
+import ./shapes { Header, Shape }
 
 pub type Storage =
   | immediate  // the fields are in the word, above its tag
@@ -14,7 +15,15 @@ pub type Cost = i128
 // The cost covers creating the values and reading their fields, but not telling them from others.
 pub data Offer { cost: Cost, longest_tag: Width }
 
-pub data Candidate { inspected: Count, immediate: Offer?, tagged: Offer?, header: Offer }
+// The header's offer counts on the test sequence to load the header's word. A type's only header
+// isn't loaded, so fields beside it then cost `only_header_extra` more.
+pub data Candidate {
+  inspected: Count,
+  immediate: Offer?,
+  tagged: Offer?,
+  header: Offer,
+  only_header_extra: Cost = 0,
+}
 
 pub fn Candidate.offer(self, storage: Storage) -> Offer? {
   match storage {
@@ -87,12 +96,42 @@ pub fn candidate(
     }
   }
 
-  tagged = shapes.unpacked(machine, 0, widths).cost(prices, alternative)
-  with_header = shapes.unpacked(machine, header_bits, widths).cost(prices, alternative)
+  tagged = object_cost(machine, alternative, widths, Header {})
+  loaded = object_cost(machine, alternative, widths, Header { bits: header_bits, is_loaded: true })
+  unloaded = object_cost(machine, alternative, widths, Header { bits: header_bits })
   Candidate {
     inspected: alternative.inspected,
     immediate,
     tagged: Offer { cost: tagged, longest_tag },
-    header: Offer { cost: with_header, longest_tag },
+    header: Offer { cost: loaded, longest_tag },
+    only_header_extra: unloaded - loaded,
   }
+}
+
+fn object_cost(
+  machine: Machine,
+  alternative: Alternative,
+  widths: [Width?],
+  header: Header,
+) -> Cost {
+  object_shape(machine, alternative, widths, header).cost(machine.prices, alternative, header)
+}
+
+// An object is packed only if that makes it shorter, though not empty, and costs no more.
+pub fn object_shape(
+  machine: Machine,
+  alternative: Alternative,
+  widths: [Width?],
+  header: Header,
+) -> Shape {
+  claim result.is_sound(machine) and result.holds(machine, header.bits, widths)
+
+  plain = shapes.unpacked(machine, header.bits, widths)
+  if not machine.packs { return plain }
+
+  packed = packing.pack(machine, header.bits, widths)
+  is_better = 0 < packed.words < plain.words
+    and packed.cost(machine.prices, alternative, header)
+      <= plain.cost(machine.prices, alternative, header)
+  if is_better { packed } else { plain }
 }

@@ -39,3 +39,30 @@ test "a field that's wider than a word takes several" {
   expect wide.immediate is none
   expect wide.tagged == Offer { cost: 100 * (10 + 3) + 1000 * 3 * 4, longest_tag: 1 }
 }
+
+const packer = Machine { packs: true }
+
+test "the costs of two bytes and a text when they're packed, worked by hand" {
+  creating = 100 * (10 + 2 + 2)
+  expect offers_for("(a: u8, t: text, b: u8)", packer) == Candidate {
+    inspected: 1000,
+    immediate: none,
+    tagged: Offer { cost: creating + 1000 * (2 * 4 + 2), longest_tag: 3 },
+    header: Offer { cost: creating + 1000 * (4 + 2), longest_tag: 3 },
+    only_header_extra: 1000 * 4,
+  }
+}
+
+test "packing is judged separately for each storage" {
+  // Only a loaded header saves enough to pay for the shift.
+  (packed, plain) = (offers_for("(a: u8, t: text)", packer), offers_for("(a: u8, t: text)"))
+  expect packed.tagged == plain.tagged
+  expect packed.header.cost == 100 * (10 + 2 + 1) + 1000 * (4 + 1)
+  expect packed.header.cost + packed.only_header_extra == plain.header.cost
+}
+
+test "an object isn't packed into nothing" {
+  (packed, plain) = (offers_for("(a: 1..1, b: 2..2)", packer), offers_for("(a: 1..1, b: 2..2)"))
+  expect packed.tagged == plain.tagged
+  expect packed.header.cost == 100 * (10 + 1 + 2) + 1000 * 2 and packed.only_header_extra == 0
+}

@@ -26,6 +26,7 @@ pub fn Score.plus(self, other: Score) -> Score {
 pub type Problem {
   pub readonly candidates: List<Candidate>,
   pub readonly prices: Prices,
+  pub readonly packs: Bool,
   pub readonly hottest_first: List<Size>,  // the candidates' positions, most inspected first
 }
   claim ordering.is_ordering(@hottest_first, @candidates.size)
@@ -77,17 +78,21 @@ pub spec fn Problem.own_room(self, at: Int, storage: Storage) -> Int {
   if storage == :header { 0 } else { room_for(offer.longest_tag) }
 }
 
-pub fn Problem.new(take candidates: List<Candidate>, prices: Prices) -> Problem {
+pub fn Problem.new(
+  take candidates: List<Candidate>,
+  prices: Prices,
+  packs: Bool = false,
+) -> Problem {
   require not candidates.is_empty()
   proved require every each in candidates {
     each.header.longest_tag == candidates[0].header.longest_tag
   }
 
-  claim result.candidates == candidates and result.prices == prices
+  claim result.candidates == candidates and result.prices == prices and result.packs == packs
 
   var hottest_first = List<Size>.filled_by(candidates.size, at => at)
   hottest_first.sort_by_int(at => -candidates[at].inspected)
-  Problem { candidates, prices, hottest_first }
+  Problem { candidates, prices, packs, hottest_first }
 }
 
 pub fn Problem.all_headers(self) -> Plan {
@@ -278,9 +283,20 @@ pub fn Problem.costs(self, plan: [Storage]) -> List<Cost> {
   sequence = @sequence(plan)
   routes = sequence.routes(plan.size)
   List.filled_by(plan.size, at => {
-    load = if plan[at] == :header and sequence.loads_header() { @prices.load } else { 0 }
-    @offer(plan, at).cost + Cost(@candidates[at].inspected) * (routes[at].price(@prices) + load)
+    loading = if plan[at] == :header {
+      @header_loads(at, is_only: not sequence.loads_header())
+    } else {
+      0
+    }
+
+    @offer(plan, at).cost + Cost(@candidates[at].inspected) * routes[at].price(@prices) + loading
   })
+}
+
+// Returns what loading its header's word adds to an alternative's offer.
+pub fn Problem.header_loads(self, at: Size, is_only: Bool) -> Cost {
+  candidate = @candidates[at]
+  if is_only { candidate.only_header_extra } else { Cost(candidate.inspected) * @prices.load }
 }
 
 pub fn Problem.cost(self, plan: [Storage]) -> Cost {

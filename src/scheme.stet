@@ -1,6 +1,7 @@
 // Chooses the encoding of every type, down to the position of each field.
 part proofs/scheme
 
+import ./bits
 import ./lookup { Lookup }
 import ./machine { Machine }
 import ./nesting
@@ -9,7 +10,7 @@ import ./ordering
 import ./plans { Plan, Problem, Sequence, Step }
 import ./schema { Alternative, Kind, Schema, Variant, Width }
 import ./search
-import ./shapes { Shape, Slot }
+import ./shapes { Header, Shape, Slot }
 import ./tags { Tag }
 
 // The lists here and in an Encoding are in the same order as the schema's.
@@ -212,6 +213,13 @@ pub fn choose(machine: Machine, take schema: Schema) -> Scheme {
   Scheme { machine, schema, encodings, type_widths: proof_only(type_widths) }
 }
 
+// Returns the bits that a loaded header is masked to, or none if no header shares its word.
+pub fn Encoding.header_mask(self) -> u64? {
+  sharing =
+    try @layouts.first_where(chosen => chosen.storage == :header and not chosen.header.is_whole)
+  bits.mask(sharing.header.width)
+}
+
 // Returns how many low bits the type's words can use, or none if one of them may be a reference.
 fn Encoding.width(self) -> Width? {
   claim (result is not none) == @layouts.all(chosen => chosen.storage == :immediate)
@@ -233,9 +241,10 @@ fn encoding(machine: Machine, variant: Variant, type_widths: [Width?], is_held: 
   // The costs are those of the storage that's laid out, and of all headers, at this machine's
   // prices.
   claim if succeeds {
-    any Problem.new(_, prices) returned problem {
+    any Problem.new(_, prices, packs) returned problem {
       plan = result.layouts.map(chosen => chosen.storage)
       prices == machine.prices
+        and packs == machine.packs
         and problem.is_feasible(plan)
         and result.sequence == problem.sequence(plan)
         and result.costs == problem.costs(plan)
@@ -244,7 +253,7 @@ fn encoding(machine: Machine, variant: Variant, type_widths: [Width?], is_held: 
   }
 
   // The choice is among all that each alternative is offered.
-  claim before Problem.new(offered, _) {
+  claim before Problem.new(offered, _, _) {
     offered.size == variant.alternatives.size and every at, alternative in variant.alternatives {
       needed = alternative.fields.map(field => offers.field_width(field.kind, type_widths))
       offered[at] == offers.candidate(
@@ -261,7 +270,7 @@ fn encoding(machine: Machine, variant: Variant, type_widths: [Width?], is_held: 
     any search.choose(problem, _) returned choice {
       result.layouts.map(chosen => chosen.storage) == choice.plan
         and result.is_cheapest == choice.is_cheapest
-        and any Problem.new(_, _) returned made { made == problem }
+        and any Problem.new(_, _, _) returned made { made == problem }
     }
   }
 
@@ -278,7 +287,7 @@ fn encoding(machine: Machine, variant: Variant, type_widths: [Width?], is_held: 
     offers.candidate(machine, variant.alternatives[at], widths[at], header_bits)
   })
 
-  problem = Problem(candidates, machine.prices)
+  problem = Problem(candidates, machine.prices, machine.packs)
   choice = search.choose(problem)
   plan = choice.plan
   sequence = problem.sequence(plan)
@@ -288,8 +297,11 @@ fn encoding(machine: Machine, variant: Variant, type_widths: [Width?], is_held: 
   is_narrowed = is_held and plan.all(storage => storage == :immediate)
   narrow_by = if is_narrowed { problem.slack(plan) } else { 0 }
   tag_of = assign_tags(problem, plan, sequence, narrow_by)
-  layouts =
-    List.filled_by(plan.size, at => layout(machine, plan[at], tag_of[at], widths[at], header_bits))
+  header = Header { bits: header_bits, is_loaded: sequence.loads_header() }
+  layouts = List.filled_by(plan.size, at => {
+    layout(machine, variant.alternatives[at], plan[at], tag_of[at], widths[at], header)
+  })
+
   prove layouts.map(chosen => chosen.storage) == plan
   proof if is_narrowed {
     prove every at, chosen in layouts {
@@ -390,26 +402,28 @@ spec fn step_to(plan: [Storage], at: Size) -> Step {
   if plan.get(at) == :header { :headers } else { :alternative(at) }
 }
 
+// `header` is the one that the object gets if its storage calls for one.
 fn layout(
   machine: Machine,
+  alternative: Alternative,
   storage: Storage,
   tag: Tag,
   widths: [Width?],
-  header_bits: Width,
+  header: Header,
 ) -> Layout {
   proved require match storage {
     :immediate => fit_in_word(machine, tag, widths)
     :tagged => tag.width <= machine.tag_bits and widths.size > 0
-    :header => tag.width <= machine.tag_bits and header_bits > 0
+    :header => tag.width <= machine.tag_bits and header.bits > 0
   }
 
   claim result.storage == storage and result.tag == tag and result.is_arranged(machine)
-  claim result.shape().holds(machine, if storage == :header { header_bits } else { 0 }, widths)
+  claim result.shape().holds(machine, if storage == :header { header.bits } else { 0 }, widths)
 
   shape = match storage {
     :immediate => return Layout { storage, tag, slots: word_slots(machine, tag, widths) }
-    :tagged => shapes.unpacked(machine, 0, widths)
-    :header => shapes.unpacked(machine, header_bits, widths)
+    :tagged => offers.object_shape(machine, alternative, widths, Header {})
+    :header => offers.object_shape(machine, alternative, widths, header)
   }
 
   Layout { storage, tag, header: shape.header, words: shape.words, slots: shape.slots }

@@ -51,6 +51,16 @@ test "a wrapper around one reference stays an object" {
   expect layouts(`type Name { Name(t: text) created 9 inspected 9 }`)[0].storage == :tagged
 }
 
+test "a header that's never read is chosen if the fields pack better beside it" {
+  // The header pushes `b` out of the first word, and it needs no shift when it's alone.
+  only = layouts(`type T { A(a: u9, b: u7, c: u2, d: u2) created 1 inspected 1 }`, Machine {
+    word_bits: 16,
+    packs: true,
+  })[0]
+
+  expect only.storage == :header and only.slots.map(slot => slot.word) == [0, 1, 0, 0]
+}
+
 type Few = Int where 0 <= it <= 2
 data Small { holds_next: Bool, holds_number: Bool, created: Few, inspected: Few }
 type Level = List<Small> where 1 <= it.size <= 4

@@ -107,7 +107,9 @@ fn best_below(problem: Problem, to_beat: Score, effort: Int) -> Plan? {
         var cost = offer.cost + Cost(candidate.inspected) * move.price
         var room: Room = if move.starts_headers { reference_room } else { 0 }
         if move.storage == :header {
-          cost += Cost(candidate.inspected) * prices.load
+          // Unpacked, an only header is never cheaper than a tag. Charging it for a load that it
+          // wouldn't need gives the tag any tie.
+          cost += problem.header_loads(at, is_only: problem.packs and move.is_only_header())
         } else {
           room += plans.room_for(offer.longest_tag)
         }
@@ -185,6 +187,8 @@ fn Move.useful_chains(self, places_free: Bool, rest: Rest) -> Chains {
   Chains { word: word.without_price(), header: @after.header.without_price() }
 }
 
+fn Move.is_only_header(self) -> Bool { @starts_headers and @after.header == :closed }
+
 fn Chain.without_price(self) -> Chain {
   if self is :open(_) | :table(_) { :table(0) } else { self }
 }
@@ -251,7 +255,7 @@ fn rests_after(problem: Problem, order: [Size], reference_room: Room) -> List<Re
   for at in reverse order {
     rests.push(rest)
     candidate = problem.candidates[at]
-    with_header = candidate.header.cost + Cost(candidate.inspected) * problem.prices.load
+    with_header = candidate.header.cost + problem.header_loads(at, is_only: problem.packs)
     var least = Score.of_one(:header, with_header)
     if candidate.tagged is some(offer) { least = min(least, Score.of_one(:tagged, offer.cost)) }
     if candidate.immediate is some(offer) {

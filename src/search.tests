@@ -30,6 +30,7 @@ fn model_cost(hottest: [Candidate], prices: Prices, plan: [Storage]) -> Cost? {
     if plan[at] != :header or headers.is_empty() { words += i128(1) << (64 - offer.longest_tag) }
     if plan[at] == :header {
       headers.push(candidate.inspected)
+      if plan.count(storage => storage == :header) == 1 { cost += candidate.only_header_extra }
     } else {
       owns.push(candidate.inspected)
     }
@@ -103,8 +104,19 @@ test "the search agrees with a plain one on 30 to 50 alternatives" {
   (size, word, tag_bits) =
     each((30, worlds.Word.small, 1), (40, worlds.Word.medium, 2), (50, worlds.Word.large, 3))
   first = worlds.DrawnAlternative { fields: [none, none], created: 1, inspected: 1 }
-  world = World { word, tag_bits, prices: :usual, first, others: [] }
+  world = World { word, tag_bits, prices: :usual, packs: false, first, others: [] }
   expect_optimum(world.grown_to(size, each(Profile.all), seed: 1).problem())
+}
+
+// Fields of no bits can be packed behind a header, but not into an empty tagged object.
+test "the search weighs an only header, which isn't loaded" (drawn: World) {
+  first = worlds.DrawnAlternative { ..drawn.first, fields: [:no_bits, :no_bits] }
+  problem = World { ..drawn, packs: true, first, others: drawn.others.first_items(5) }.problem()
+  boxed = problem.candidates.map(candidate => {
+    if candidate.tagged is none { candidate } else { Candidate { ..candidate, immediate: none } }
+  })
+
+  expect_optimum(Problem(boxed, problem.prices, packs: true))
 }
 
 test "with any effort, a plan fits and is no dearer than all headers" (world: World, effort: u16) {

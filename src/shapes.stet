@@ -10,6 +10,9 @@ pub data Slot { word: Size = 0, offset: Size = 0, width: Width, is_whole: Bool =
 // The slots are in the fields' declared order. If there's no header, its slot has no bits.
 pub data Shape { header: Slot, slots: List<Slot>, words: Size }
 
+// A header has no bits if there's none. It's loaded if the test sequence has to read it.
+pub data Header { bits: Width = 0, is_loaded: Bool = false }
+
 // Returns the fewest bits that can number a type's alternatives, and at least one.
 pub fn header_width(alternatives: Size) -> Width {
   claim result >= 1 and alternatives <= 1 << result
@@ -81,8 +84,10 @@ pub fn unpacked(machine: Machine, header_bits: Width, widths: [Width?]) -> Shape
 }
 
 // Covers creating the objects and reading their fields, but not telling them from other values.
-pub fn Shape.cost(self, prices: Prices, alternative: Alternative) -> Cost {
-  loads = if @header.is_whole { @words - 1 } else { @words }
-  Cost(alternative.created) * (prices.allocate + @words * prices.store)
-    + Cost(alternative.inspected) * (loads * prices.load)
+pub fn Shape.cost(self, prices: Prices, alternative: Alternative, header: Header) -> Cost {
+  // Every word holds a field, unless it has just the header.
+  loads = if @header.is_whole or header.is_loaded { @words - 1 } else { @words }
+  shifting = @slots.count(slot => not slot.is_whole) * prices.shift
+  Cost(alternative.created) * (prices.allocate + @words * prices.store + shifting)
+    + Cost(alternative.inspected) * (loads * prices.load + shifting)
 }

@@ -10,6 +10,7 @@ pub data World {
   word: Word,
   tag_bits: TagBits,
   prices: DrawnPrices,
+  packs: Bool,
   first: DrawnAlternative,
   others: List<DrawnAlternative>,
 }
@@ -25,7 +26,7 @@ pub type DrawnPrices = usual | custom(u8, u8, u8, u8, u8, u8)
 pub data DrawnAlternative { fields: [DrawnField?; 2], created: u16, inspected: u16 }
 
 // A field that's a few bits short of the word is the one that competes for tags.
-pub type DrawnField = short_of_word(TagBits) | range(i8, u8) | signed(u8) | text | itself
+pub type DrawnField = short_of_word(TagBits) | range(i8, u8) | signed(u8) | no_bits | text | itself
 
 // Counts and prices from 0 to 2 make many plans cost the same.
 pub fn World.with_ties(self) -> World {
@@ -92,7 +93,7 @@ pub fn World.machine(self) -> Machine {
     }
   }
 
-  Machine { word_bits: @word.bits, tag_bits: @tag_bits, prices }
+  Machine { word_bits: @word.bits, tag_bits: @tag_bits, prices, packs: @packs }
 }
 
 pub fn World.schema(self) -> Schema {
@@ -121,6 +122,7 @@ fn World.kind(self, field: DrawnField) -> Kind {
     :short_of_word(spare) => integer(schema.unsigned(@word.bits - spare))
     :range(low, more) => integer(Range { low, high: Int(low) + more })
     :signed(width) => integer(schema.signed(Int(width) % 64 + 1))
+    :no_bits => integer(schema.unsigned(0))
     :text => :text
     :itself => :variant(0)
   }
@@ -135,5 +137,5 @@ pub fn World.problem(self) -> Problem {
     offers.candidate(@machine(), alternative, widths, shapes.header_width(alternatives.size))
   })
 
-  Problem(candidates, @machine().prices)
+  Problem(candidates, @machine().prices, @packs)
 }
