@@ -9,18 +9,23 @@ import ./plans { Problem }
 type Next = not_yet | after_tests(Int) | in_table(Int) | no_more
 
 // One way to store the remaining alternatives. `words` is how many of 2^64 words their tags match.
-data Outcome { cost: Cost, objects: Int, words: i128 }
+data Outcome { cost: Cost, objects: Int, headers: Int = 0, words: i128 }
 data Situation { decided: Size, on_word: Next, on_header: Next }
 
-type Solver { hottest: List<Candidate>, prices: Prices, known: Map<Situation, List<Outcome>> }
+type Solver {
+  hottest: List<Candidate>,
+  prices: Prices,
+  packs: Bool,
+  known: Map<Situation, List<Outcome>>,
+}
 
-// Returns the least cost, and the most immediates that a plan of that cost has.
-pub fn best(problem: Problem) -> (Cost, Int) {
+// Returns the least cost, then the fewest objects, and then when packing the fewest headers.
+pub fn best(problem: Problem) -> (Cost, Int, Int) {
   hottest = problem.candidates.sorted_by(candidate => -candidate.inspected)
-  var solver = Solver { hottest, prices: problem.prices, known: Map() }
+  var solver = Solver { hottest, prices: problem.prices, packs: problem.packs, known: Map() }
   outcome =
     solver.outcomes(Situation { decided: 0, on_word: :after_tests(0), on_header: :not_yet })[0]
-  (outcome.cost, problem.candidates.size - outcome.objects)
+  (outcome.cost, outcome.objects, outcome.headers)
 }
 
 fn Solver.outcomes(edit self, now: Situation) -> List<Outcome> {
@@ -35,13 +40,14 @@ fn Solver.outcomes(edit self, now: Situation) -> List<Outcome> {
       found.push(Outcome {
         cost: step.cost + rest.cost,
         objects: step.objects + rest.objects,
+        headers: if @packs { step.headers + rest.headers } else { 0 },
         words,
       })
     }
   }
 
   // A worse outcome is only of use if it leaves more words for the alternatives before it.
-  found.sort_by(outcome => (outcome.cost, outcome.objects, outcome.words))
+  found.sort_by(outcome => (outcome.cost, outcome.objects, outcome.headers, outcome.words))
   var useful = List<Outcome>()
   for outcome in found {
     if useful.is_empty() or outcome.words < useful[useful.size - 1].words { useful.push(outcome) }
@@ -65,14 +71,14 @@ fn choices(candidate: Candidate, prices: Prices, now: Situation) -> List<(Outcom
 
     // The branch can go to the only header, which then isn't read, or to all the headers to come.
     unread = header.cost + candidate.only_header_extra
-    only = Outcome { cost: unread + count * price, objects: 1, words: words(header) }
+    only = Outcome { cost: unread + count * price, objects: 1, headers: 1, words: words(header) }
     found.push((only, Situation { decided, on_word, on_header: :no_more }))
     shared = Outcome { cost: 0, objects: 0, words: words(header) }
     found.push((shared, Situation { ..now, on_word, on_header: :after_tests(price + prices.load) }))
   }
 
   for (price, on_header) in branches(now.on_header, prices) {
-    step = Outcome { cost: header.cost + count * price, objects: 1, words: 0 }
+    step = Outcome { cost: header.cost + count * price, objects: 1, headers: 1, words: 0 }
     found.push((step, Situation { ..now, decided, on_header }))
   }
 

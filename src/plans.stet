@@ -8,18 +8,19 @@ import ./ordering
 
 pub type Plan = List<Storage>
 
-// The plan with the lower score is better: it costs less, or costs the same with more immediates.
-// `objects` counts the alternatives that aren't immediates.
-pub data Score { cost: Cost = 0, objects: Int = 0 }
+// The plan with the lower score is better: it costs less, or costs the same with more immediates,
+// or ties on both with fewer headers. `objects` counts the alternatives that aren't immediates.
+// Headers are only counted when packing.
+pub data Score { cost: Cost = 0, objects: Int = 0, headers: Int = 0 }
 
 pub Score is Ordered
 
-pub fn Score.of_one(storage: Storage, cost: Cost) -> Score {
-  Score { cost, objects: if storage == :immediate { 0 } else { 1 } }
-}
-
 pub fn Score.plus(self, other: Score) -> Score {
-  Score { cost: @cost + other.cost, objects: @objects + other.objects }
+  Score {
+    cost: @cost + other.cost,
+    objects: @objects + other.objects,
+    headers: @headers + other.headers,
+  }
 }
 
 // The choice that has to be made for one type.
@@ -310,5 +311,17 @@ pub fn Problem.score(self, plan: [Storage]) -> Score {
   claim result.cost == @cost(plan) and result.objects >= 0
   claim (result.objects == 0) == plan.all(storage => storage == :immediate)
 
-  Score { cost: @cost(plan), objects: plan.count(storage => storage != :immediate) }
+  Score {
+    cost: @cost(plan),
+    objects: plan.count(storage => storage != :immediate),
+    headers: if @packs { plan.count(storage => storage == :header) } else { 0 },
+  }
+}
+
+pub fn Problem.score_of_one(self, storage: Storage, cost: Cost) -> Score {
+  Score {
+    cost,
+    objects: if storage == :immediate { 0 } else { 1 },
+    headers: if @packs and storage == :header { 1 } else { 0 },
+  }
 }

@@ -61,6 +61,12 @@ test "a header that's never read is chosen if the fields pack better beside it" 
   expect only.storage == :header and only.slots.map(slot => slot.word) == [0, 1, 0, 0]
 }
 
+test "when packing, a tag wins a tie with a header" {
+  unseen = `type T { A(t: text) created 0 inspected 0  B(t: text) created 0 inspected 0 }`
+  expect layouts(unseen).all(each => each.storage == :header)
+  expect layouts(unseen, Machine { packs: true }).all(each => each.storage == :tagged)
+}
+
 type Few = Int where 0 <= it <= 2
 data Small { holds_next: Bool, holds_number: Bool, created: Few, inspected: Few }
 type Level = List<Small> where 1 <= it.size <= 4

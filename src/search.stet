@@ -1,4 +1,4 @@
-// Finds the cheapest plan, and among those one with the most immediates, by dynamic programming.
+// Finds the plan with the best score, which is among the cheapest, by dynamic programming.
 //
 // The alternatives are decided from the most inspected to the least, which is the order of their
 // tests. Each joins the end of either the chain of tests on the word or the chain on the header.
@@ -115,7 +115,7 @@ fn best_below(problem: Problem, to_beat: Score, effort: Int) -> Plan? {
         }
 
         after = move.useful_chains(is_free(candidate, prices), rest)
-        added = Score.of_one(move.storage, cost)
+        added = problem.score_of_one(move.storage, cost)
         still_to_add = rest.least.plus(Score { cost: rest.inspected * after.least_price() })
         edit extended = next.get_or_insert(after, [])
         for position, partial in partials {
@@ -256,10 +256,13 @@ fn rests_after(problem: Problem, order: [Size], reference_room: Room) -> List<Re
     rests.push(rest)
     candidate = problem.candidates[at]
     with_header = candidate.header.cost + problem.header_loads(at, is_only: problem.packs)
-    var least = Score.of_one(:header, with_header)
-    if candidate.tagged is some(offer) { least = min(least, Score.of_one(:tagged, offer.cost)) }
+    var least = problem.score_of_one(:header, with_header)
+    if candidate.tagged is some(offer) {
+      least = min(least, problem.score_of_one(:tagged, offer.cost))
+    }
+
     if candidate.immediate is some(offer) {
-      least = min(least, Score.of_one(:immediate, offer.cost))
+      least = min(least, problem.score_of_one(:immediate, offer.cost))
       room = plans.room_for(offer.longest_tag)
       if room < reference_room { rest.small_tags += room }
     }

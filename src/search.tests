@@ -5,19 +5,24 @@ import ./schema { Alternative, Width }
 import ./worlds { Profile, World }
 
 // Tries every plan, with the headers at every place among the word's branches, and a table after
-// every number of tests. It shares nothing with the code but the offers. Returns the least cost,
-// and the most immediates that a plan of that cost has.
-fn best_possible(problem: Problem) -> (Cost, Int) {
+// every number of tests. It shares nothing with the code but the offers.
+fn best_possible(problem: Problem) -> (Cost, Int, Int) {
   hottest = problem.candidates.sorted_by(candidate => -candidate.inspected)
-  var least = i128.max_value(), most = 0
+  var best = (Cost.max_value(), 0, 0)
   for number in 0..Int(3).pow(hottest.size) {
     plan = List.filled_by(hottest.size, at => Storage.all[number / Int(3).pow(at) % 3])
     cost = model_cost(hottest, problem.prices, plan) else continue
-    if cost < least { (least, most) = (cost, 0) }
-    if cost == least { most = max(most, immediates(plan)) }
+    best = min(best, ranking(problem, plan, cost))
   }
 
-  (least, most)
+  best
+}
+
+// The lowest is the cheapest, then has the most immediates, and then when packing the fewest
+// headers.
+fn ranking(problem: Problem, plan: [Storage], cost: Cost) -> (Cost, Int, Int) {
+  headers = if problem.packs { plan.count(storage => storage == :header) } else { 0 }
+  (cost, plan.size - immediates(plan), headers)
 }
 
 fn immediates(plan: [Storage]) -> Int { plan.count(storage => storage == :immediate) }
@@ -65,21 +70,21 @@ fn least_branching(counts: [Int], prices: Prices) -> Int {
   least
 }
 
-test "no plan is cheaper than the chosen one, or as cheap with more immediates" (drawn: World) {
+test "no plan is cheaper than the chosen one, or wins a tie with it" (drawn: World) {
   world = each(drawn, drawn.with_ties())
 
   // Trying every plan is only quick for a few alternatives.
   problem = World { ..world, others: world.others.first_items(5) }.problem()
   choice = choose(problem)
   expect choice.is_cheapest and problem.has_room(choice.plan)
-  expect (problem.cost(choice.plan), immediates(choice.plan)) == best_possible(problem)
+  expect ranking(problem, choice.plan, problem.cost(choice.plan)) == best_possible(problem)
   expect optimum.best(problem) == best_possible(problem)
 }
 
 fn expect_optimum(problem: Problem) {
   choice = choose(problem)
   expect choice.is_cheapest
-  expect (problem.cost(choice.plan), immediates(choice.plan)) == optimum.best(problem)
+  expect ranking(problem, choice.plan, problem.cost(choice.plan)) == optimum.best(problem)
 
   // The plan has enough tags, and no other place for its headers or its tables would be cheaper.
   order = problem.hottest_first
@@ -168,10 +173,13 @@ fn holding(width: Width?, count: Int, machine: Machine = Machine {}) -> Candidat
 test "a thousand alternatives that cost nothing take little effort" {
   nothing = Prices { test: 0, jump: 0, shift: 0, load: 0, store: 0, allocate: 0 }
   (count, prices) = each((0, Prices {}), (1, nothing))
-  machine = Machine { prices }
+  machine = Machine { prices, packs: each(false, true) }
   widths: List<Width?> = [56, none, 55, 54]
   free = List.filled_by(1024, at => holding(widths[at % 4], count, machine))
-  choice = choose(Problem(free + [holding(54, 100, machine)], prices), effort: 50_000)
+
+  // When headers break ties, a plan is kept for each number of the eight tags that objects take.
+  effort = if machine.packs { 8 * 50_000 } else { 50_000 }
+  choice = choose(Problem(free + [holding(54, 100, machine)], prices, machine.packs), effort)
 
   // Of 1,024 tags of ten bits, the headers take 128, the 54s 257, the 55s 512, and a 56 takes four.
   expect choice.is_cheapest and immediates(choice.plan) == 257 + 256 + 127 / 4
