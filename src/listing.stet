@@ -18,7 +18,8 @@ pub fn test_sequence(variant: Variant, encoding: Encoding) -> Text {
       test: "word & 0x{bits.mask(tag.width).hex(1)} == 0x{tag.value.hex(1)}",
       label: "{tag}".pad_start(table_width, 'x'),
       body: if step is :headers and sequence.loads_header() {
-        ["header = load(word - {tag.value})"] + header_lines(variant, encoding)
+        masking = if encoding.header_mask() is some(mask) { " & 0x{mask.hex(1)}" } else { "" }
+        ["header = load(word - {tag.value}){masking}"] + header_lines(variant, encoding)
       } else {
         [variant.alternatives[sequence.first_member(step)].name]
       },

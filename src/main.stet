@@ -18,9 +18,10 @@ data Options {
   file: cli.File?,
   word_bits: WordBits = 64,  // the size of a word: 16, 32 or 64
   tag_bits: Size?,  // the spare low bits of a reference (default: a word's alignment)
+  pack: Bool,  // let an object's small fields share words, with its header too, where that pays
   test: Price = usual.test,  // the price of testing a word or a header
   jump: Price = usual.jump,  // the price of jumping through a table
-  shift: Price = usual.shift,  // the price of packing or unpacking an immediate's field
+  shift: Price = usual.shift,  // the price of packing or unpacking a field
   load: Price = usual.load,  // the price of reading a word from memory
   store: Price = usual.store,  // the price of writing a word to memory
   allocate: Price = usual.allocate,  // the price of allocating an object
@@ -40,6 +41,7 @@ fn Options.machine(self) -> Machine {
       store: @store,
       allocate: @allocate,
     },
+    packs: @pack,
   }
 }
 

@@ -6,6 +6,7 @@ const lisp_report: [u8] = embed "../examples/lisp.out"
 const ties = embed "../examples/ties/"
 const held = embed "../examples/held/"
 const extremes = embed "../examples/extremes/"
+const packed = embed "../examples/packed/"
 
 fn with_tool(scene: fn()) {
   scenarios.run(main, autostart: false, files: [("lisp.tags", lisp.utf8_lossy())], scene)
@@ -69,6 +70,21 @@ test "a type is made narrow if a field holds it, and otherwise has even tags" wi
   check_example(held, name, options)
 }
 
+test "small fields are packed with --pack, and only then" with scenarios {
+  (name, options) = each(
+    ("expr", "--pack"),
+    ("beside_header", "--pack --tag-bits 0"),
+    ("first_fit", "--pack --word-bits 32"),
+    ("break_even", "--pack"),
+    ("held", "--pack"),
+    ("scarce_tags", "--pack --tag-bits 1"),
+    ("scarce_tags_unpacked", "--tag-bits 1"),
+    ("header_table", "--pack --word-bits 16 --tag-bits 0 --jump 1"),
+  )
+
+  check_example(packed, name, options)
+}
+
 test "a jump table of 8,192 entries is pointed out, and one of 4,096 isn't" with scenarios {
   check_example(extremes, "large_table", "--word-bits 16")
 }
@@ -95,6 +111,16 @@ test "a written sample that doesn't fit in memory is an error" with scenarios {
   with_tool(() => {
     expect run_command(small_memory, input: example_file(extremes, "small_memory.tags") + sample)
       == refusal(1, "a sample of {name} doesn't fit in this machine's memory")
+  })
+}
+
+test "a sample fits in memory if its packed object does" with scenarios {
+  // The third object has the last 16,384 bytes.
+  fields = List.filled_by(8192, at => "f{at}: bool").join(", ")
+  input = "type T \{ A(a: text, b: text, {fields}) created 1 inspected 1 }"
+  with_tool(() => {
+    expect run_command(small_memory, input: input).stdout.contains("None: its values")
+    expect run_command("{small_memory} --pack", input: input).stdout.count("  decoded  ") == 2
   })
 }
 

@@ -8,6 +8,7 @@ import ./offers { Cost }
 import ./samples { Demonstration }
 import ./schema { Alternative, Field, Variant }
 import ./scheme { Encoding, Layout, Scheme }
+import ./shapes { Slot }
 
 // A jump table on the word is pointed out if it has more entries than this.
 const max_quiet_entries = 4096
@@ -24,7 +25,7 @@ pub fn describe_type(machine: Machine, variant: Variant, encoding: Encoding) -> 
   "\ntype {variant.name}\n"
     + section("Encodings", encodings_table(machine, variant, encoding))
     + section("Test sequence", listing.test_sequence(variant, encoding))
-    + section("Costs", costs_table(variant, encoding))
+    + section("Costs", costs_table(machine, variant, encoding))
 }
 
 pub fn describe_samples(scheme: Scheme, variant: Size, shown: [Demonstration]) -> Text {
@@ -76,23 +77,37 @@ fn encodings_table(machine: Machine, variant: Variant, encoding: Encoding) -> Te
 
 fn contents(machine: Machine, alternative: Alternative, header: Size, layout: Layout) -> Text {
   var parts = List<Text>()
-  if layout.storage == :header { parts.push("header {header} at +0") }
+  if layout.storage == :header {
+    parts.push("header {header} {place_in_object(machine, layout.header)}")
+  }
+
   for at, slot in layout.slots {
-    place = if layout.storage != :immediate {
-      words = machine.words_for(slot.width)
-      "at +{slot.word * machine.word_bytes()}" + if words > 1 { " ({words} words)" } else { "" }
-    } else if slot.width == 0 {
-      "in no bits"
-    } else if slot.width == 1 {
-      "in bit {slot.offset}"
+    place = if layout.storage == :immediate {
+      "in {bit_range(slot)}"
     } else {
-      "in bits {slot.offset}-{slot.offset + slot.width - 1}"
+      place_in_object(machine, slot)
     }
 
     parts.push("{stored_form(alternative.fields[at])} {place}")
   }
 
   parts.join(", ")
+}
+
+fn place_in_object(machine: Machine, slot: Slot) -> Text {
+  if slot.is_empty() { return "in no bits" }
+  start = "at +{slot.word * machine.word_bytes()}"
+  if not slot.is_whole { return "{start} {bit_range(slot)}" }
+  words = machine.words_for(slot.width)
+  if words > 1 { "{start} ({words} words)" } else { start }
+}
+
+fn bit_range(slot: Slot) -> Text {
+  match slot.width {
+    0 => "no bits"
+    1 => "bit {slot.offset}"
+    else => "bits {slot.offset}-{slot.offset + slot.width - 1}"
+  }
 }
 
 fn stored_form(field: Field) -> Text {
@@ -108,7 +123,7 @@ fn stored_form(field: Field) -> Text {
   }
 }
 
-fn costs_table(variant: Variant, encoding: Encoding) -> Text {
+fn costs_table(machine: Machine, variant: Variant, encoding: Encoding) -> Text {
   // The table ends with the two totals, and the first is never the greater.
   spec chosen = encoding.costs.sum()
   spec with_headers = encoding.all_header_costs.sum()
@@ -140,8 +155,24 @@ fn costs_table(variant: Variant, encoding: Encoding) -> Text {
   (cost, baseline) = (encoding.costs.sum(), encoding.all_header_costs.sum())
   rows.push(["(total)", "", "", "", "", with_commas(cost), with_commas(baseline)])
   unicode.format_table(rows, [:left, :right, :right, :right, :right, :right, :right])
-    + "{saving(cost, baseline)}\n{search_outcome(encoding.is_cheapest)}\n"
+    + "{saving(cost, baseline)}\n"
+    + bytes_note(machine, variant, encoding)
+    + "{search_outcome(encoding.is_cheapest)}\n"
     + large_table_note(encoding)
+}
+
+fn bytes_note(machine: Machine, variant: Variant, encoding: Encoding) -> Text {
+  if not machine.packs or encoding.layouts.all(layout => layout.storage == :immediate) { return "" }
+  var bytes: i128 = 0, unpacked: i128 = 0
+  for at, layout in encoding.layouts {
+    if layout.storage == :immediate or layout.slots.is_empty() { continue }
+    per_word = i128(variant.alternatives[at].created) * machine.word_bytes()
+    header = if layout.storage == :header { 1 } else { 0 }
+    bytes += per_word * layout.words
+    unpacked += per_word * (header + layout.slots.sum(slot => machine.words_for(slot.width)))
+  }
+
+  "Its objects take {with_commas(bytes)} bytes, and would take {with_commas(unpacked)} unpacked.\n"
 }
 
 fn search_outcome(is_cheapest: Bool) -> Text {

@@ -49,6 +49,30 @@ test "a large table on the header isn't pointed out" {
   expect text.contains("jump on header:") and text.ends_with("costs less.\n")
 }
 
+const no_tags = Machine { tag_bits: 0, packs: true }
+
+test "a header's load is masked only if a header shares its word" {
+  shared = described("A(a: bool, t: text) created 1 inspected 1  B created 1 inspected 1", no_tags)
+  expect shared.contains("header 0 at +0 bit 0, a at +0 bit 1, t at +8\n")
+  expect shared.contains("header = load(word - 0) & 0x1\n")
+
+  alone = described("A(a: 0..0, t: text) created 1 inspected 1  B created 1 inspected 1", no_tags)
+  expect alone.contains("header 0 at +0, a in no bits, t at +8\n")
+  expect alone.contains("header = load(word - 0)\n")
+}
+
+test "the bytes that objects take are exact, and leave out constants" {
+  expect described(
+    "A created 1 inspected 1  B created 1 inspected 1  C(t: text) created 0 inspected 1",
+    no_tags,
+  ).contains("Its objects take 0 bytes, and would take 0 unpacked.\n")
+
+  most = Int.max_value()
+  expect described("A(a: u8, b: u8, t: text) created {most} inspected {most}", no_tags).contains(
+    "take 147,573,952,589,676,412,912 bytes, and would take 221,360,928,884,514,619,368 unpacked.\n"
+  )
+}
+
 test "a saving is rounded down" {
   expect saving(1, 3) == "This costs 66.6% less than giving everything a header."
   expect saving(0, 0) == "This costs the same as giving everything a header."
