@@ -1,7 +1,7 @@
 #!/usr/bin/env python3
 """Decodes each printed sample using only the printed encodings and test sequences, as a person
 who implemented them would, on random types and machines. Works out the printed costs from them
-too, by README.md's table."""
+too, by README.md's table, and each object's layout by its rules, with and without --pack."""
 import collections
 import math
 import os
@@ -11,12 +11,14 @@ import struct
 import subprocess
 
 FLOATS = {"f32": "<f", "f64": "<d"}
+NAMED_WIDTHS = {"bool": 1, "char": 21, "f32": 32, "f64": 64, "text": None}
+Machine = collections.namedtuple("Machine", "word_bits prices packs")
 
 # Quotes, escapes, the report's own punctuation, what a table would change, and each size of UTF-8.
 CHARACTERS = "a '\"\\\n\r\t\0,()#\x7f\x85\xe9\u03bb\u200e\u2028\u202e\uffff\U0001f600\U0010ffff"
 
 
-def random_types(rng, word_bits):
+def random_types(rng, word_bits, most_fields):
     """Returns the input, the kinds of each alternative's fields, and each type's alternatives."""
     lines, kinds, alternatives = [], {}, {}
     for number in range(3):
@@ -28,7 +30,7 @@ def random_types(rng, word_bits):
             choices = choices * 2 + ["bool", "char", "f32", "f64", "text"]
             name = f"A{number}_{position}"
             alternatives.setdefault(f"T{number}", []).append(name)
-            kinds[name] = [rng.choice(choices) for _ in range(rng.randint(0, 2))]
+            kinds[name] = [rng.choice(choices) for _ in range(rng.randint(0, most_fields))]
             fields = ", ".join(f"f{at}: {kind}" for at, kind in enumerate(kinds[name]))
             created, inspected = (rng.randint(0, 10 ** rng.randint(0, 4)) for _ in range(2))
             lines.append(f"{name}{f'({fields})' * bool(fields)} created {created} inspected {inspected}")
@@ -147,11 +149,20 @@ def decode(types, kinds, word_bits, memory, type_name, word):
     address = word - (0 if tag == "none" else int(tag, 2))
     places = [part for part in "".join(contents).split(", ") if part and "header" not in part]
 
+    # A word that's shared has zeros above its highest field.
+    tops = collections.Counter()
+    for offset, top in re.findall(r"at \+(\d+) bits? (?:\d+-)?(\d+)", row):
+        tops[int(offset)] = max(tops[int(offset)], int(top))
+    assert all(memory[address + offset] < 2 << top for offset, top in tops.items())
+
     fields = []
     for kind, place in zip(kinds[name], places, strict=True):
         if found := re.search(r"at \+(\d+)(?: \((\d+) words\))?$", place):
             start, words = address + int(found[1]), range(int(found[2] or 1))
             stored = sum(memory[start + at * word_bits // 8] << at * word_bits for at in words)
+        elif found := re.search(r"at \+(\d+) bits? (\d+)(?:-(\d+))?$", place):
+            stored = memory[address + int(found[1])] % (2 << int(found[3] or found[2])) >> int(found[2])
+            met["shared", storage, word_bits] += 1
         elif found := re.search(r"in bits? (\d+)(?:-(\d+))?$", place):
             stored = word % (2 << int(found[2] or found[1])) >> int(found[1])
         else:
@@ -176,12 +187,61 @@ def decode(types, kinds, word_bits, memory, type_name, word):
     return name, fields
 
 
-def own_cost(prices, storage, fields, words, created, inspected):
-    """Returns what an alternative costs, apart from recognizing it."""
-    if storage == "immediate" or not fields:
-        return (created + inspected) * fields * prices["shift"]
-    stores = words + (storage == "header")
-    return created * (prices["allocate"] + stores * prices["store"]) + inspected * words * prices["load"]
+def width_of(types, kind):
+    """Returns a field's bits, or None if it may be a reference."""
+    if kind.startswith("T"):
+        rows = [row.split() for row in types[kind]["Encodings"][1:]]
+        if any(row[1] != "immediate" for row in rows):
+            return None
+        tops = re.findall(r"in bits? (?:\d+-)?(\d+)", "\n".join(types[kind]["Encodings"]))
+        return max([len(row[2].replace("none", "")) for row in rows] + [int(top) + 1 for top in tops])
+    if kind in NAMED_WIDTHS:
+        return NAMED_WIDTHS[kind]
+    low, high = ends(kind)
+    return (high - low).bit_length()
+
+
+def lay_out(word_bits, header_bits, widths, packs):
+    """Returns each word of an object, as the widths of what's in it by name, lowest first."""
+    words, small = [{"header": header_bits}] if header_bits else [], {}
+    for name, width in widths.items():
+        if packs and width is not None and width < word_bits:
+            small[name] = width
+        else:
+            words += [{name: word_bits}] * math.ceil((width or 1) / word_bits)
+    for name in sorted(filter(small.get, small), key=lambda name: -small[name]):
+        roomy = [word for word in words if sum(word.values()) + small[name] <= word_bits]
+        if roomy:
+            roomy[0][name] = small[name]
+        else:
+            words.append({name: small[name]})
+    return words
+
+
+def place_of(word_bits, words, name):
+    held_in = [at for at, word in enumerate(words) if name in word]
+    if not held_in:
+        return "in no bits"
+    word, start = words[held_in[0]], f"at +{held_in[0] * word_bits // 8}"
+    if len(word) == 1:
+        return start + f" ({len(held_in)} words)" * (len(held_in) > 1)
+    low = sum(list(word.values())[:list(word).index(name)])
+    return f"{start} bit {low}" if word[name] == 1 else f"{start} bits {low}-{low + word[name] - 1}"
+
+
+def best_object(machine, header_bits, is_loaded, widths, created, inspected):
+    """Returns an object's words, and what it costs apart from recognizing it."""
+    def cost(words):
+        prices = machine.prices
+        shifting = prices["shift"] * sum([name] not in map(list, words) for name in widths)
+        loads = sum("header" not in word or (len(word) > 1 and not is_loaded) for word in words)
+        return (created * (prices["allocate"] + len(words) * prices["store"] + shifting)
+                + inspected * (loads * prices["load"] + shifting)) if widths else 0
+
+    plain, packed = (lay_out(machine.word_bits, header_bits, widths, packs)
+                     for packs in (False, machine.packs))
+    words = packed if 0 < len(packed) < len(plain) and cost(packed) <= cost(plain) else plain
+    return words, cost(words)
 
 
 def least_to_recognize_headers(prices, counts):
@@ -192,15 +252,19 @@ def least_to_recognize_headers(prices, counts):
         for tested in range(len(counts)))
 
 
-def check_costs(text, kinds, prices, parts):
+def check_costs(text, kinds, machine, types, parts):
+    word_bits, prices = machine.word_bits, machine.prices
     lines = parts["Costs"][1:]
     mask = re.search(r"jump on word & (\w+)", "\n".join(parts["Test sequence"]))
     if mask and (entries := int(mask[1], 16) + 1) > 4096:
         note = lines.pop().strip()
         assert note == f"The jump table on the word has {entries:,} entries, and its size isn't priced."
 
+    has_objects = any(row.split()[1] != "immediate" for row in parts["Encodings"][1:])
+    sizes = lines.pop(-2).strip() if machine.packs and has_objects else None
     *rows, total, saving, _ = (line.replace(",", "").split() for line in lines)
-    baseline, counts = 0, []
+    header_bits = max((len(rows) - 1).bit_length(), 1)
+    baseline, counts, size, unpacked = 0, [], 0, 0
     for encoding, (name, *numbers) in zip(parts["Encodings"][1:], rows, strict=True):
         created, inspected, tests, jumps, cost, _ = map(int, numbers)
         assert re.search(rf"^{name}\b.* created {created} inspected {inspected}$", text, re.M)
@@ -210,14 +274,21 @@ def check_costs(text, kinds, prices, parts):
         found, work = recognize(parts["Test sequence"], word, lambda _: int(header[1]))
         assert (found, work["test"], work["jump"]) == (name, tests, jumps)
 
-        # An immediate's fields would take one word each in an object, since each fits in a word.
-        spans = re.findall(r"at \+\d+ \((\d+) words\)", encoding)
-        fields = len(kinds[name])
-        words = fields + sum(int(span) - 1 for span in spans)
+        widths = {f"f{at}": width_of(types, kind) for at, kind in enumerate(kinds[name])}
+        if storage == "immediate":
+            own = (created + inspected) * len(widths) * prices["shift"]
+        else:
+            bits = header_bits if header else 0
+            words, own = best_object(machine, bits, work["load"], widths, created, inspected)
+            places = [place_of(word_bits, words, each) for each in ["header"] * bool(bits) + [*widths]]
+            assert re.findall(r" ((?:at|in) [^,]+)", encoding) == places, f"{name} isn't {places}"
+            if widths:
+                size += created * len(words) * word_bits // 8
+                unpacked += created * len(lay_out(word_bits, bits, widths, False)) * word_bits // 8
+
         recognizing = sum(count * prices[step] for step, count in work.items())
-        own = own_cost(prices, storage, fields, words, created, inspected)
         assert cost == own + inspected * recognizing, f"{name} doesn't cost {cost}"
-        baseline += own_cost(prices, "header", fields, words, created, inspected)
+        baseline += best_object(machine, header_bits, len(rows) > 1, widths, created, inspected)[1]
         counts.append(inspected)
 
     baseline += least_to_recognize_headers(prices, counts)
@@ -225,13 +296,14 @@ def check_costs(text, kinds, prices, parts):
     assert total == ["(total)", str(cost), str(baseline)] and cost <= baseline == with_headers
     amount = "the same" if cost == baseline else f"{(baseline - cost) * 1000 // baseline / 10}% less"
     assert " ".join(saving).startswith(f"This costs {amount} "), saving
+    assert sizes in (None, f"Its objects take {size:,} bytes, and would take {unpacked:,} unpacked.")
 
 
-def follow(seed):
+def follow(seed, packs):
     """Returns how many samples were decoded."""
     rng = random.Random(seed)
     word_bits = rng.choice([16, 32, 64])
-    text, kinds, alternatives = random_types(rng, word_bits)
+    text, kinds, alternatives = random_types(rng, word_bits, 6 if packs else 2)
 
     # The command makes up the samples for the other types.
     given_type = rng.choice(list(alternatives))
@@ -245,11 +317,12 @@ def follow(seed):
         prices[step] = rng.randint(0, 12)
         command.append(f"--{step}={prices[step]}")
 
+    command += ["--pack"] * packs
     run = subprocess.run(command, input=text, encoding="utf-8", capture_output=True, check=True)
     types = sections(run.stdout)
     count = 0
     for type_name, parts in types.items():
-        check_costs(text, kinds, prices, parts)
+        check_costs(text, kinds, Machine(word_bits, prices, packs), types, parts)
         values = []
         for line in parts["Samples"]:
             label, *rest = line.split()
@@ -274,16 +347,17 @@ def follow(seed):
 
 
 checked, met = 0, collections.Counter()
-for seed in range(300):
+for seed in range(600):
     try:
-        checked += follow(seed)
+        checked += follow(seed, packs=seed >= 300)
     except Exception as error:
         raise AssertionError(f"seed {seed}") from error
 
-assert checked > 5000, f"only {checked} samples were checked"
+assert checked > 10_000, f"only {checked} samples were checked"
 
 # Each of these kinds was met in every place that it can be, on every size of word.
-for kind, width in [("bool", 1), ("char", 21), ("f32", 32), ("f64", 64), ("text", math.inf)]:
+for kind, width in [("bool", 1), ("char", 21), ("f32", 32), ("f64", 64), ("text", math.inf),
+                    ("shared", math.inf)]:
     for word_bits in 16, 32, 64:
         for storage in ["tagged", "header"] + ["immediate"] * (width <= word_bits):
             assert met[kind, storage, word_bits], f"no {storage} {kind} with {word_bits} bits"

@@ -32,20 +32,22 @@ SHAPES = {
         "".join(variant(f"T{at}", [f"A(x: T{at + 1})", "B"]) for at in range(size))
         + variant(f"T{size}", ["B"]),
     "fields": lambda size: variant("T", [f"A({', '.join(numbered('f{}: text', size))})"]),
+    "small fields": lambda size:
+        variant("T", [f"A({', '.join(f'f{at}: u{at % 63 + 1}' for at in range(size))})"]),
     "samples": lambda size:
         variant("T", ["A(x: u32)"]) + "".join(numbered("sample T: A({})\n", size)),
     "a text": lambda size: variant("T", ["A(x: text)"]) + f'sample T: A("{"word " * 10 * size}")',
 }
 
 
-def seconds(text, limit):
+def seconds(text, options, limit):
     """Returns the processor time of a run, which is stopped soon after the limit."""
     def set_limit():
         resource.setrlimit(resource.RLIMIT_CPU, (math.ceil(limit) + 1,) * 2)
 
     # With no spare bits there's little to search. A search that gives up would take as long on the
     # small input as on the large one, and hide the rest.
-    command = [os.environ["PROGRAM"], "--tag-bits=0"]
+    command = [os.environ["PROGRAM"], "--tag-bits=0", *options]
     before = sum(resource.getrusage(resource.RUSAGE_CHILDREN)[:2])
     run = subprocess.run(command, input=text.encode(), stdout=subprocess.DEVNULL,
                          preexec_fn=set_limit)
@@ -55,11 +57,15 @@ def seconds(text, limit):
 
 
 slow = []
-for name, shape in SHAPES.items():
+runs = [(name, []) for name in SHAPES]
+runs += [(name, ["--pack"]) for name in ("headers", "unseen headers", "fields", "small fields")]
+for name, options in runs:
+    shape, name = SHAPES[name], " ".join([name, *options])
+
     # A run of a few milliseconds is too short to time well.
-    small = max(seconds(shape(SMALL), limit=60), 0.05)
+    small = max(seconds(shape(SMALL), options, limit=60), 0.05)
     allowed = small * LARGE / SMALL * SLACK
-    large = seconds(shape(LARGE), allowed)
+    large = seconds(shape(LARGE), options, allowed)
     print(f"{name}: {small:.2f} s, then {large:.2f} s of the {allowed:.2f} s allowed")
     if large > allowed:
         slow.append(name)

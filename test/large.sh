@@ -47,9 +47,26 @@ awk 'BEGIN {
   for (i = 0; i < 10000; i++)
     printf "A%d(x: %s) created %d inspected %d\n", i, kinds[i % 2 + 1], (i < 6), (i < 6) * 100
   print "}"
-}' | "$PROGRAM" > out
+}' > in
+"$PROGRAM" in > out
 expect_count 5000 ' immediate '
 expect_count 1 'No other choice of storage costs less'
+
+# When packing, it also hands out the six tags that the immediates and the headers leave.
+"$PROGRAM" in --pack > out
+expect_count 5000 ' immediate '
+expect_count 6 ' tagged '
+expect_count 1 'No other choice of storage costs less'
+
+# A search that gives up still packs.
+awk 'BEGIN {
+  print "type T { Boxed(a: u8, t: text, b: u8) created 1 inspected 1"
+  for (i = 1; i <= 1000; i++)
+    printf "A%d(x: u%d) created 0 inspected %d\n", i, i % 16 + 1, i * 31 % 997
+  print "}"
+}' | "$PROGRAM" --pack --jump 1000000 > out
+expect_count 1 'There were too many choices to try them all'
+expect_count 1 'Its objects take 16 bytes'
 
 # Small counts make many ties. The search only finishes here because they have their own allowance.
 awk 'BEGIN {
