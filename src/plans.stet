@@ -9,11 +9,19 @@ import ./ordering
 pub type Plan = List<Storage>
 
 // The plan with the lower score is better: it costs less, or costs the same with more immediates,
-// or ties on both with fewer headers. `objects` counts the alternatives that aren't immediates.
-// Headers are only counted when packing.
+// or ties on both with fewer headers, if they're counted. `objects` counts the alternatives that
+// aren't immediates.
 pub data Score { cost: Cost = 0, objects: Int = 0, headers: Int = 0 }
 
 pub Score is Ordered
+
+pub fn Score.of_one(storage: Storage, cost: Cost, counts_headers: Bool) -> Score {
+  Score {
+    cost,
+    objects: if storage == :immediate { 0 } else { 1 },
+    headers: if counts_headers and storage == :header { 1 } else { 0 },
+  }
+}
 
 pub fn Score.plus(self, other: Score) -> Score {
   Score {
@@ -306,7 +314,7 @@ pub fn Problem.cost(self, plan: [Storage]) -> Cost {
   @costs(plan).sum()
 }
 
-pub fn Problem.score(self, plan: [Storage]) -> Score {
+pub fn Problem.score(self, plan: [Storage], counts_headers: Bool = false) -> Score {
   proved require @is_offered(plan)
   claim result.cost == @cost(plan) and result.objects >= 0
   claim (result.objects == 0) == plan.all(storage => storage == :immediate)
@@ -314,14 +322,6 @@ pub fn Problem.score(self, plan: [Storage]) -> Score {
   Score {
     cost: @cost(plan),
     objects: plan.count(storage => storage != :immediate),
-    headers: if @packs { plan.count(storage => storage == :header) } else { 0 },
-  }
-}
-
-pub fn Problem.score_of_one(self, storage: Storage, cost: Cost) -> Score {
-  Score {
-    cost,
-    objects: if storage == :immediate { 0 } else { 1 },
-    headers: if @packs and storage == :header { 1 } else { 0 },
+    headers: if counts_headers { plan.count(storage => storage == :header) } else { 0 },
   }
 }

@@ -13,7 +13,7 @@ import ./offers { Candidate, Cost, Storage }
 import ./plans { Plan, Problem, Room, Score }
 import ./ordering
 
-// How many partial plans may be tried for one type. This takes about a second. Those that cost the
+// How many partial plans may be tried in one search. This takes about a second. Those that cost the
 // same as another have an equal allowance of their own, so that they don't use up this one.
 pub const usual_effort = 20_000_000
 
@@ -50,28 +50,48 @@ pub fn choose(problem: Problem, effort: Int = usual_effort) -> Choice {
   }
 
   good = greedy.good_plan(problem)
-  to_beat = problem.score(good)
-  prove if problem.candidates.all(each => each.immediate is not none) and problem.has_room(packed) {
-    to_beat.objects == 0 or to_beat.cost < problem.cost(packed)
-  }
-
-  found = best_below(problem, to_beat, effort) catch GaveUp {} {
+  cheapest = improved(problem, good, effort, counts_headers: false) catch GaveUp {} {
     return Choice { plan: good, is_cheapest: false }
   }
 
-  better = found else return Choice { plan: good, is_cheapest: true }
-  if problem.score(better) >= to_beat { panic("the search and the plan disagree about a score") }
-  Choice { plan: better, is_cheapest: true }
+  if not problem.packs or not cheapest.has(:header) {
+    return Choice { plan: cheapest, is_cheapest: true }
+  }
+
+  // Counting headers leaves more partial plans to try. It gets a search of its own, so that giving
+  // up on a tie can't lose the cheapest plan.
+  fewest = improved(problem, cheapest, effort, counts_headers: true) catch GaveUp {} {
+    return Choice { plan: cheapest, is_cheapest: false }
+  }
+
+  Choice { plan: fewest, is_cheapest: true }
+}
+
+// Returns a plan with the best score, which is `known` if nothing beats that.
+fn improved(problem: Problem, known: Plan, effort: Int, counts_headers: Bool) -> Plan {
+  proved require problem.is_feasible(known)
+  claim if succeeds {
+    problem.is_feasible(result)
+      and problem.score(result, counts_headers) <= problem.score(known, counts_headers)
+  }
+
+  to_beat = problem.score(known, counts_headers)
+  better = best_below(problem, to_beat, effort, counts_headers) else return known
+  if problem.score(better, counts_headers) >= to_beat {
+    panic("the search and the plan disagree about a score")
+  }
+
+  better
 }
 
 data GaveUp {}
 
-fn best_below(problem: Problem, to_beat: Score, effort: Int) -> Plan? {
+fn best_below(problem: Problem, to_beat: Score, effort: Int, counts_headers: Bool) -> Plan? {
   claim if succeeds and result is some(plan) { problem.is_feasible(plan) }
 
   reference_room = problem.reference_room()
   order = deciding_order(problem)
-  rests = rests_after(problem, order, reference_room)
+  rests = rests_after(problem, order, reference_room, counts_headers)
 
   // The first partial plan's decision is a placeholder, which is never read.
   empty = Partial {
@@ -115,7 +135,7 @@ fn best_below(problem: Problem, to_beat: Score, effort: Int) -> Plan? {
         }
 
         after = move.useful_chains(is_free(candidate, prices), rest)
-        added = problem.score_of_one(move.storage, cost)
+        added = Score.of_one(move.storage, cost, counts_headers)
         still_to_add = rest.least.plus(Score { cost: rest.inspected * after.least_price() })
         edit extended = next.get_or_insert(after, [])
         for position, partial in partials {
@@ -250,19 +270,24 @@ fn Chains.least_price(self) -> Int {
 }
 
 // Returns the totals for what's left after each alternative, in the order that they're decided.
-fn rests_after(problem: Problem, order: [Size], reference_room: Room) -> List<Rest> {
+fn rests_after(
+  problem: Problem,
+  order: [Size],
+  reference_room: Room,
+  counts_headers: Bool,
+) -> List<Rest> {
   var rests = List<Rest>(), rest = Rest {}
   for at in reverse order {
     rests.push(rest)
     candidate = problem.candidates[at]
     with_header = candidate.header.cost + problem.header_loads(at, is_only: problem.packs)
-    var least = problem.score_of_one(:header, with_header)
+    var least = Score.of_one(:header, with_header, counts_headers)
     if candidate.tagged is some(offer) {
-      least = min(least, problem.score_of_one(:tagged, offer.cost))
+      least = min(least, Score.of_one(:tagged, offer.cost, counts_headers))
     }
 
     if candidate.immediate is some(offer) {
-      least = min(least, problem.score_of_one(:immediate, offer.cost))
+      least = min(least, Score.of_one(:immediate, offer.cost, counts_headers))
       room = plans.room_for(offer.longest_tag)
       if room < reference_room { rest.small_tags += room }
     }

@@ -165,6 +165,32 @@ test "a search that gives up still finds all immediates, unless they cost more" 
     == Choice { plan: [expected, expected], is_cheapest: false }
 }
 
+test "giving up on the fewest headers keeps the cheapest plan" {
+  // Half of the tags save more on two narrow candidates than on a wide one, which greed prefers.
+  (free, dear) = (Offer { cost: 0, longest_tag: 8 }, Offer { cost: 10, longest_tag: 8 })
+  narrow = Candidate {
+    inspected: 0,
+    immediate: Offer { cost: 0, longest_tag: 2 },
+    tagged: dear,
+    header: dear,
+  }
+
+  wide = Candidate {
+    ..narrow,
+    immediate: Offer { cost: 0, longest_tag: 1 },
+    header: Offer { ..dear, cost: 21 },
+  }
+
+  unseen = Candidate { inspected: 0, immediate: none, tagged: free, header: free }
+  problem =
+    Problem(List.filled(200, unseen) + [narrow, narrow, narrow, wide], Prices {}, packs: true)
+  expect problem.cost(greedy.good_plan(problem)) == 20
+
+  (hurried, finished) = (choose(problem, effort: 10_000), choose(problem))
+  expect not hurried.is_cheapest and problem.cost(hurried.plan) == 10
+  expect finished.is_cheapest and finished.plan.count(storage => storage == :tagged) == 63
+}
+
 fn holding(width: Width?, count: Int, machine: Machine = Machine {}) -> Candidate {
   alternative = Alternative { name: "A", fields: [], created: count, inspected: count }
   offers.candidate(machine, alternative, [width], header_bits: 11)
