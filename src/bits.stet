@@ -24,8 +24,53 @@ pub fn insert(word: u64, offset: Width, width: Width, field: u64) -> u64 {
 pub fn deposit(word: u64, offset: Width, width: Width, field: u64) -> u64 {
   require offset + width <= 64, field <= mask(width)
   claim extract(result, offset, width) == field
+  claim result & mask(offset) == word & mask(offset)
+  claim offset + width == 64 or result >> (offset + width) == word >> (offset + width)
 
   if width == 0 { word } else { (word & ~(mask(width) <<% offset)) | (field <<% offset) }
+}
+
+pub proof fn deposit_keeps(
+  word: u64,
+  offset: Width,
+  width: Width,
+  field: u64,
+  from: Width,
+  count: Width,
+) {
+  require offset + width <= 64, field <= mask(width), from + count <= 64
+  require from + count <= offset or offset + width <= from
+  claim extract(deposit(word, offset, width, field), from, count) == extract(word, from, count)
+
+  changed = deposit(word, offset, width, field)
+  if from + count <= offset {
+    low_fields_agree(word, word & mask(offset), offset, from, count)
+    low_fields_agree(changed, word & mask(offset), offset, from, count)
+  } else if count > 0 {
+    high_bits_agree(changed, word, offset + width, from)
+  }
+}
+
+pub proof fn deposit_fits(word: u64, offset: Width, width: Width, field: u64, top: Width) {
+  require offset + width <= top, field <= mask(width), word <= mask(top)
+  claim deposit(word, offset, width, field) <= mask(top)
+
+  if top < 64 {
+    changed = deposit(word, offset, width, field)
+    high_bits_agree(changed, word, offset + width, top)
+    fits_without_high_bits(word, top)
+    fits_without_high_bits(changed, top)
+  }
+}
+
+proof fn high_bits_agree(a: u64, b: u64, low: Width, from: Width) {
+  require low <= from < 64, a >> low == b >> low
+  claim a >> from == b >> from
+}
+
+proof fn fits_without_high_bits(word: u64, top: Width) {
+  require top < 64
+  claim (word <= mask(top)) == (word >> top == 0)
 }
 
 pub fn extract(word: u64, offset: Width, width: Width) -> u64 {

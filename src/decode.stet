@@ -26,7 +26,6 @@ pub fn recognize(encoding: Encoding, memory: Memory, word: u64) -> Recognized {
 
   header = memory.load(word - encoding.layouts[first].tag.value, 0)
   rank = encoding.header_branches.first_match(header) else panic("a header has no branch")
-  prove u64(sequence.by_header[rank]) == header
   Recognized {
     alternative: sequence.by_header[rank],
     route: route.then(sequence.on_header.route(rank)),

@@ -130,15 +130,28 @@ fn immediate_word(machine: Machine, layout: Layout, stored: [u64]) -> u64 {
 
 fn object_words(machine: Machine, layout: Layout, alternative: Size, stored: [u64]) -> List<u64> {
   proved require layout.storage != :immediate, layout.is_arranged(machine), fit(layout, stored)
-  proved require alternative <= bits.mask(machine.word_bits),
-    layout.storage == :header or stored.size > 0
+  proved require layout.storage != :header or alternative <= bits.mask(layout.header.width)
   claim memory.can_be_object(machine, result)
-  claim if layout.storage == :header { result.first() == alternative }
+  claim if layout.storage == :header { meaning.has_header(layout.header, result[0], alternative) }
   claim every at, field in stored { meaning.bits_in(machine, layout, at, 0, result) == field }
 
   var words = List.filled(layout.words, u64(0))
   if layout.storage == :header { write(edit words, machine, layout.header, u64(alternative)) }
-  for at, slot in layout.slots { write(edit words, machine, slot, stored[at]) }
+  for at, slot in layout.slots {
+    invariant words.size == layout.words and memory.can_be_object(machine, words)
+    invariant layout.storage != :header
+      or meaning.bits_at(machine, layout.header, words) == alternative
+    invariant every done in 0..at {
+      meaning.bits_at(machine, layout.slots[done], words) == stored[done]
+    }
+
+    write(edit words, machine, slot, stored[at])
+  }
+
+  proof if layout.storage == :header {
+    header_is_readable(machine, layout.header, words, alternative)
+  }
+
   words
 }
 
@@ -204,16 +217,44 @@ fn joined_bytes(bytes: [u8]) -> u64 {
   word
 }
 
-// Puts a field or a header in its slot of an object, lowest word first.
+// Puts a field or a header in its slot of an object.
 fn write(edit words: List<u64>, machine: Machine, slot: Slot, field: u64) {
+  proved require memory.can_be_object(machine, words)
   proved require slot.is_inside(machine, words.size), field <= bits.mask(slot.width)
-  claim words.size == old words.size and meaning.bits_at(machine, slot, words) == field
+  claim words.size == old words.size and memory.can_be_object(machine, words)
+  claim meaning.bits_at(machine, slot, words) == field
+  claim every other: Slot {
+    if shapes.are_apart(machine, other, slot) {
+      meaning.bits_at(machine, other, words) == meaning.bits_at(machine, other, old words)
+    }
+  } by {
+    other_slot_is_kept(machine, old words, words, slot, field, other)
+  }
 
   if slot.is_whole {
-    for at in 0..machine.words_for(slot.width) {
-      words[slot.word + at] = bits.extract(field, at * machine.word_bits, machine.word_bits)
-    }
+    write_words(edit words, machine, slot.word, machine.words_for(slot.width), field)
   } else if not slot.is_empty() {
+    proof bits.deposit_fits(words[slot.word], slot.offset, slot.width, field, machine.word_bits)
     words[slot.word] = bits.deposit(words[slot.word], slot.offset, slot.width, field)
+  }
+}
+
+// Splits a field into words, lowest first.
+fn write_words(edit words: List<u64>, machine: Machine, first: Size, count: Size, field: u64) {
+  proved require memory.can_be_object(machine, words), first + count <= words.size
+  proved require count * machine.word_bits <= 64, field < 1 << (count * machine.word_bits)
+  claim words.size == old words.size and memory.can_be_object(machine, words)
+  claim meaning.joined(machine, words[first..first + count]) == field
+  claim every at, word in words { first <= at < first + count or word == (old words)[at] }
+
+  for at in 0..count {
+    invariant words.size == old words.size and memory.can_be_object(machine, words)
+    invariant every each, word in words { first <= each < first + at or word == (old words)[each] }
+    invariant meaning.joined(machine, words[first..first + at])
+      == field & bits.mask(at * machine.word_bits)
+
+    spec before = words
+    words[first + at] = bits.extract(field, at * machine.word_bits, machine.word_bits)
+    prove words[first..first + at + 1] == before[first..first + at] + [words[first + at]]
   }
 }

@@ -125,6 +125,7 @@ pub fn object_shape(
   header: Header,
 ) -> Shape {
   claim result.is_sound(machine) and result.holds(machine, header.bits, widths)
+  claim widths.is_empty() or result.words > 0
 
   plain = shapes.unpacked(machine, header.bits, widths)
   if not machine.packs { return plain }

@@ -6,6 +6,39 @@ import ./shapes { Shape, Slot }
 // `used` has how many of each word's low bits are taken. A small field's slot is empty until it's
 // placed.
 type Packer { machine: Machine, header: Slot, slots: List<Slot>, used: List<Width> }
+  claim is_draft(@machine, @header, @slots, @used)
+
+spec fn is_draft(machine: Machine, header: Slot, slots: [Slot], used: [Width]) -> Bool {
+  is_counted(machine, header, used)
+    and (every slot in slots {
+      is_counted(machine, slot, used) and shapes.are_apart(machine, header, slot)
+    })
+    and every i, a in slots {
+      every j, b in slots { i == j or shapes.are_apart(machine, a, b) }
+    }
+}
+
+// All of the slot's bits are among those that are taken.
+spec fn is_counted(machine: Machine, slot: Slot, used: [Width]) -> Bool {
+  slot.is_empty()
+    or (slot.is_inside(machine, used.size)
+      and if slot.is_whole {
+        every word in slot.word..slot.end(machine) { used[word] == machine.word_bits }
+      } else {
+        slot.offset + slot.width <= used[slot.word]
+      })
+}
+
+// The fields of at least `least` bits have their slots, and the rest have empty ones.
+spec fn is_placed(machine: Machine, slot: Slot, known: Width?, least: Int) -> Bool {
+  width = known else machine.word_bits
+  (slot.is_whole or known is not none) and slot.width == if width >= least { width } else { 0 }
+}
+
+spec fn Packer.has_placed(self, widths: [Width?], least: Int) -> Bool {
+  @slots.size == widths.size
+    and every at, slot in @slots { is_placed(@machine, slot, widths[at], least) }
+}
 
 // `header_bits` is 0 if there's no header. A field has no width if it may be a reference.
 pub fn pack(machine: Machine, header_bits: Width, widths: [Width?]) -> Shape {
@@ -13,7 +46,12 @@ pub fn pack(machine: Machine, header_bits: Width, widths: [Width?]) -> Shape {
   claim result.is_sound(machine) and result.holds(machine, header_bits, widths)
 
   var packer = Packer(machine, header_bits, widths)
-  for width in reverse 1..machine.word_bits { packer.place_all(widths, width) }
+  for width in reverse 1..machine.word_bits {
+    invariant packer.machine == machine and packer.header == Slot { width: header_bits }
+    invariant packer.has_placed(widths, width)
+
+    packer.place_all(widths, width)
+  }
 
   Shape {
     header: whole_if_alone(packer.header, packer.used),
@@ -24,9 +62,19 @@ pub fn pack(machine: Machine, header_bits: Width, widths: [Width?]) -> Shape {
 
 // Places the header and the fields that aren't small.
 fn Packer.new(machine: Machine, header_bits: Width, widths: [Width?]) -> Packer {
+  proved require header_bits <= machine.word_bits
+  claim result.machine == machine and result.header == Slot { width: header_bits }
+  claim result.has_placed(widths, machine.word_bits)
+
+  header = Slot { width: header_bits }
   var slots = List<Slot>(), used = List<Width>()
   if header_bits > 0 { used.push(header_bits) }
-  for known in widths {
+  for at, known in widths {
+    invariant is_draft(machine, header, slots, used) and slots.size == at
+    invariant every done, slot in slots {
+      is_placed(machine, slot, widths[done], machine.word_bits)
+    }
+
     width = known else machine.word_bits
     if width < machine.word_bits {
       slots.push(Slot { width: 0 })
@@ -36,14 +84,24 @@ fn Packer.new(machine: Machine, header_bits: Width, widths: [Width?]) -> Packer 
     }
   }
 
-  Packer { machine, header: Slot { width: header_bits }, slots, used }
+  Packer { machine, header, slots, used }
 }
 
 // Puts each field of this width in the first word that has room. A word that had none for one of
 // them has none for the next, so one pass over the words serves them all.
 fn Packer.place_all(edit self, widths: [Width?], width: Width) {
+  proved require 0 < width < @machine.word_bits, @has_placed(widths, width + 1)
+  claim @machine == old @machine and @header == old @header and @has_placed(widths, width)
+
   var word: Size = 0
   for at, known in widths {
+    invariant is_draft(@machine, @header, @slots, @used)
+      and @slots.size == widths.size
+      and word <= @used.size
+    invariant every each, slot in @slots {
+      is_placed(@machine, slot, widths[each], if each < at { width } else { width + 1 })
+    }
+
     if known != width { continue }
     while word < @used.size and @used[word] + width > @machine.word_bits { word += 1 }
     if word == @used.size { @used.push(0) }

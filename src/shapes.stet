@@ -67,14 +67,23 @@ pub spec fn Shape.holds(self, machine: Machine, header_bits: Int, widths: [Width
   }
 }
 
+pub spec fn unpacked_words(machine: Machine, header_bits: Int, widths: [Width?]) -> Int {
+  (if header_bits > 0 { 1 } else { 0 })
+    + widths.sum(width => machine.words_for(width else machine.word_bits))
+}
+
 // Gives the header, if it has any bits, and then each field whole words.
 pub fn unpacked(machine: Machine, header_bits: Width, widths: [Width?]) -> Shape {
   require header_bits <= machine.word_bits
   claim result.is_sound(machine) and result.holds(machine, header_bits, widths)
+  claim result.words == unpacked_words(machine, header_bits, widths) and result.words >= widths.size
+  claim result.header.is_whole == (header_bits > 0) and every slot in result.slots { slot.is_whole }
 
   header = Slot { width: header_bits, is_whole: header_bits > 0 }
   var slots = List<Slot>(), words: Size = if header.is_whole { 1 } else { 0 }
-  for known in widths {
+  for at, known in widths {
+    invariant words == unpacked_words(machine, header_bits, widths[..at]) and words >= at
+
     width = known else machine.word_bits
     slots.push(Slot { word: words, width, is_whole: true })
     words += machine.words_for(width)

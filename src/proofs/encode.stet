@@ -32,6 +32,57 @@ spec fn is_constant(
   })) and is_narrow(scheme, :variant(variant), word)
 }
 
+// Writing a field to its slot leaves alone any slot that's apart from it.
+proof fn other_slot_is_kept(
+  machine: Machine,
+  before: [u64],
+  after: [u64],
+  slot: Slot,
+  field: u64,
+  other: Slot,
+) {
+  require after.size == before.size,
+    slot.is_inside(machine, before.size),
+    field <= bits.mask(slot.width)
+  require every at, word in after {
+    if slot.is_empty() or at < slot.word or at >= slot.end(machine) {
+      word == before[at]
+    } else {
+      slot.is_whole or word == bits.deposit(before[at], slot.offset, slot.width, field)
+    }
+  }
+
+  require shapes.are_apart(machine, other, slot)
+  claim meaning.bits_at(machine, other, after) == meaning.bits_at(machine, other, before)
+
+  if not other.is_empty() and other.is_inside(machine, before.size) {
+    if other.is_whole {
+      prove after[other.word..other.end(machine)] == before[other.word..other.end(machine)]
+    } else if other.word == slot.word and not slot.is_empty() {
+      bits.deposit_keeps(
+        before[slot.word],
+        slot.offset,
+        slot.width,
+        field,
+        other.offset,
+        other.width,
+      )
+    }
+  }
+}
+
+proof fn header_is_readable(machine: Machine, header: Slot, words: [u64], alternative: Size) {
+  require header.word == 0, header.offset == 0, header.width <= machine.word_bits, words.size > 0
+  require alternative <= bits.mask(header.width),
+    meaning.bits_at(machine, header, words) == alternative
+  claim meaning.has_header(header, words[0], alternative)
+
+  if header.is_whole {
+    prove header.end(machine) == 1
+    prove meaning.joined(machine, words[0..1]) == words[0]
+  }
+}
+
 spec fn fit(layout: Layout, stored: [u64]) -> Bool {
   stored.size == layout.slots.size
     and every at, slot in layout.slots { stored[at] <= bits.mask(slot.width) }
