@@ -75,6 +75,15 @@ pub fn candidate(
   claim if result.tagged is some(offer) { offer.longest_tag == machine.tag_bits }
   claim result.header.longest_tag == machine.tag_bits
 
+  // An object is offered at the cost of the shape that it would get.
+  claim if result.tagged is some(offer) {
+    offer.cost == object_cost(machine, alternative, widths, Header {})
+      and result.header.cost
+        == object_cost(machine, alternative, widths, Header { bits: header_bits, is_loaded: true })
+      and result.header.cost + result.only_header_extra
+        == object_cost(machine, alternative, widths, Header { bits: header_bits })
+  }
+
   prices = machine.prices
   (created, inspected) = (Cost(alternative.created), Cost(alternative.inspected))
 
@@ -126,6 +135,14 @@ pub fn object_shape(
 ) -> Shape {
   claim result.is_sound(machine) and result.holds(machine, header.bits, widths)
   claim widths.is_empty() or result.words > 0
+
+  // It's never longer or dearer than with whole words for the header and for each field.
+  spec words = shapes.unpacked_words(machine, header.bits, widths)
+  spec loads = shapes.unpacked_words(machine, 0, widths)
+  claim result.words <= words
+  claim result.cost(machine.prices, alternative, header)
+    <= alternative.created * (machine.prices.allocate + words * machine.prices.store)
+      + alternative.inspected * (loads * machine.prices.load)
 
   plain = shapes.unpacked(machine, header.bits, widths)
   if not machine.packs { return plain }

@@ -182,6 +182,38 @@ pub spec fn is_wide_enough(
   }
 }
 
+// In an object, no bit belongs to two fields, or to a field and the header.
+pub proof fn no_bit_is_shared(
+  scheme: Scheme,
+  variant: Size,
+  alternative: Size,
+  word: Int,
+  bit: Int,
+) {
+  require variant < scheme.encodings.size, alternative < scheme.encodings[variant].layouts.size
+
+  spec chosen = scheme.encodings[variant].layouts[alternative]
+  claim every i, a in chosen.slots {
+    if chosen.storage != :immediate and a.owns(scheme.machine, word, bit) {
+      not chosen.header.owns(scheme.machine, word, bit)
+        and every j, b in chosen.slots { i == j or not b.owns(scheme.machine, word, bit) }
+    }
+  }
+}
+
+// A text has a whole word to itself, and so does a field whose type has any object.
+pub proof fn references_have_words(scheme: Scheme, variant: Size, alternative: Size) {
+  require variant < scheme.encodings.size, alternative < scheme.encodings[variant].layouts.size
+
+  spec slots = scheme.encodings[variant].layouts[alternative].slots
+  claim every at, field in scheme.schema.variants[variant].alternatives[alternative].fields {
+    if field.kind == :text
+        or (field.kind is :variant(inner) and not scheme.encodings[inner].is_all_immediates()) {
+      slots[at].is_whole and slots[at].width == scheme.machine.word_bits
+    }
+  }
+}
+
 pub fn choose(machine: Machine, take schema: Schema) -> Scheme {
   claim if succeeds { result.machine == machine and result.schema == old schema }
 
@@ -262,6 +294,25 @@ fn encoding(machine: Machine, variant: Variant, type_widths: [Width?], is_held: 
         needed,
         shapes.header_width(variant.alternatives.size),
       )
+    }
+  }
+
+  // Each object has the shape that it was priced at, given whether its header is loaded.
+  claim if succeeds {
+    every at, chosen in result.layouts {
+      alternative = variant.alternatives[at]
+      needed = alternative.fields.map(field => offers.field_width(field.kind, type_widths))
+      its_header = if chosen.storage == :header {
+        Header {
+          bits: shapes.header_width(result.layouts.size),
+          is_loaded: result.sequence.loads_header(),
+        }
+      } else {
+        Header {}
+      }
+
+      chosen.storage == :immediate
+        or chosen.shape() == offers.object_shape(machine, alternative, needed, its_header)
     }
   }
 
@@ -419,6 +470,13 @@ fn layout(
 
   claim result.storage == storage and result.tag == tag and result.is_arranged(machine)
   claim result.shape().holds(machine, if storage == :header { header.bits } else { 0 }, widths)
+  claim storage == :immediate
+    or result.shape() == offers.object_shape(
+      machine,
+      alternative,
+      widths,
+      if storage == :header { header } else { Header {} },
+    )
 
   shape = match storage {
     :immediate => return Layout { storage, tag, slots: word_slots(machine, tag, widths) }

@@ -11,7 +11,7 @@ pub data Slot { word: Size = 0, offset: Size = 0, width: Width, is_whole: Bool =
 pub data Shape { header: Slot, slots: List<Slot>, words: Size }
 
 // A header has no bits if there's none. It's loaded if the test sequence has to read it.
-pub data Header { bits: Width = 0, is_loaded: Bool = false }
+pub data Header { bits: Width = 0, is_loaded: Bool = false } where bits > 0 or not is_loaded
 
 // Returns the fewest bits that can number a type's alternatives, and at least one.
 pub fn header_width(alternatives: Size) -> Width {
@@ -34,6 +34,11 @@ pub spec fn Slot.is_inside(self, machine: Machine, words: Int) -> Bool {
   @is_empty()
     or (@end(machine) <= words
       and if @is_whole { @offset == 0 } else { @offset + @width <= machine.word_bits })
+}
+
+// A whole slot owns every bit of its words, even those that it doesn't use.
+pub spec fn Slot.owns(self, machine: Machine, word: Int, bit: Int) -> Bool {
+  @word <= word < @end(machine) and (@is_whole or @offset <= bit < @offset + @width)
 }
 
 pub spec fn are_apart(machine: Machine, a: Slot, b: Slot) -> Bool {
