@@ -8,6 +8,7 @@ sequences and the costs, and encodes and decodes some samples.
     stet build
     tmp/main examples/lisp.tags                  # prints examples/lisp.out
     tmp/main examples/lisp.tags --word-bits 32   # what if the words were smaller?
+    tmp/main examples/lisp.tags --pack           # what if small fields shared words?
 
 It reads standard input if there's no file. It exits with 1 for a mistake in the input, 2 for a bad
 option or a file that can't be read, and 3 if output was lost.
@@ -48,8 +49,8 @@ that each hold 999 texts give 148 MB. Writing one sample for the type avoids tha
   than `--tag-bits`, and subtracting it gives the object's address.
 - An **immediate** has its fields above its tag, and zeros above them. A `signed` field is in two's
   complement at its own width. A field whose type is all immediates is packed like a number.
-- In an **object**, `at +8` is an offset in bytes. Each field has whole words, lowest first. A text
-  points to its size in bytes and then its UTF-8.
+- In an **object**, `at +8` is an offset in bytes. A field has whole words, lowest first, unless
+  [`--pack`](#packing) has it share one. A text points to its size in bytes and then its UTF-8.
 - There are only three kinds of storage. So a wrapper around one reference, such as `Name(t: text)`,
   is an object of its own, even in a type with one alternative.
 - In a **jump table**, an `x` stands for either bit. Samples' words and addresses are in hex.
@@ -73,10 +74,44 @@ on the header gets no such line.
 The prices are `--test 1 --jump 5 --shift 1 --load 4 --store 1 --allocate 10` unless you give others.
 The machine has `--word-bits 64`, and `--tag-bits` is what aligning objects to a word leaves spare.
 
+## Packing
+
+With `--pack`, an object's small fields can share words, with each other and with the header. A field
+is small if it can't be a reference and is narrower than a word. A type that's all immediates counts
+at its width.
+
+1. A header comes first, in the fewest low bits that can number all the type's alternatives, and at
+   least one.
+2. Fields that aren't small follow in declared order, with whole words to themselves.
+3. Small fields are then placed, widest first, with ties in declared order. Each goes in the first
+   word that has room and holds the header or small fields, just above what's there. Otherwise it
+   starts a new word at the end. A field of no bits takes no room. Unused bits are zero.
+
+Creating a packed object costs `allocate`, and `store` for each word. Inspecting it costs `load` for
+each word that holds a field, except a header's word that the test sequence has already loaded. A
+field that shares its word, or has no bits, also costs `shift` to create and to inspect.
+
+**An object is packed only if that makes it shorter, though not empty, and costs no more on its
+counts.** That's judged separately for each storage, and in the column "with all headers" too. A
+type's only header is never loaded, and may still be chosen if the fields pack better beside it.
+
+Whatever shares a word is shown with its bits, and whatever is alone is shown as usual. The load of a
+type's header is masked, at no cost, if any of its headers shares a word. These lines are from
+examples/packed/beside_header.out:
+
+    header 1 at +0 bits 0-2, callee at +8, count at +0 bits 3-10, tail at +0 bit 11
+    header = load(word - 0) & 0x7
+    Its objects take 752 bytes, and would take 1,312 unpacked.
+
+The last is given for each type that isn't all immediates. It adds up `created` times the object's
+size, for the chosen storage. Alternatives without fields, padding and texts' own objects aren't
+counted.
+
 ## Which scheme is chosen
 
 Each type gets its cheapest scheme, given the choices for the types in its fields. **Among the
-cheapest, it gets one with the most immediates.** Any tie that's left goes the same way on every run.
+cheapest, it gets one with the most immediates.** With `--pack`, a tie on both goes to the fewest
+headers, if the search finishes. Any tie that's left goes the same way on every run.
 A type that's all immediates can be packed by those that hold it, at any depth and in any order of
 declaration.
 
@@ -98,6 +133,9 @@ The search may give up after about a second, and the report then says that a che
 exist. That usually takes several hundred alternatives. But 60 with many different widths can be
 enough, and the search can then use 800 MB. The type gets a scheme from a quick method, and is still
 all immediates if that fits and costs no more. A type with 100,000 alternatives takes a few seconds.
+
+A search that gives up still packs. Finding the fewest headers is a second search, which can take as
+long again. If only that one gives up, the report says the same, but the cheapest scheme is kept.
 
 ## What's proved, checked and tested
 
@@ -124,6 +162,12 @@ Proved:
   either.
 - No word matches the tags of two alternatives, unless both have headers. A reference's tag uses only
   spare bits. A sample's objects are aligned and don't overlap, and its words fit the machine.
+- **In an object, no bit belongs to two fields, or to a field and the header.** A field that may be
+  a reference has a whole word to itself. A header has the fewest bits that number the alternatives,
+  and at least one.
+- **Packing never makes an object longer, or dearer on your counts,** than whole words would for the
+  same storage. An object with fields is priced by the layout that it gets. The formula for a packed
+  layout's cost is only tested.
 - Only a sample that you wrote can be refused for not fitting in the described machine's memory, and
   none that you wrote is left out.
 - **The first total in the table of costs is never above the second.** They're the sums for the
@@ -133,14 +177,17 @@ Proved:
   strictly less by that function. That holds even if the search gives up.
 
 Checked on every run, so that a bug would stop the command before it prints anything:
-- A plan that the search finds is better than the greedy one that it started from. The last two
-  rules above are proved outright for the greedy plan, and rest on this check for the search's.
+- A plan that the search finds is better than the one that it started from. The last two rules above
+  are proved outright for the quick method's plan, and rest on this check for the search's.
 - Every sample decodes to itself.
 
 Only tested:
-- That the search finds the cheapest scheme, and the most immediates among the cheapest. It's
-  compared with trying them all for up to six alternatives, and with a plain search that has none of
-  its shortcuts for up to fifty. Both try the most inspected alternatives first, as it does.
+- That the search finds the cheapest scheme, the most immediates among the cheapest, and with
+  `--pack` the fewest headers among those. It's compared with trying them all for up to six
+  alternatives, and with a plain search that has none of its shortcuts for up to fifty, or thirty
+  with `--pack`. Both try the most inspected alternatives first, as it does.
+- That a packed layout follows the three steps, that it's used exactly when it should be, that a
+  shared word's unused bits are zero, and the line about bytes. A script works these out separately.
 - That the quick method saves as much as taking the header off any one alternative would, leaving
   aside what the tests and jumps cost.
 - That small types are packed into each other, whatever their depth and order.
