@@ -58,7 +58,6 @@ pub proof fn deposit_fits(word: u64, offset: Width, width: Width, field: u64, to
   if top < 64 {
     changed = deposit(word, offset, width, field)
     high_bits_agree(changed, word, offset + width, top)
-    fits_without_high_bits(word, top)
     fits_without_high_bits(changed, top)
   }
 }

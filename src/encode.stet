@@ -138,9 +138,6 @@ fn object_words(machine: Machine, layout: Layout, alternative: Size, stored: [u6
   var words = List.filled(layout.words, u64(0))
   if layout.storage == :header { write(edit words, machine, layout.header, u64(alternative)) }
   for at, slot in layout.slots {
-    invariant words.size == layout.words and memory.can_be_object(machine, words)
-    invariant layout.storage != :header
-      or meaning.bits_at(machine, layout.header, words) == alternative
     invariant every done in 0..at {
       meaning.bits_at(machine, layout.slots[done], words) == stored[done]
     }
@@ -248,13 +245,9 @@ fn write_words(edit words: List<u64>, machine: Machine, first: Size, count: Size
   claim every at, word in words { first <= at < first + count or word == (old words)[at] }
 
   for at in 0..count {
-    invariant words.size == old words.size and memory.can_be_object(machine, words)
-    invariant every each, word in words { first <= each < first + at or word == (old words)[each] }
     invariant meaning.joined(machine, words[first..first + at])
       == field & bits.mask(at * machine.word_bits)
 
-    spec before = words
     words[first + at] = bits.extract(field, at * machine.word_bits, machine.word_bits)
-    prove words[first..first + at + 1] == before[first..first + at] + [words[first + at]]
   }
 }

@@ -47,7 +47,6 @@ pub fn pack(machine: Machine, header_bits: Width, widths: [Width?]) -> Shape {
 
   var packer = Packer(machine, header_bits, widths)
   for width in reverse 1..machine.word_bits {
-    invariant packer.machine == machine and packer.header == Slot { width: header_bits }
     invariant packer.has_placed(widths, width)
 
     packer.place_all(widths, width)
@@ -71,9 +70,6 @@ fn Packer.new(machine: Machine, header_bits: Width, widths: [Width?]) -> Packer 
   if header_bits > 0 { used.push(header_bits) }
   for at, known in widths {
     invariant is_draft(machine, header, slots, used) and slots.size == at
-    invariant every done, slot in slots {
-      is_placed(machine, slot, widths[done], machine.word_bits)
-    }
 
     width = known else machine.word_bits
     if width < machine.word_bits {
@@ -98,6 +94,8 @@ fn Packer.place_all(edit self, widths: [Width?], width: Width) {
     invariant is_draft(@machine, @header, @slots, @used)
       and @slots.size == widths.size
       and word <= @used.size
+
+    // The fields before this one are placed down to this width, and the rest only above it.
     invariant every each, slot in @slots {
       is_placed(@machine, slot, widths[each], if each < at { width } else { width + 1 })
     }

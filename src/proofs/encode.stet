@@ -56,9 +56,7 @@ proof fn other_slot_is_kept(
   claim meaning.bits_at(machine, other, after) == meaning.bits_at(machine, other, before)
 
   if not other.is_empty() and other.is_inside(machine, before.size) {
-    if other.is_whole {
-      prove after[other.word..other.end(machine)] == before[other.word..other.end(machine)]
-    } else if other.word == slot.word and not slot.is_empty() {
+    if not other.is_whole and other.word == slot.word and not slot.is_empty() {
       bits.deposit_keeps(
         before[slot.word],
         slot.offset,
@@ -77,10 +75,7 @@ proof fn header_is_readable(machine: Machine, header: Slot, words: [u64], altern
     meaning.bits_at(machine, header, words) == alternative
   claim meaning.has_header(header, words[0], alternative)
 
-  if header.is_whole {
-    prove header.end(machine) == 1
-    prove meaning.joined(machine, words[0..1]) == words[0]
-  }
+  if header.is_whole { prove header.end(machine) == 1 }
 }
 
 spec fn fit(layout: Layout, stored: [u64]) -> Bool {

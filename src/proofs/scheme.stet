@@ -7,10 +7,6 @@ proof fn lowered_limits_have_room(longest: [Width], lowered: [Width], narrow_by:
     every at, width in lowered { width + narrow_by == longest[at] }
   claim lowered.sum(width => plans.room_for(width)) <= plans.all_room
 
-  prove every at, width in lowered {
-    plans.room_for(width) == (1 << narrow_by) * plans.room_for(longest[at])
-  }
-
   prove lowered.map(width => Int(plans.room_for(width)))
     == longest.map(width => (1 << narrow_by) * Int(plans.room_for(width)))
 
