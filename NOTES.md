@@ -1,5 +1,12 @@
 # Notes
 
+## Open question
+With `--sign-extend`, what should a field hold if its type is all immediates and it has only some
+bits of a word, in an immediate or a packed object? The ticket doesn't say, and widening the field
+would change storage and costs. So it keeps its width, and holds that many low bits of the extended
+word. To get the whole word back, a compiler has to extend the sign again for the alternatives that
+call for it, and that isn't priced.
+
 ## Rules that must always hold
 1. No two different values of a type share an encoding.
 2. Every sample decodes to exactly the value that was encoded.
@@ -20,6 +27,8 @@
     a reference has a whole word to itself.
 13. Packing never makes an object longer, or dearer on my counts, than the unpacked layout for the
     same storage.
+14. `--sign-extend` changes no alternative's storage or tag, no test sequence and no cost. So the
+    copies of a sign don't count toward a type's width, in rule 10 or anywhere else.
 
 ## Other rules
 - Nothing is printed unless the whole report can be. So a sample that I wrote and that doesn't fit in
@@ -33,5 +42,7 @@
   a word can number is refused.
 - A packed field of no bits is in no word. So it needs no load, and doesn't make a header or another
   field count as sharing its word.
+- With `--sign-extend`, a field that's alone in a word of an object holds an immediate's whole
+  extended word, even if its type is all immediates or the object is packed.
 - A field that may be a reference is never part of an immediate.
 - A `char` is any code point up to U+10FFFF, including the surrogates. A `text` can't hold those.
