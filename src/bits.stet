@@ -20,6 +20,13 @@ pub fn insert(word: u64, offset: Width, width: Width, field: u64) -> u64 {
   if width == 0 { word } else { word | (field << offset) }
 }
 
+// Copies the highest of a word's `width` bits into all those above it and below `top`.
+pub fn extend_sign(word: u64, width: Width, top: Width) -> u64 {
+  require 0 < width <= top, word <= mask(width)
+
+  if word <= mask(width - 1) { word } else { word | (mask(top) & ~mask(width)) }
+}
+
 // Replaces a run of bits, wherever it is in the word.
 pub fn deposit(word: u64, offset: Width, width: Width, field: u64) -> u64 {
   require offset + width <= 64, field <= mask(width)

@@ -16,3 +16,9 @@ test "a field is deposited between others, or at either end" {
   expect deposit(0xff, 0, 4, 0x2) == 0xf2
   expect deposit(0xff, 64, 0, 0) == 0xff
 }
+
+test "a sign is copied up to the top, and no further" {
+  expect extend_sign(0x80, 8, 16) == 0xff80 and extend_sign(0x7f, 8, 16) == 0x7f
+  expect extend_sign(1, 1, 64) == u64.max_value() and extend_sign(0, 1, 64) == 0
+  expect extend_sign(1 << 63, 64, 64) == 1 << 63
+}

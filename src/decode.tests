@@ -159,6 +159,32 @@ test "immediates that fill a 16-bit machine have a word each" {
   expect words.size == 1 << 16
 }
 
+type SignedWidth = Int where 1 <= it <= 64
+
+test "a held immediate with an extended sign decodes exactly, wherever it's held" (
+  word: worlds.Word,
+  width: SignedWidth,
+  packs: Bool,
+) {
+  range = schema.signed(width)
+  text = """
+    type Outer \{ Two(a: Inner, b: Inner); Last(a: Inner, n: i3); Boxed(a: Inner, n: i3, t: text); }
+    type Inner \{ Signed(n: i{width}); Unsigned(n: u4); }
+    sample Outer: Two(Signed({range.low}), Signed({range.high}))
+    sample Outer: Two(Unsigned(15), Signed(-1))
+    sample Outer: Last(Signed(-1), 0)
+    sample Outer: Last(Signed(0), -4)
+    sample Outer: Boxed(Signed({range.low}), 0, "")
+    """
+  types = parse.parse(text.replace(";", " created 9 inspected 9 "))
+  target = machine.Machine { word_bits: word.bits, packs, extends_signs: true }
+  chosen = scheme.choose(target, types)
+  for value in types.variants[0].samples {
+    encoded = encode(chosen, 0, value)
+    expect decode(chosen, 0, encoded.memory, encoded.word) == value
+  }
+}
+
 type Spare = Int where 0 <= it <= 8
 
 test "a nested immediate decodes exactly, however near it comes to filling the word" (

@@ -53,7 +53,8 @@ fn Encoder.instance(edit self, variant: Size, instance: Instance) -> u64 {
 
   scheme = @scheme
   layout = scheme.encodings[variant].layouts[instance.alternative]
-  fields = scheme.schema.variants[variant].alternatives[instance.alternative].fields
+  alternative = scheme.schema.variants[variant].alternatives[instance.alternative]
+  fields = alternative.fields
   if instance.fields.size != fields.size { panic("a value has its alternative's fields") }
   if @constants.get((variant, instance.alternative)) is some(shared) { return shared }
 
@@ -64,11 +65,17 @@ fn Encoder.instance(edit self, variant: Size, instance: Instance) -> u64 {
       @has_encoded(fields[done].kind, instance.fields[done], stored[done])
     }
 
-    stored.push(@field(field.kind, instance.fields[at]))
+    stored.push(cut_to(layout.slots[at], @field(field.kind, instance.fields[at])))
   }
 
   prove every at, slot in layout.slots { stored[at] <= bits.mask(slot.width) }
-  if layout.storage == :immediate { return immediate_word(scheme.machine, layout, stored) }
+  if layout.storage == :immediate {
+    word = immediate_word(scheme.machine, layout, stored)
+    if not layout.extends_sign(scheme.machine, alternative) { return word }
+
+    last = layout.slots[fields.size - 1]
+    return bits.extend_sign(word, last.offset + last.width, scheme.machine.word_bits)
+  }
 
   words = object_words(scheme.machine, layout, instance.alternative, stored)
   spec object = words
@@ -83,6 +90,11 @@ fn Encoder.instance(edit self, variant: Size, instance: Instance) -> u64 {
 
   if fields.is_empty() { @constants[(variant, instance.alternative)] = reference }
   reference
+}
+
+// An immediate that's held in part of a word loses the copies of its sign that don't fit there.
+fn cut_to(slot: Slot, field: u64) -> u64 {
+  if slot.is_whole { field } else { field & bits.mask(slot.width) }
 }
 
 fn add_tag(machine: Machine, address: u64, tag: Tag) -> u64 {

@@ -51,3 +51,29 @@ test "a packed object's fields are beside its header, and its unused bits are ze
   expect object_words(machine, layout, 2, [0b101, 0xabcde, 0, 0xff, 0x7fff])
     == [0b101_11111111_10, 0xbcde, 0xa, 0x7fff]
 }
+
+// Small has 6 bits, and the word for Signed(-2) is fffc.
+fn holding_small(fields: Str, values: Str, packs: Bool = false) -> Encoded {
+  text = """
+    type T \{ A({fields}) created 1 inspected 1 }
+    type Small \{ Signed(n: i3) created 9 inspected 9  Unsigned(n: u5) created 1 inspected 1 }
+    sample T: A({values})
+    """
+  encoded(text, Machine { word_bits: 16, tag_bits: 1, packs, extends_signs: true })
+}
+
+test "in an immediate, a held sign stops at the top of its field" {
+  expect holding_small("a: Small", "Signed(-2)").word == 0b111100
+  expect holding_small("a: Small, b: Small", "Signed(-2), Unsigned(16)").word == 0b100001_111100
+  expect holding_small("a: Small, n: i2", "Signed(-2), 1").word == 0b01_111100
+  expect holding_small("a: Small, n: i2", "Signed(1), -2").word == 0b1111111110_000010
+}
+
+test "an object holds an extended word whole, unless the field shares its word" {
+  (fields, values) = ("a: Small, n: i4, wide: u16", "Signed(-2), -8, 7")
+  expect holding_small(fields, values).memory.objects[0].words == [0xfffc, 0b1000, 7]
+  expect holding_small(fields, values, packs: true).memory.objects[0].words == [7, 0b1000_111100]
+
+  alone = holding_small("a: Small, b: u12, n: i2", "Signed(-2), 0, -1", packs: true)
+  expect alone.memory.objects[0].words == [0x3000, 0xfffc]
+}

@@ -4,12 +4,14 @@ pub type WordBits = Int where it == 16 or it == 32 or it == 64, "has to be 16, 3
 pub type Price = Int where 0 <= it <= 1_000_000
 
 // Objects are aligned so that the low `tag_bits` bits of every address are zero. `packs` lets
-// an object's small fields share words.
+// an object's small fields share words, and `extends_signs` carries the sign of an immediate's last
+// field to the top of the word.
 pub data Machine {
   word_bits: WordBits = 64,
   tag_bits: Size = 3,
   prices: Prices = Prices {},
   packs: Bool = false,
+  extends_signs: Bool = false,
 } where tag_bits < word_bits
 
 pub data Prices {

@@ -52,6 +52,10 @@ pub fn Schema.held_types(self) -> List<Bool> {
   is_held
 }
 
+pub fn Alternative.ends_signed(self) -> Bool {
+  @fields.last() is some(last) and last.kind is :scalar(scalar) and scalar.range.is_signed()
+}
+
 pub fn unsigned(width: Width) -> Range { Range { low: 0, high: (i128(1) << width) - 1 } }
 
 pub fn signed(width: Width) -> Range {

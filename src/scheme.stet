@@ -252,7 +252,13 @@ pub fn Encoding.header_mask(self) -> u64? {
   bits.mask(sharing.header.width)
 }
 
-// Returns how many low bits the type's words can use, or none if one of them may be a reference.
+// Returns whether the last field runs on from its slot to the top of the word, in copies of its
+// sign bit. No slot includes those, so they have no effect on what's chosen, here or in a holder.
+pub fn Layout.extends_sign(self, machine: Machine, alternative: Alternative) -> Bool {
+  machine.extends_signs and @storage == :immediate and alternative.ends_signed()
+}
+
+// Returns how many low bits tell the type's words apart, or none if one of them may be a reference.
 fn Encoding.width(self) -> Width? {
   claim (result is not none) == @layouts.all(chosen => chosen.storage == :immediate)
   claim if result is some(width) { @fits_in(width) and (width == 0 or not @fits_in(width - 1)) }

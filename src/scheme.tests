@@ -154,6 +154,22 @@ test "being held changes no storage or cost, and no tag of a type with an object
   if alone.width() is none { expect held.layouts == alone.layouts }
 }
 
+test "extending signs changes no choice, in a type or in one that holds it" (world: World) {
+  fields: List<schema.Field> = [schema.Field { name: "inner", kind: :variant(0) }]
+  both = Alternative { name: "Both", fields: fields + fields, created: 1, inspected: 1 }
+  types = Schema {
+    variants: world.schema().variants + [Variant { name: "Pair", alternatives: [both] }],
+  }
+
+  plain = choose(Machine { ..world.machine(), extends_signs: false }, types)
+  extended = choose(Machine { ..world.machine(), extends_signs: true }, types)
+  for at, chosen in extended.encodings {
+    before = plain.encodings[at]
+    expect chosen.layouts == before.layouts and chosen.sequence == before.sequence
+    expect chosen.costs == before.costs and chosen.all_header_costs == before.all_header_costs
+  }
+}
+
 test "a type can't have more alternatives than a header can number" {
   constant = schema.Alternative { name: "A", fields: [], created: 0, inspected: 0 }
   huge = Variant { name: "T", alternatives: List.filled(65_537, constant) }

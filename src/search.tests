@@ -109,7 +109,16 @@ test "the search agrees with a plain one on 30 to 50 alternatives" {
   (size, word, tag_bits) =
     each((30, worlds.Word.small, 1), (40, worlds.Word.medium, 2), (50, worlds.Word.large, 3))
   first = worlds.DrawnAlternative { fields: [none, none], created: 1, inspected: 1 }
-  world = World { word, tag_bits, prices: :usual, packs: false, first, others: [] }
+  world = World {
+    word,
+    tag_bits,
+    prices: :usual,
+    packs: false,
+    extends_signs: false,
+    first,
+    others: [],
+  }
+
   expect_optimum(world.grown_to(size, each(Profile.all), seed: 1).problem())
 }
 

@@ -11,6 +11,7 @@ pub data World {
   tag_bits: TagBits,
   prices: DrawnPrices,
   packs: Bool,
+  extends_signs: Bool,
   first: DrawnAlternative,
   others: List<DrawnAlternative>,
 }
@@ -93,7 +94,13 @@ pub fn World.machine(self) -> Machine {
     }
   }
 
-  Machine { word_bits: @word.bits, tag_bits: @tag_bits, prices, packs: @packs }
+  Machine {
+    word_bits: @word.bits,
+    tag_bits: @tag_bits,
+    prices,
+    packs: @packs,
+    extends_signs: @extends_signs,
+  }
 }
 
 pub fn World.schema(self) -> Schema {
