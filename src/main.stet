@@ -19,6 +19,7 @@ data Options {
   word_bits: WordBits = 64,  // the size of a word: 16, 32 or 64
   tag_bits: Size?,  // the spare low bits of a reference (default: a word's alignment)
   pack: Bool,  // let an object's small fields share words, with its header too, where that pays
+  sign_extend: Bool,  // if an immediate's last field is signed, extend it to the top of the word
   test: Price = usual.test,  // the price of testing a word or a header
   jump: Price = usual.jump,  // the price of jumping through a table
   shift: Price = usual.shift,  // the price of packing or unpacking a field
@@ -42,6 +43,7 @@ fn Options.machine(self) -> Machine {
       allocate: @allocate,
     },
     packs: @pack,
+    extends_signs: @sign_extend,
   }
 }
 

@@ -7,6 +7,7 @@ const ties = embed "../examples/ties/"
 const held = embed "../examples/held/"
 const extremes = embed "../examples/extremes/"
 const packed = embed "../examples/packed/"
+const signs = embed "../examples/signs/"
 
 fn with_tool(scene: fn()) {
   scenarios.run(main, autostart: false, files: [("lisp.tags", lisp.utf8_lossy())], scene)
@@ -83,6 +84,29 @@ test "small fields are packed with --pack, and only then" with scenarios {
   )
 
   check_example(packed, name, options)
+}
+
+test "a signed last field runs to the top with --sign-extend, and only then" with scenarios {
+  (name, options) = each(
+    ("fixnum", "--sign-extend"),
+    ("fixnum_unextended", ""),
+    ("last_field", "--sign-extend --word-bits 32"),
+    ("edges", "--sign-extend --word-bits 16"),
+    ("in_object", "--sign-extend --pack"),
+  )
+
+  check_example(signs, name, options)
+}
+
+test "an extended field keeps its declared range" with scenarios {
+  number = each(-129, 128)
+  input =
+    "type Value \{\n  Fixnum(n: i8) created 1 inspected 1\n}\nsample Value: Fixnum({number})\n"
+  with_tool(() => {
+    refused = run_command("--sign-extend", input: input)
+    expect refused.exit_code == 1 and refused.stdout == "" and refused.stderr.contains("outside")
+    expect refused == run_command("", input: input)
+  })
 }
 
 test "a jump table of 8,192 entries is pointed out, and one of 4,096 isn't" with scenarios {

@@ -82,7 +82,9 @@ fn contents(machine: Machine, alternative: Alternative, header: Size, layout: La
   }
 
   for at, slot in layout.slots {
-    place = if layout.storage == :immediate {
+    place = if at == layout.slots.size - 1 and layout.extends_sign(machine, alternative) {
+      "in {bit_range(Slot { ..slot, width: machine.word_bits - slot.offset })}"
+    } else if layout.storage == :immediate {
       "in {bit_range(slot)}"
     } else {
       place_in_object(machine, slot)

@@ -17,6 +17,11 @@ test "each field's place and stored form are given" {
     .contains("a at +0 (2 words), b at +8\n")
 }
 
+test "a last field of no bits keeps the signed one before it from being extended" {
+  expect described("A(a: i4, b: 0..0) created 1 inspected 1", Machine { extends_signs: true })
+    .contains("signed a in bits 0-3, b in no bits\n")
+}
+
 // Each alternative is a bit narrower than the one before it, so its tag has to be a bit longer.
 fn staircase(count: Size, inspected: fn(Size) -> Int) -> Text {
   List
