@@ -1,7 +1,8 @@
 #!/usr/bin/env python3
 """Decodes each printed sample using only the printed encodings and test sequences, as a person
 who implemented them would, on random types and machines. Works out the printed costs from them
-too, by README.md's table, and each object's layout by its rules, with and without --pack."""
+too, by README.md's table, and each object's layout by its rules, with and without --pack. Checks
+that --sign-extend changes only what it should."""
 import collections
 import math
 import os
@@ -18,7 +19,7 @@ Machine = collections.namedtuple("Machine", "word_bits prices packs")
 CHARACTERS = "a '\"\\\n\r\t\0,()#\x7f\x85\xe9\u03bb\u200e\u2028\u202e\uffff\U0001f600\U0010ffff"
 
 
-def random_types(rng, word_bits, most_fields):
+def random_types(rng, word_bits, most_fields, favors_signed):
     """Returns the input, the kinds of each alternative's fields, and each type's alternatives."""
     lines, kinds, alternatives = [], {}, {}
     for number in range(3):
@@ -28,6 +29,10 @@ def random_types(rng, word_bits, most_fields):
             choices = [f"{low}..{low + rng.randint(0, 40)}", f"i{word_bits - rng.randint(0, 5)}",
                        f"u{rng.randint(1, 64)}", f"T{rng.randint(number, 2)}"]
             choices = choices * 2 + ["bool", "char", "f32", "f64", "text"]
+            if favors_signed:
+                # The last type is small, so that the others can hold it in part of a word.
+                small = [f"i{rng.randint(1, word_bits // 3)}", "-8..7", "-5..5", "u3", "0..0"]
+                choices = small if number == 2 else choices + small + ["T2"] * 6
             name = f"A{number}_{position}"
             alternatives.setdefault(f"T{number}", []).append(name)
             kinds[name] = [rng.choice(choices) for _ in range(rng.randint(0, most_fields))]
@@ -142,7 +147,18 @@ def load_text(word_bits, memory, address):
     return b"".join(word.to_bytes(word_bytes, "little") for word in words)[:size].decode()
 
 
-def decode(types, kinds, word_bits, memory, type_name, word):
+def used_bits(row):
+    """Returns where an immediate's tag and fields end."""
+    tops = re.findall(r"in bits? (?:\d+-)?(\d+)", row)
+    return max([len(row.split()[2].replace("none", ""))] + [int(top) + 1 for top in tops])
+
+
+def runs_to_top(parts, name, word_bits):
+    return any(row.split()[0] == name and used_bits(row) == word_bits for row in parts["Encodings"])
+
+
+def decode(types, kinds, word_bits, memory, type_name, word, kept):
+    """`kept` is how many of the word's low bits there are, which is fewer if it shared a word."""
     name, _ = recognize(types[type_name]["Test sequence"], word, memory.__getitem__)
     row = next(row for row in types[type_name]["Encodings"] if row.split()[0] == name)
     _, storage, tag, *contents = row.split(None, 3)
@@ -155,23 +171,32 @@ def decode(types, kinds, word_bits, memory, type_name, word):
         tops[int(offset)] = max(tops[int(offset)], int(top))
     assert all(memory[address + offset] < 2 << top for offset, top in tops.items())
 
+    # So does an immediate.
+    if storage == "immediate":
+        assert word < 1 << used_bits(row), f"{name} has stray bits"
+
     fields = []
     for kind, place in zip(kinds[name], places, strict=True):
+        width = word_bits
         if found := re.search(r"at \+(\d+)(?: \((\d+) words\))?$", place):
             start, words = address + int(found[1]), range(int(found[2] or 1))
             stored = sum(memory[start + at * word_bits // 8] << at * word_bits for at in words)
         elif found := re.search(r"at \+(\d+) bits? (\d+)(?:-(\d+))?$", place):
             stored = memory[address + int(found[1])] % (2 << int(found[3] or found[2])) >> int(found[2])
+            width = int(found[3] or found[2]) + 1 - int(found[2])
             met["shared", storage, word_bits] += 1
         elif found := re.search(r"in bits? (\d+)(?:-(\d+))?$", place):
             stored = word % (2 << int(found[2] or found[1])) >> int(found[1])
+            width = min(int(found[2] or found[1]) + 1, kept) - int(found[1])
         else:
             assert place.endswith("in no bits"), place
             stored = 0
 
         met[kind, storage, word_bits] += 1
         if kind.startswith("T"):
-            stored = decode(types, kinds, word_bits, memory, kind, stored)
+            stored = decode(types, kinds, word_bits, memory, kind, stored, width)
+            if stored[1][-1:] == [-8] and runs_to_top(types[kind], stored[0], word_bits):
+                met["held sign", storage == "immediate", width == word_bits, word_bits] += 1
         elif kind == "text":
             stored = load_text(word_bits, memory, stored)
         elif kind == "char":
@@ -179,7 +204,7 @@ def decode(types, kinds, word_bits, memory, type_name, word):
         elif kind in FLOATS:
             stored = stored.to_bytes(struct.calcsize(FLOATS[kind]), "little")
         elif place.startswith("signed"):
-            half = -ends(kind)[0]
+            half = 1 << width - 1 if storage == "immediate" else -ends(kind)[0]
             stored = (stored ^ half) - half
         elif found := re.match(r"\(\w+ ([-+]) (\d+)\)", place):
             stored -= int(found[1] + found[2])
@@ -190,11 +215,10 @@ def decode(types, kinds, word_bits, memory, type_name, word):
 def width_of(types, kind):
     """Returns a field's bits, or None if it may be a reference."""
     if kind.startswith("T"):
-        rows = [row.split() for row in types[kind]["Encodings"][1:]]
-        if any(row[1] != "immediate" for row in rows):
+        rows = types[kind]["Encodings"][1:]
+        if any(row.split()[1] != "immediate" for row in rows):
             return None
-        tops = re.findall(r"in bits? (?:\d+-)?(\d+)", "\n".join(types[kind]["Encodings"]))
-        return max([len(row[2].replace("none", "")) for row in rows] + [int(top) + 1 for top in tops])
+        return max(map(used_bits, rows))
     if kind in NAMED_WIDTHS:
         return NAMED_WIDTHS[kind]
     low, high = ends(kind)
@@ -299,11 +323,29 @@ def check_costs(text, kinds, machine, types, parts):
     assert sizes in (None, f"Its objects take {size:,} bytes, and would take {unpacked:,} unpacked.")
 
 
-def follow(seed, packs):
+def check_extended(word_bits, plain, extended):
+    """Apart from their samples' words, the reports differ only in where a signed last field ends."""
+    def to_top(found):
+        low, top = int(found[2]), word_bits - 1
+        return found[1] + (f"bit {top}" if low == top else f"bits {low}-{top}")
+
+    def without_words(report):
+        return re.sub(r"(?m)^( +(?:word|at \w+) )([ \w]+)$",
+                      lambda found: found[1] + re.sub(r"\w", "x", found[2]), report)
+
+    expected = re.sub(r"(?m)(signed \w+ in )bits? (\d+)(?:-\d+)?$", to_top, plain)
+    assert without_words(extended) == without_words(expected)
+
+
+def run(command, text):
+    return subprocess.run(command, input=text, encoding="utf-8", capture_output=True, check=True).stdout
+
+
+def follow(seed, packs, extends_signs):
     """Returns how many samples were decoded."""
     rng = random.Random(seed)
     word_bits = rng.choice([16, 32, 64])
-    text, kinds, alternatives = random_types(rng, word_bits, 6 if packs else 2)
+    text, kinds, alternatives = random_types(rng, word_bits, 6 if packs else 2, extends_signs)
 
     # The command makes up the samples for the other types.
     given_type = rng.choice(list(alternatives))
@@ -318,11 +360,18 @@ def follow(seed, packs):
         command.append(f"--{step}={prices[step]}")
 
     command += ["--pack"] * packs
-    run = subprocess.run(command, input=text, encoding="utf-8", capture_output=True, check=True)
-    types = sections(run.stdout)
+    report = run(command, text)
+    types = sections(report)
+    for parts in types.values():
+        check_costs(text, kinds, Machine(word_bits, prices, packs), types, parts)
+
+    if extends_signs:
+        extended = run(command + ["--sign-extend"], text)
+        check_extended(word_bits, report, extended)
+        types = sections(extended)
+
     count = 0
     for type_name, parts in types.items():
-        check_costs(text, kinds, Machine(word_bits, prices, packs), types, parts)
         values = []
         for line in parts["Samples"]:
             label, *rest = line.split()
@@ -332,7 +381,7 @@ def follow(seed, packs):
                 for at, stored in enumerate(rest[1:]):
                     memory[int(rest[0], 16) + at * word_bits // 8] = int(stored, 16)
             elif label == "decoded":
-                value = decode(types, kinds, word_bits, memory, type_name, word)
+                value = decode(types, kinds, word_bits, memory, type_name, word, word_bits)
                 shown, _ = line.split(None, 1)[1].rsplit(", after ", 1)
                 assert value == read_literal(kinds, type_name, sample), f"{sample} came back as {value}"
                 assert shown == sample, f"{sample} is said to decode as {shown}"
@@ -347,9 +396,9 @@ def follow(seed, packs):
 
 
 checked, met = 0, collections.Counter()
-for seed in range(600):
+for seed in range(900):
     try:
-        checked += follow(seed, packs=seed >= 300)
+        checked += follow(seed, packs=300 <= seed < 750, extends_signs=seed >= 600)
     except Exception as error:
         raise AssertionError(f"seed {seed}") from error
 
@@ -361,3 +410,8 @@ for kind, width in [("bool", 1), ("char", 21), ("f32", 32), ("f64", 64), ("text"
     for word_bits in 16, 32, 64:
         for storage in ["tagged", "header"] + ["immediate"] * (width <= word_bits):
             assert met[kind, storage, word_bits], f"no {storage} {kind} with {word_bits} bits"
+
+# So was an extended negative number: in part of an immediate, and in part or all of an object's word.
+for place in (True, False), (False, False), (False, True):
+    for word_bits in 16, 32, 64:
+        assert met[("held sign", *place, word_bits)], f"no held sign at {place} with {word_bits} bits"

@@ -85,6 +85,16 @@ awk 'BEGIN {
 }' | "$PROGRAM" > out
 expect_count 20001 'No other choice of storage costs less'
 
+# A sign is carried to the top for each of many alternatives, and two of them still fit in a word.
+awk 'BEGIN {
+  print "type Two { Two(a: T, b: T) created 1 inspected 1 } type T {"
+  for (i = 0; i < 20000; i++) printf "A%d(n: i%d) created 1 inspected 1\n", i, i % 16 + 1
+  print "}"
+}' | "$PROGRAM" --sign-extend > out
+expect_count 20000 '-63'
+expect_count 20000 'word     ffffffff'
+expect_count 20001 ' immediate '
+
 # The deepest sample, with the largest counts and prices.
 awk 'BEGIN {
   most = "9223372036854775807"
