@@ -23,6 +23,7 @@ pub fn insert(word: u64, offset: Width, width: Width, field: u64) -> u64 {
 // Copies the highest of a word's `width` bits into all those above it and below `top`.
 pub fn extend_sign(word: u64, width: Width, top: Width) -> u64 {
   require 0 < width <= top, word <= mask(width)
+  claim result & mask(width) == word and result <= mask(top)
 
   if word <= mask(width - 1) { word } else { word | (mask(top) & ~mask(width)) }
 }

@@ -5,8 +5,9 @@ import ./bits
 import ./machine { Machine }
 import ./meaning { stands_for }
 import ./memory { Memory, Object }
-import ./schema { Instance, Kind, Value }
-import ./scheme { Layout, Scheme }
+import ./offers { Storage }
+import ./schema { Instance, Kind, Value, Width }
+import ./scheme { Layout, Scheme, is_wide_enough }
 import ./shapes { Slot }
 import ./tags { Tag }
 
@@ -63,18 +64,39 @@ fn Encoder.instance(edit self, variant: Size, instance: Instance) -> u64 {
     invariant @extends(old self) and stored.size == at
     invariant every done in 0..at {
       @has_encoded(fields[done].kind, instance.fields[done], stored[done])
+        and stored[done] <= bits.mask(layout.slots[done].room(scheme.machine))
     }
 
-    stored.push(cut_to(layout.slots[at], @field(field.kind, instance.fields[at])))
+    whole = @field(field.kind, instance.fields[at])
+    proof cutting_keeps_value(
+      scheme,
+      @memory.objects,
+      layout.storage,
+      layout.slots[at],
+      field.kind,
+      whole,
+      instance.fields[at],
+    )
+    stored.push(cut_to(layout.slots[at], whole))
   }
 
-  prove every at, slot in layout.slots { stored[at] <= bits.mask(slot.width) }
+  prove every at, slot in layout.slots { stored[at] <= bits.mask(slot.room(scheme.machine)) }
   if layout.storage == :immediate {
     word = immediate_word(scheme.machine, layout, stored)
     if not layout.extends_sign(scheme.machine, alternative) { return word }
 
     last = layout.slots[fields.size - 1]
-    return bits.extend_sign(word, last.offset + last.width, scheme.machine.word_bits)
+    extended = bits.extend_sign(word, last.offset + last.width, scheme.machine.word_bits)
+    proof low_bits_decide(
+      scheme,
+      @memory.objects,
+      variant,
+      instance,
+      extended,
+      word,
+      last.offset + last.width,
+    )
+    return extended
   }
 
   words = object_words(scheme.machine, layout, instance.alternative, stored)
@@ -110,7 +132,9 @@ fn add_tag(machine: Machine, address: u64, tag: Tag) -> u64 {
 
 // `stored` has the bits of each field.
 fn immediate_word(machine: Machine, layout: Layout, stored: [u64]) -> u64 {
-  proved require layout.storage == :immediate, layout.is_arranged(machine), fit(layout, stored)
+  proved require layout.storage == :immediate,
+    layout.is_arranged(machine),
+    fit(machine, layout, stored)
   claim layout.tag.matches(result) and result < 1 << layout.packed_width()
   claim every at, field in stored { meaning.bits_in(machine, layout, at, result, []) == field }
 
@@ -141,7 +165,9 @@ fn immediate_word(machine: Machine, layout: Layout, stored: [u64]) -> u64 {
 }
 
 fn object_words(machine: Machine, layout: Layout, alternative: Size, stored: [u64]) -> List<u64> {
-  proved require layout.storage != :immediate, layout.is_arranged(machine), fit(layout, stored)
+  proved require layout.storage != :immediate,
+    layout.is_arranged(machine),
+    fit(machine, layout, stored)
   proved require layout.storage != :header or alternative <= bits.mask(layout.header.width)
   claim memory.can_be_object(machine, result)
   claim if layout.storage == :header { meaning.has_header(layout.header, result[0], alternative) }
@@ -229,7 +255,7 @@ fn joined_bytes(bytes: [u8]) -> u64 {
 // Puts a field or a header in its slot of an object.
 fn write(edit words: List<u64>, machine: Machine, slot: Slot, field: u64) {
   proved require memory.can_be_object(machine, words)
-  proved require slot.is_inside(machine, words.size), field <= bits.mask(slot.width)
+  proved require slot.is_inside(machine, words.size), field <= bits.mask(slot.room(machine))
   claim words.size == old words.size and memory.can_be_object(machine, words)
   claim meaning.bits_at(machine, slot, words) == field
   claim every other: Slot {

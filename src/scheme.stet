@@ -22,7 +22,7 @@ pub type Scheme {
 }
   claim @encodings.size == @schema.variants.size and @type_widths.size == @encodings.size
 
-  // A type has a width only if all its words are immediates that end within that many bits.
+  // A type has a width only if it's all immediates, whose tags and slots end within that many bits.
   claim every at, known in @type_widths {
     if known is some(width) { @encodings[at].fits_in(width) }
   }
@@ -137,7 +137,7 @@ pub spec fn Encoding.lays_out(
 // word. A reference's tag has only spare bits, and nothing in its object overlaps.
 pub spec fn Layout.is_arranged(self, machine: Machine) -> Bool {
   if @storage == :immediate {
-    (every at, slot in @slots { slot.offset == @end_of(at) })
+    (every at, slot in @slots { slot.offset == @end_of(at) and not slot.is_whole })
       and @packed_width() <= machine.word_bits
   } else {
     @tag.width <= machine.tag_bits and @words > 0 and @shape().is_sound(machine)
@@ -508,6 +508,7 @@ fn word_slots(machine: Machine, tag: Tag, widths: [Width?]) -> List<Slot> {
     widths[at] == slot.width and tag.width <= slot.offset <= machine.word_bits - slot.width
   }
 
+  claim every slot in result { not slot.is_whole }
   claim every at in 1..result.size {
     result[at].offset == result[at - 1].offset + result[at - 1].width
   }

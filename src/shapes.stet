@@ -29,6 +29,11 @@ pub spec fn Slot.end(self, machine: Machine) -> Int {
   @word + if @is_whole { machine.words_for(@width) } else { 1 }
 }
 
+// Returns how many bits the slot can hold.
+pub spec fn Slot.room(self, machine: Machine) -> Width {
+  if @is_whole { machine.words_for(@width) * machine.word_bits } else { @width }
+}
+
 // Only a whole slot may run on from one word to the next.
 pub spec fn Slot.is_inside(self, machine: Machine, words: Int) -> Bool {
   @is_empty()

@@ -9,13 +9,63 @@ spec fn Encoder.has_encoded(self, kind: Kind, value: Value, stored: u64) -> Bool
   stands_for(@scheme, @memory.objects, kind, stored, value) and is_narrow(@scheme, kind, stored)
 }
 
-// The bits are no more than this kind of field was given room for.
+// A scalar has only the bits that its range needs, and anything else is one word.
 spec fn is_narrow(scheme: Scheme, kind: Kind, stored: u64) -> Bool {
-  is_word = stored <= bits.mask(scheme.machine.word_bits)
   match kind {
     :scalar(scalar) => stored <= bits.mask(scalar.range.width())
-    :text => is_word
-    :variant(at) => is_word and stored <= bits.mask((scheme.type_widths.get(at) else none) else 64)
+    :text | :variant(_) => stored <= bits.mask(scheme.machine.word_bits)
+  }
+}
+
+// What an immediate stands for doesn't depend on any bits above its slots.
+proof fn low_bits_decide(
+  scheme: Scheme,
+  objects: [Object],
+  variant: Size,
+  instance: Instance,
+  whole: u64,
+  cut: u64,
+  width: Width,
+) {
+  require meaning.has_alternative(scheme, variant, instance.alternative)
+
+  spec layout = scheme.encodings[variant].layouts[instance.alternative]
+
+  require layout.storage == :immediate,
+    layout.packed_width() <= width,
+    whole & bits.mask(width) == cut
+
+  claim stands_for(scheme, objects, :variant(variant), whole, :instance(instance))
+    == stands_for(scheme, objects, :variant(variant), cut, :instance(instance))
+
+  bits.low_fields_agree(whole, cut, width, 0, layout.tag.width)
+  prove every at, slot in layout.slots {
+    meaning.bits_in(scheme.machine, layout, at, whole, [])
+      == meaning.bits_in(scheme.machine, layout, at, cut, [])
+  } by {
+    bits.low_fields_agree(whole, cut, width, slot.offset, slot.width)
+  }
+}
+
+// A field that's cut to its slot fits there, and stands for the same value.
+proof fn cutting_keeps_value(
+  scheme: Scheme,
+  objects: [Object],
+  storage: Storage,
+  slot: Slot,
+  kind: Kind,
+  whole: u64,
+  value: Value,
+) {
+  require is_wide_enough(scheme.machine, storage, slot, kind, scheme.type_widths)
+  require stands_for(scheme, objects, kind, whole, value), is_narrow(scheme, kind, whole)
+
+  spec cut = cut_to(slot, whole)
+  claim cut <= bits.mask(slot.room(scheme.machine)) and is_narrow(scheme, kind, cut)
+  claim stands_for(scheme, objects, kind, cut, value)
+
+  if not slot.is_whole and kind is :variant(variant) and value is :instance(instance) {
+    low_bits_decide(scheme, objects, variant, instance, whole, cut, slot.width)
   }
 }
 
@@ -43,7 +93,7 @@ proof fn other_slot_is_kept(
 ) {
   require after.size == before.size,
     slot.is_inside(machine, before.size),
-    field <= bits.mask(slot.width)
+    field <= bits.mask(slot.room(machine))
   require every at, word in after {
     if slot.is_empty() or at < slot.word or at >= slot.end(machine) {
       word == before[at]
@@ -78,7 +128,7 @@ proof fn header_is_readable(machine: Machine, header: Slot, words: [u64], altern
   if header.is_whole { prove header.end(machine) == 1 }
 }
 
-spec fn fit(layout: Layout, stored: [u64]) -> Bool {
+spec fn fit(machine: Machine, layout: Layout, stored: [u64]) -> Bool {
   stored.size == layout.slots.size
-    and every at, slot in layout.slots { stored[at] <= bits.mask(slot.width) }
+    and every at, slot in layout.slots { stored[at] <= bits.mask(slot.room(machine)) }
 }
