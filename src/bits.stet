@@ -24,8 +24,14 @@ pub fn insert(word: u64, offset: Width, width: Width, field: u64) -> u64 {
 pub fn extend_sign(word: u64, width: Width, top: Width) -> u64 {
   require 0 < width <= top, word <= mask(width)
   claim result & mask(width) == word and result <= mask(top)
+  claim as_signed(result, top) == as_signed(word, width)
 
   if word <= mask(width - 1) { word } else { word | (mask(top) & ~mask(width)) }
+}
+
+// Reads a word of this width in two's complement.
+pub spec fn as_signed(word: u64, width: Width) -> Int {
+  if 2 * word < 1 << width { word } else { word - (1 << width) }
 }
 
 // Replaces a run of bits, wherever it is in the word.
@@ -108,4 +114,12 @@ pub fn from_number(range: Range, number: Number) -> u64 {
 pub fn to_number(range: Range, field: u64) -> Number {
   if not range.is_signed() { return range.low + field }
   if field > range.high { field - range.size() } else { field }
+}
+
+// An arithmetic shift reads a signed field that has a word's highest bits.
+pub proof fn shift_reads_top_field(word: u64, offset: Width, range: Range, number: Number) {
+  require range.is_signed(), range.has(number), offset + range.width() <= 64
+  require word <= mask(offset + range.width())
+  require extract(word, offset, range.width()) == from_number(range, number)
+  claim as_signed(word, offset + range.width()) >> offset == number
 }

@@ -34,6 +34,10 @@ pub fn encode(scheme: Scheme, variant: Size, instance: Instance) -> Encoded {
       )
   }
 
+  claim if succeeds {
+    meaning.has_right_top(scheme, variant, instance, result.word)
+  }
+
   var encoder = Encoder { scheme, memory: Memory(scheme.machine) }
   word = encoder.instance(variant, instance)
   Encoded { word, memory: take encoder.memory }
@@ -51,6 +55,7 @@ pub proof fn different_values_differ(scheme: Scheme, variant: Size, a: Instance,
 fn Encoder.instance(edit self, variant: Size, instance: Instance) -> u64 {
   claim @extends(old self)
   claim if succeeds { @has_encoded(:variant(variant), :instance(instance), result) }
+  claim if succeeds { meaning.has_right_top(@scheme, variant, instance, result) }
 
   scheme = @scheme
   layout = scheme.encodings[variant].layouts[instance.alternative]
@@ -96,6 +101,11 @@ fn Encoder.instance(edit self, variant: Size, instance: Instance) -> u64 {
       word,
       last.offset + last.width,
     )
+    proof if fields[fields.size - 1].kind is :scalar(scalar)
+        and instance.fields[fields.size - 1] is :scalar(number) {
+      bits.shift_reads_top_field(word, last.offset, scalar.range, number)
+    }
+
     return extended
   }
 

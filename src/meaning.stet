@@ -3,7 +3,7 @@
 import ./bits
 import ./machine { Machine }
 import ./memory { Object }
-import ./schema { Kind, Value }
+import ./schema { Instance, Kind, Value }
 import ./scheme { Layout, Scheme }
 import ./shapes { Slot }
 
@@ -56,6 +56,25 @@ pub spec fn is_marked(layout: Layout, alternative: Size, word: u64, words: [u64]
   layout.tag.matches(word)
     and (layout.storage == :immediate or words.size > 0)
     and (layout.storage != :header or has_header(layout.header, words[0], alternative))
+}
+
+// If signs are extended and an immediate's last field is signed, one arithmetic shift of the whole
+// word gives that field. Any other immediate has zeros above its fields.
+pub spec fn has_right_top(scheme: Scheme, variant: Size, instance: Instance, word: u64) -> Bool {
+  if not has_alternative(scheme, variant, instance.alternative) { return false }
+  layout = scheme.encodings[variant].layouts[instance.alternative]
+  fields = scheme.schema.variants[variant].alternatives[instance.alternative].fields
+  if layout.storage != :immediate { return true }
+  if scheme.machine.extends_signs
+      and fields.last() is some(last)
+      and last.kind is :scalar(scalar)
+      and scalar.range.is_signed() {
+    instance.fields.last() is some(:scalar(number))
+      and layout.slots.last() is some(slot)
+      and bits.as_signed(word, scheme.machine.word_bits) >> slot.offset == number
+  } else {
+    word < 1 << layout.packed_width()
+  }
 }
 
 // A header that has its word to itself reads the same without a mask.

@@ -79,7 +79,9 @@ spec fn is_constant(
   stands_for(scheme, objects, :variant(variant), word, :instance(Instance {
     alternative,
     fields: [],
-  })) and is_narrow(scheme, :variant(variant), word)
+  }))
+    and is_narrow(scheme, :variant(variant), word)
+    and scheme.encodings[variant].layouts[alternative].storage != :immediate
 }
 
 // Writing a field to its slot leaves alone any slot that's apart from it.
