@@ -9,6 +9,7 @@ sequences and the costs, and encodes and decodes some samples.
     tmp/main examples/lisp.tags                  # prints examples/lisp.out
     tmp/main examples/lisp.tags --word-bits 32   # what if the words were smaller?
     tmp/main examples/lisp.tags --pack           # what if small fields shared words?
+    tmp/main examples/signs/fixnum.tags --sign-extend
 
 It reads standard input if there's no file. It exits with 1 for a mistake in the input, 2 for a bad
 option or a file that can't be read, and 3 if output was lost.
@@ -48,7 +49,8 @@ that each hold 999 texts give 148 MB. Writing one sample for the type avoids tha
   can have a tag of two bits while constants share a longer one. A reference's tag never has more
   than `--tag-bits`, and subtracting it gives the object's address.
 - An **immediate** has its fields above its tag, and zeros above them. A `signed` field is in two's
-  complement at its own width. A field whose type is all immediates is packed like a number.
+  complement at its own width, unless [`--sign-extend`](#extending-signs) carries it to the top. A
+  field whose type is all immediates is packed like a number.
 - In an **object**, `at +8` is an offset in bytes. A field has whole words, lowest first, unless
   [`--pack`](#packing) has it share one. A text points to its size in bytes and then its UTF-8.
 - There are only three kinds of storage. So a wrapper around one reference, such as `Name(t: text)`,
@@ -85,7 +87,8 @@ at its width.
 2. Fields that aren't small follow in declared order, with whole words to themselves.
 3. Small fields are then placed, widest first, with ties in declared order. Each goes in the first
    word that has room and holds the header or small fields, just above what's there. Otherwise it
-   starts a new word at the end. A field of no bits takes no room. Unused bits are zero.
+   starts a new word at the end. A field of no bits takes no room. Unused bits are zero, except in
+   a word that holds just an [extended](#extending-signs) immediate.
 
 Creating a packed object costs `allocate`, and `store` for each word. Inspecting it costs `load` for
 each word that holds a field, except a header's word that the test sequence has already loaded. A
@@ -106,6 +109,28 @@ examples/packed/beside_header.out:
 The last is given for each type that isn't all immediates. It adds up `created` times the object's
 size, for the chosen storage. Alternatives without fields, padding and texts' own objects aren't
 counted.
+
+## Extending signs
+
+With `--sign-extend`, if an immediate's last declared field is shown as `signed`, it runs to the top
+of the word. It starts where it would have, and the zeros above it become copies of its sign bit, so
+one arithmetic shift right gives its value. Here is `Fixnum(n: i32)`, from examples/signs/fixnum.tags:
+
+| | Encodings | `Fixnum(-1)` |
+|-|-|-|
+| without the option | `signed n in bits 2-33` | `00000003fffffffc` |
+| with it | `signed n in bits 2-63` | `fffffffffffffffc` |
+
+A range such as `-8..7` is `signed`, but `-5..5` is shown with an offset and isn't. The field keeps
+its declared range. Fields aren't reordered, so an immediate that ends in any other field keeps zeros
+above it. An object's own signed fields aren't extended.
+
+**The option changes no storage, tag, test sequence or cost.** The copies of a sign don't count
+toward a type's width, so a type that's all immediates is packed into others as tightly as ever:
+
+- A field that's alone in a word of an object has the whole extended word.
+- One that's shown with its bits, in an immediate or a packed object, has that many of the extended
+  word's low bits. The sign then runs only to the top of that field, so read it from there.
 
 ## Which scheme is chosen
 
@@ -155,6 +180,9 @@ Proved:
 - **No other choice of tags would make a held type that's all immediates any narrower.** That covers
   every choice in which no word matches two tags, with the fields as wide as they're laid out, and
   holds even if the search gives up.
+- **With `--sign-extend`, one arithmetic shift of an immediate's word gives its signed last field.**
+  Any other immediate has zeros above its fields, as all do without the option. That's about a
+  sample's own word. The bits above one that's held in a field are only tested.
 - An alternative is considered for an immediate exactly when its fields' widths add up to a word or
   less.
 - **The chosen storage was offered, and there are enough tags for it,** whether or not the search
@@ -188,6 +216,8 @@ Only tested:
   with `--pack`. Both try the most inspected alternatives first, as it does.
 - That a packed layout follows the three steps, that it's used exactly when it should be, that a
   shared word's unused bits are zero, and the line about bytes. A script works these out separately.
+- That `--sign-extend` changes no storage, tag, test sequence or cost, the bits that it shows, and how
+  far a held immediate's sign runs. A script compares whole reports with and without it.
 - That the quick method saves as much as taking the header off any one alternative would, leaving
   aside what the tests and jumps cost.
 - That small types are packed into each other, whatever their depth and order.
