@@ -186,6 +186,7 @@ fn object_words(machine: Machine, layout: Layout, alternative: Size, stored: [u6
   var words = List.filled(layout.words, u64(0))
   if layout.storage == :header { write(edit words, machine, layout.header, u64(alternative)) }
   for at, slot in layout.slots {
+    // Writing a field leaves the earlier ones as they were.
     invariant every done in 0..at {
       meaning.bits_at(machine, layout.slots[done], words) == stored[done]
     }
