@@ -164,50 +164,47 @@ long again. If only that one gives up, the report says the same, but the cheapes
 
 ## What's proved, checked and tested
 
-The proofs start from the types and samples as they were read. They end at the chosen scheme, the
-samples' words and objects, and the two totals. They're about runs that finish: they rule out wrong
-answers, but only those crashes that are named here.
+The proofs start from the options, types and samples as they were read. They end at the chosen
+scheme, the samples' words and objects, and the two totals. They rule out wrong answers, but not
+crashes, except where a rule says so. **A cost in these rules is the command's own figure.** That its
+figures follow [the prices above](#what-things-cost) is only tested.
 
 Proved:
 - **No two different values of a type get the same word and objects.** That covers whole values, with
-  nested types, texts and shared constants. src/meaning.stet says which value a word stands for. A
-  float counts as its bits, so 0 and -0 differ.
-- **Whatever the decoder returns for an encoded value is that value.** It takes the first branch of
-  the chosen test sequence that matches. That it returns at all is only tested.
-- **An immediate holds all its possible values.** Each field has the bits that its range or its type
-  needs, and they end inside the word. A type is packed into another only if it's all immediates,
-  and its width is that of its widest alternative, with the tag.
-- **No other choice of tags would make a held type that's all immediates any narrower.** That covers
-  every choice in which no word matches two tags, with the fields as wide as they're laid out, and
-  holds even if the search gives up.
+  nested types, texts and shared constants. A float counts as its bits, so 0 and -0 differ.
+- **An encoded value never decodes to a different one.** The decoder takes the first branch of the
+  test sequence that matches.
+- **An immediate holds all its possible values.** Each field has the bits that it needs, and they end
+  inside the word. A type is packed into another only if it's all immediates, and it then has room
+  for its widest alternative, with the tag.
+- **No other choice of tags would make a held type that's all immediates any narrower,** given the
+  widths of its fields. That holds even if the search gives up.
 - **With `--sign-extend`, one arithmetic shift of an immediate's word gives its signed last field.**
-  Any other immediate has zeros above its fields, as all do without the option. That's about a
-  sample's own word. The bits above one that's held in a field are only tested.
-- An alternative is considered for an immediate exactly when its fields' widths add up to a word or
-  less.
-- **The chosen storage was offered, and there are enough tags for it,** whether or not the search
-  gives up. So handing out the tags and laying out the fields can't stop the command for lack of
-  either.
+  Any other immediate has zeros above its fields, as all do without the option. This doesn't cover an
+  immediate that's held in a field.
+- An alternative is considered for an immediate exactly when none of its fields may be a reference,
+  and their widths add up to a word or less.
+- **There are always enough tags and bits for the chosen storage,** even if the search gives up. The
+  command never crashes for lack of them.
 - No word matches the tags of two alternatives, unless both have headers. A reference's tag uses only
   spare bits. A sample's objects are aligned and don't overlap, and its words fit the machine.
 - **In an object, no bit belongs to two fields, or to a field and the header.** A field that may be
-  a reference has a whole word to itself. A header has the fewest bits that number the alternatives,
-  and at least one.
+  a reference has a whole word to itself. A header that shares its word has the fewest bits that
+  number the alternatives, and at least one.
 - **Packing never makes an object longer, or dearer on your counts,** than whole words would for the
-  same storage. An object with fields is priced by the layout that it gets. The formula for a packed
-  layout's cost is only tested.
-- Only a sample that you wrote can be refused for not fitting in the described machine's memory, and
-  none that you wrote is left out.
-- **The first total in the table of costs is never above the second.** They're the sums for the
-  storage that's laid out and for all headers, and the row has their digits. Both come from one cost
-  function, which is only tested.
-- If a type's alternatives can all be immediates at once, they are, unless the chosen storage costs
-  strictly less by that function. That holds even if the search gives up.
+  same storage.
+- A made-up sample never causes the error about memory. A sample that you wrote is either encoded or
+  causes that error, and is never skipped.
 
 Checked on every run, so that a bug would stop the command before it prints anything:
-- A plan that the search finds is better than the one that it started from. The last two rules above
-  are proved outright for the quick method's plan, and rest on this check for the search's.
-- Every sample decodes to itself.
+- **Every sample decodes to itself.**
+- **The chosen scheme never costs more than all headers,** so the first total in the table of costs
+  is never above the second.
+- If a type's alternatives can all be immediates at once, they are, unless the chosen scheme costs
+  less.
+
+The last two are proved for the quick method's scheme. The search's scheme replaces that one only
+after a check that it's better.
 
 Only tested:
 - That the search finds the cheapest scheme, the most immediates among the cheapest, and with
@@ -216,17 +213,20 @@ Only tested:
   with `--pack`. Both try the most inspected alternatives first, as it does.
 - That a packed layout follows the three steps, that it's used exactly when it should be, that a
   shared word's unused bits are zero, and the line about bytes. A script works these out separately.
-- That `--sign-extend` changes no storage, tag, test sequence or cost, the bits that it shows, and how
-  far a held immediate's sign runs. A script compares whole reports with and without it.
+- That `--sign-extend` changes no storage, tag, test sequence or cost. A script compares whole
+  reports with and without it.
+- Which ranges count as `signed`, the bits shown for an extended field, and how far a held
+  immediate's sign runs.
 - That the quick method saves as much as taking the header off any one alternative would, leaving
   aside what the tests and jumps cost.
-- That small types are packed into each other, whatever their depth and order.
+- That small types are packed into each other, whatever their depth and order, and that each then
+  takes no more bits than its width.
 - That narrowing changes no storage or cost, that tags are as even as the width allows, and that
   other types aren't narrowed.
-- That each made-up sample that fits is shown, and the line about a large jump table.
+- That a sample that fits in memory is accepted and shown, and the line about a large jump table.
 - That the costs, and a sample's count of tests, are those of encoding a value and running the tests
   one at a time. A script also works out each row's cost, both totals and the saving from the printed
   encodings and test sequences.
 - That the time outside the search grows in proportion to the input.
-- Reading the input, making up samples, and printing. A separate decoder follows the printed report
-  alone, for every kind of field, as an immediate and in objects, on each size of word.
+- Reading the options and the input, making up samples, and printing. A separate decoder follows the
+  printed report alone, for every kind of field, as an immediate and in objects, on each size of word.
