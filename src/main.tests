@@ -98,6 +98,13 @@ test "a signed last field runs to the top with --sign-extend, and only then" wit
   check_example(signs, name, options)
 }
 
+test "the report says where a sign ends in a field that has only some bits" with scenarios {
+  (name, options) =
+    each(("held", "--sign-extend"), ("held_packed", "--sign-extend --pack --word-bits 32"))
+
+  check_example(signs, name, options)
+}
+
 test "an extended field keeps its declared range" with scenarios {
   number = each(-129, 128)
   input =
