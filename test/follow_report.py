@@ -101,11 +101,14 @@ def read_literal(kinds, type_name, text):
 
 
 def sections(report):
-    """Returns the lines of each section of each type."""
+    """Returns the lines of each section of each type, and where it says that a cut sign ends."""
     found = {}
     for text in report.split("\ntype ")[1:]:
         name, *parts = text.strip().split("\n\n")
         found[name] = {title.strip(): lines for title, *lines in map(str.splitlines, parts)}
+        if note := re.search(r"the sign ends at bit (\d+)", found[name]["Encodings"][-1]):
+            found[name]["Encodings"].pop()
+            found[name]["cut sign"] = int(note[1])
     return found
 
 
@@ -157,8 +160,8 @@ def runs_to_top(parts, name, word_bits):
     return any(row.split()[0] == name and used_bits(row) == word_bits for row in parts["Encodings"])
 
 
-def decode(types, kinds, word_bits, memory, type_name, word, kept):
-    """`kept` is how many of the word's low bits there are, which is fewer if it shared a word."""
+def decode(types, kinds, word_bits, memory, type_name, word, is_cut):
+    """A word is cut if it comes from a field that has only some of its bits."""
     name, _ = recognize(types[type_name]["Test sequence"], word, memory.__getitem__)
     row = next(row for row in types[type_name]["Encodings"] if row.split()[0] == name)
     _, storage, tag, *contents = row.split(None, 3)
@@ -186,15 +189,17 @@ def decode(types, kinds, word_bits, memory, type_name, word, kept):
             width = int(found[3] or found[2]) + 1 - int(found[2])
             met["shared", storage, word_bits] += 1
         elif found := re.search(r"in bits? (\d+)(?:-(\d+))?$", place):
-            stored = word % (2 << int(found[2] or found[1])) >> int(found[1])
-            width = min(int(found[2] or found[1]) + 1, kept) - int(found[1])
+            low, top = int(found[1]), int(found[2] or found[1])
+            if is_cut and top == word_bits - 1:
+                top = types[type_name].get("cut sign", top)
+            stored, width = word % (2 << top) >> low, top + 1 - low
         else:
             assert place.endswith("in no bits"), place
             stored = 0
 
         met[kind, storage, word_bits] += 1
         if kind.startswith("T"):
-            stored = decode(types, kinds, word_bits, memory, kind, stored, width)
+            stored = decode(types, kinds, word_bits, memory, kind, stored, width < word_bits)
             if stored[1][-1:] == [-8] and runs_to_top(types[kind], stored[0], word_bits):
                 met["held sign", storage == "immediate", width == word_bits, word_bits] += 1
         elif kind == "text":
@@ -323,8 +328,9 @@ def check_costs(text, kinds, machine, types, parts):
     assert sizes in (None, f"Its objects take {size:,} bytes, and would take {unpacked:,} unpacked.")
 
 
-def check_extended(word_bits, plain, extended):
-    """Apart from their samples' words, the reports differ only in where a signed last field ends."""
+def check_extended(word_bits, kinds, plain, extended):
+    """Apart from their samples' words, the reports differ only in where a signed last field ends,
+    in a whole word and in a field that has only some of it."""
     def to_top(found):
         low, top = int(found[2]), word_bits - 1
         return found[1] + (f"bit {top}" if low == top else f"bits {low}-{top}")
@@ -334,6 +340,18 @@ def check_extended(word_bits, plain, extended):
                       lambda found: found[1] + re.sub(r"\w", "x", found[2]), report)
 
     expected = re.sub(r"(?m)(signed \w+ in )bits? (\d+)(?:-\d+)?$", to_top, plain)
+    types = sections(plain)
+    shown_with_bits = {kinds[row.split()[0]][int(at)]
+                       for parts in types.values() for row in parts["Encodings"]
+                       for at in re.findall(r"\bf(\d+) (?:in|at \+\d+) bit", row)}
+    for name, parts in types.items():
+        width = width_of(types, name)
+        extends = any(re.search(r"signed \w+ in [^,]+$", row) for row in parts["Encodings"])
+        if width is not None and width < word_bits and extends and name in shown_with_bits:
+            note = ("    Where a field has only some bits of this word, "
+                    f"the sign ends at bit {width - 1}, not {word_bits - 1}.\n")
+            end = expected.index("\n  Test sequence", expected.index(f"\ntype {name}\n"))
+            expected = expected[:end] + note + expected[end:]
     assert without_words(extended) == without_words(expected)
 
 
@@ -367,7 +385,7 @@ def follow(seed, packs, extends_signs):
 
     if extends_signs:
         extended = run(command + ["--sign-extend"], text)
-        check_extended(word_bits, report, extended)
+        check_extended(word_bits, kinds, report, extended)
         types = sections(extended)
 
     count = 0
@@ -381,7 +399,7 @@ def follow(seed, packs, extends_signs):
                 for at, stored in enumerate(rest[1:]):
                     memory[int(rest[0], 16) + at * word_bits // 8] = int(stored, 16)
             elif label == "decoded":
-                value = decode(types, kinds, word_bits, memory, type_name, word, word_bits)
+                value = decode(types, kinds, word_bits, memory, type_name, word, is_cut=False)
                 shown, _ = line.split(None, 1)[1].rsplit(", after ", 1)
                 assert value == read_literal(kinds, type_name, sample), f"{sample} came back as {value}"
                 assert shown == sample, f"{sample} is said to decode as {shown}"
