@@ -1,11 +1,10 @@
 # Notes
 
 ## Open question
-With `--sign-extend`, what should a field hold if its type is all immediates and it has only some
-bits of a word, in an immediate or a packed object? The ticket doesn't say, and widening the field
-would change storage and costs. So it keeps its width, and holds that many low bits of the extended
-word. To get the whole word back, a compiler has to extend the sign again for the alternatives that
-call for it, and that isn't priced.
+Should the report give the width of a signed field that has whole words of an object? An `i8` is
+shown as `signed by at +8`, and -1 is stored there as `00000000000000ff`, so reading it takes the
+width from the field's declaration. That falls short of rule 15. But the ticket that gave that rule
+keeps the rest of every report the same, and the owner's cases have that very line, so it stays.
 
 ## Rules that must always hold
 1. No two different values of a type share an encoding.
@@ -29,6 +28,8 @@ call for it, and that isn't priced.
     same storage.
 14. `--sign-extend` changes no alternative's storage or tag, no test sequence and no cost. So the
     copies of a sign don't count toward a type's width, in rule 10 or anywhere else.
+15. The report alone is enough to read back every signed field, also of a value that's held in
+    another. The open question has the one exception.
 
 ## Other rules
 - Nothing is printed unless the whole report can be. So a sample that I wrote and that doesn't fit in

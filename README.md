@@ -53,6 +53,7 @@ that each hold 999 texts give 148 MB. Writing one sample for the type avoids tha
   field whose type is all immediates is packed like a number.
 - In an **object**, `at +8` is an offset in bytes. A field has whole words, lowest first, unless
   [`--pack`](#packing) has it share one. A text points to its size in bytes and then its UTF-8.
+  A `signed` field with whole words has its declared width, which isn't shown, and zeros above it.
 - There are only three kinds of storage. So a wrapper around one reference, such as `Name(t: text)`,
   is an object of its own, even in a type with one alternative.
 - In a **jump table**, an `x` stands for either bit. Samples' words and addresses are in hex.
@@ -131,6 +132,12 @@ toward a type's width, so a type that's all immediates is packed into others as 
 - A field that's alone in a word of an object has the whole extended word.
 - One that's shown with its bits, in an immediate or a packed object, has that many of the extended
   word's low bits. The sign then runs only to the top of that field, so read it from there.
+  Extending it again isn't priced.
+
+If any field cuts an extended word short in that way, the held type's Encodings end with a line like
+this one, from examples/signs/held.out:
+
+    Where a field has only some bits of this word, the sign ends at bit 8, not 63.
 
 ## Which scheme is chosen
 
@@ -215,8 +222,8 @@ Only tested:
   shared word's unused bits are zero, and the line about bytes. A script works these out separately.
 - That `--sign-extend` changes no storage, tag, test sequence or cost. A script compares whole
   reports with and without it.
-- Which ranges count as `signed`, the bits shown for an extended field, and how far a held
-  immediate's sign runs.
+- Which ranges count as `signed`, the bits shown for an extended field, how far a held immediate's
+  sign runs, and the line that says so.
 - That the quick method saves as much as taking the header off any one alternative would, leaving
   aside what the tests and jumps cost.
 - That small types are packed into each other, whatever their depth and order, and that each then

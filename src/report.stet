@@ -21,9 +21,11 @@ pub fn describe_machine(machine: Machine) -> Text {
     + "store {prices.store}, allocate {prices.allocate}\n"
 }
 
-pub fn describe_type(machine: Machine, variant: Variant, encoding: Encoding) -> Text {
+// A type is cut if any field of that type has only some bits of a word.
+pub fn describe_type(machine: Machine, variant: Variant, encoding: Encoding, is_cut: Bool) -> Text {
+  note = if is_cut { cut_sign_note(machine, variant, encoding) } else { "" }
   "\ntype {variant.name}\n"
-    + section("Encodings", encodings_table(machine, variant, encoding))
+    + section("Encodings", encodings_table(machine, variant, encoding) + note)
     + section("Test sequence", listing.test_sequence(variant, encoding))
     + section("Costs", costs_table(machine, variant, encoding))
 }
@@ -73,6 +75,18 @@ fn encodings_table(machine: Machine, variant: Variant, encoding: Encoding) -> Te
   }
 
   unicode.format_table(rows, [:left, :left, :right])
+}
+
+fn cut_sign_note(machine: Machine, variant: Variant, encoding: Encoding) -> Text {
+  width = encoding.width() else panic("a field that may be a reference has a whole word")
+  for at, layout in encoding.layouts {
+    if layout.extends_sign(machine, variant.alternatives[at]) {
+      return "Where a field has only some bits of this word, "
+        + "the sign ends at bit {width - 1}, not {machine.word_bits - 1}.\n"
+    }
+  }
+
+  ""
 }
 
 fn contents(machine: Machine, alternative: Alternative, header: Size, layout: Layout) -> Text {

@@ -2,7 +2,7 @@ import ./parse
 
 fn described(alternatives: Str, machine: Machine = Machine {}) -> Text {
   chosen = scheme.choose(machine, parse.parse("type T \{ {alternatives} }"))
-  describe_type(machine, chosen.schema.variants[0], chosen.encodings[0])
+  describe_type(machine, chosen.schema.variants[0], chosen.encodings[0], is_cut: false)
 }
 
 test "each field's place and stored form are given" {

@@ -245,6 +245,21 @@ pub fn choose(machine: Machine, take schema: Schema) -> Scheme {
   Scheme { machine, schema, encodings, type_widths: proof_only(type_widths) }
 }
 
+// Returns, for each type, whether any field of that type has only some bits of a word.
+pub fn Scheme.cut_types(self) -> List<Bool> {
+  var is_cut = List.filled(@encodings.size, false)
+  for holder, variant in @schema.variants {
+    for position, chosen in @encodings[holder].layouts {
+      for at, slot in chosen.slots {
+        :variant(inner) = variant.alternatives[position].fields[at].kind else continue
+        if not slot.is_whole and slot.width < @machine.word_bits { is_cut[inner] = true }
+      }
+    }
+  }
+
+  is_cut
+}
+
 // Returns the bits that a loaded header is masked to, or none if no header shares its word.
 pub fn Encoding.header_mask(self) -> u64? {
   sharing =
@@ -259,7 +274,7 @@ pub fn Layout.extends_sign(self, machine: Machine, alternative: Alternative) -> 
 }
 
 // Returns how many low bits tell the type's words apart, or none if one of them may be a reference.
-fn Encoding.width(self) -> Width? {
+pub fn Encoding.width(self) -> Width? {
   claim (result is not none) == @layouts.all(chosen => chosen.storage == :immediate)
   claim if result is some(width) { @fits_in(width) and (width == 0 or not @fits_in(width - 1)) }
 
