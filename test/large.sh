@@ -7,6 +7,11 @@ expect_count() {
   [ "$found" = "$1" ] || { echo "expected '$2' on $1 lines, but it's on $found"; exit 1; }
 }
 
+expect_total_at_most() {
+  total=$(awk '$1 == "(total)" { gsub(",", ""); print $2 }' out)
+  [ "$total" -le "$1" ] || { echo "expected a total of at most $1, but it's $total"; exit 1; }
+}
+
 # A type that's too large for the search to finish still gets a scheme that saves something.
 awk 'BEGIN {
   split("u8 i61 T f64 text", kinds)
@@ -39,6 +44,29 @@ awk 'BEGIN {
 }' | "$PROGRAM" --jump 1000000 > out
 expect_count 1 'There were too many choices to try them all'
 expect_count 1 'a in bits 0-31, b in bits 32-63'
+
+skewed() {
+  awk -v count="$1" 'BEGIN {
+    split("T u8 text i32 bool", kinds)
+    print "type T {"
+    for (i = 1; i <= count; i++)
+      printf "A%d(x: %s) created %d inspected %d\n", i, kinds[i % 5 + 1], 1e7 / i, 1e8 / i
+    print "}"
+  }'
+}
+
+# One more spare bit makes the search give up, and so does packing. Neither makes the type dearer.
+skewed 150 | "$PROGRAM" --jump 30 > out
+expect_count 1 ' 10,562,733,823 '
+skewed 150 | "$PROGRAM" --jump 30 --tag-bits 4 > out
+expect_count 1 'a cheaper one may exist'
+expect_total_at_most 10562733823
+
+skewed 300 | "$PROGRAM" --jump 20 > out
+expect_count 1 ' 11,209,506,904 '
+skewed 300 | "$PROGRAM" --jump 20 --pack > out
+expect_count 1 'a cheaper one may exist'
+expect_total_at_most 11209506904
 
 # The search finishes if the profile saw only a few alternatives, and all that fit are immediates.
 awk 'BEGIN {
