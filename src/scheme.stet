@@ -214,7 +214,7 @@ pub proof fn references_have_words(scheme: Scheme, variant: Size, alternative: S
   }
 }
 
-pub fn choose(machine: Machine, take schema: Schema) -> Scheme {
+pub fn choose(machine: Machine, take schema: Schema, effort: Int = search.usual_effort) -> Scheme {
   claim if succeeds { result.machine == machine and result.schema == old schema }
 
   var type_widths = List<Width?>.filled(schema.variants.size, none)
@@ -236,7 +236,7 @@ pub fn choose(machine: Machine, take schema: Schema) -> Scheme {
       if known is some(done) and is_held[each] and done.is_all_immediates() { done.is_narrowest() }
     }
 
-    chosen = encoding(machine, schema.variants[at], type_widths, is_held[at])
+    chosen = encoding(machine, schema.variants[at], type_widths, is_held[at], effort)
     type_widths[at] = chosen.width()
     found[at] = chosen
   }
@@ -287,7 +287,13 @@ pub fn Encoding.width(self) -> Width? {
   widest
 }
 
-fn encoding(machine: Machine, variant: Variant, type_widths: [Width?], is_held: Bool) -> Encoding {
+fn encoding(
+  machine: Machine,
+  variant: Variant,
+  type_widths: [Width?],
+  is_held: Bool,
+  effort: Int,
+) -> Encoding {
   claim if succeeds { result.lays_out(machine, variant, type_widths) }
   claim if succeeds and is_held and result.is_all_immediates() { result.is_narrowest() }
 
@@ -360,7 +366,7 @@ fn encoding(machine: Machine, variant: Variant, type_widths: [Width?], is_held: 
   })
 
   problem = Problem(candidates, machine.prices, machine.packs)
-  choice = search.choose(problem)
+  choice = search.choose(problem, effort)
   plan = choice.plan
   sequence = problem.sequence(plan)
 

@@ -1,6 +1,6 @@
 import random
 import ./parse
-import ./worlds { World }
+import ./worlds { Profile, World }
 
 fn layouts(text: Str, machine: Machine = Machine {}) -> List<Layout> {
   choose(machine, parse.parse(text)).encodings[0].layouts
@@ -170,6 +170,34 @@ test "extending signs changes no choice, in a type or in one that holds it" (wor
   }
 }
 
+type Several = Int where 2 <= it <= 24
+
+// The efforts run from giving up on every machine, through giving up on some, to finishing on all.
+test "no total rises with more spare bits or with packing, whatever the effort" (
+  drawn: World,
+  size: Several,
+  profile: Profile,
+  seed: u32,
+) {
+  // The quick method doesn't weigh tests and jumps, so it does worst when they're dear.
+  prices = each(drawn.prices, worlds.DrawnPrices.custom(5, 30, 1, 4, 1, 10))
+  world = World { ..drawn, prices }.grown_to(size, profile, seed)
+  for doublings in 0..=16 {
+    effort = 1 << doublings
+    (plain, packed) = (totals(world, effort, packs: false), totals(world, effort, packs: true))
+    expect plain.reversed().is_sorted() and packed.reversed().is_sorted()
+    for tag_bits, total in packed { expect total <= plain[tag_bits] }
+  }
+}
+
+// Returns the type's total with each number of spare bits from 0 to 4.
+fn totals(world: World, effort: Int, packs: Bool) -> List<Cost> {
+  List.filled_by(5, tag_bits => {
+    target = Machine { ..world.machine(), tag_bits, packs }
+    choose(target, world.schema(), effort).encodings[0].costs.sum()
+  })
+}
+
 test "a type can't have more alternatives than a header can number" {
   constant = schema.Alternative { name: "A", fields: [], created: 0, inspected: 0 }
   huge = Variant { name: "T", alternatives: List.filled(65_537, constant) }
@@ -178,6 +206,7 @@ test "a type can't have more alternatives than a header can number" {
     huge,
     [none],
     is_held: false,
+    effort: search.usual_effort,
   ) fails TooManyAlternatives { variant: "T" }
 }
 
