@@ -30,6 +30,8 @@ keeps the rest of every report the same, and the owner's cases have that very li
     copies of a sign don't count toward a type's width, in rule 10 or anywhere else.
 15. The report alone is enough to read back every signed field, also of a value that's held in
     another. The open question has the one exception.
+16. A type's total never rises with more spare bits or with `--pack`, while its fields keep their
+    widths, even when the search gives up.
 
 ## Other rules
 - Nothing is printed unless the whole report can be. So a sample that I wrote and that doesn't fit in

@@ -163,8 +163,13 @@ immediates, follows that rule with the whole word, since even tags keep its jump
 
 The search may give up after about a second, and the report then says that a cheaper scheme may
 exist. That usually takes several hundred alternatives. But 60 with many different widths can be
-enough, and the search can then use 800 MB. The type gets a scheme from a quick method, and is still
-all immediates if that fits and costs no more. A type with 100,000 alternatives takes a few seconds.
+enough, and the search can then use 800 MB. The type gets a scheme from a quick method, unless one
+that it would get with fewer spare bits or without `--pack` is better. It's still all immediates if
+that fits and costs no more.
+
+So **a type's total never rises with more spare bits or with `--pack`,** while its fields keep their
+widths. Finding those other schemes can take a second or two for each spare bit, and twice that with
+`--pack`. A type with 100,000 alternatives takes a few seconds besides.
 
 A search that gives up still packs. Finding the fewest headers is a second search, which can take as
 long again. If only that one gives up, the report says the same, but the cheapest scheme is kept.
@@ -210,14 +215,16 @@ Checked on every run, so that a bug would stop the command before it prints anyt
 - If a type's alternatives can all be immediates at once, they are, unless the chosen scheme costs
   less.
 
-The last two are proved for the quick method's scheme. The search's scheme replaces that one only
-after a check that it's better.
+The last two are proved for the quick method's scheme. Another replaces that one only after a check
+that it's better.
 
 Only tested:
 - That the search finds the cheapest scheme, the most immediates among the cheapest, and with
   `--pack` the fewest headers among those. It's compared with trying them all for up to six
   alternatives, and with a plain search that has none of its shortcuts for up to fifty, or thirty
   with `--pack`. Both try the most inspected alternatives first, as it does.
+- That no total rises with more spare bits or with `--pack`. Types of up to 24 alternatives are tried
+  with 0 to 4 spare bits, with the search made to give up at many different points.
 - That a packed layout follows the three steps, that it's used exactly when it should be, that a
   shared word's unused bits are zero, and the line about bytes. A script works these out separately.
 - That `--sign-extend` changes no storage, tag, test sequence or cost. A script compares whole

@@ -1,10 +1,11 @@
 // A plan says how each alternative of a type is stored. This module works out the test sequence
 // that a plan needs, what the plan costs, and whether there are enough tags for it.
 import ./dispatch { Dispatch, Route }
-import ./machine { Prices }
+import ./machine { Machine, Prices }
 import ./offers { Candidate, Cost, Offer, Storage }
-import ./schema { Width }
+import ./schema { Variant, Width }
 import ./ordering
+import ./shapes
 
 pub type Plan = List<Storage>
 
@@ -102,6 +103,36 @@ pub fn Problem.new(
   var hottest_first = List<Size>.filled_by(candidates.size, at => at)
   hottest_first.sort_by_int(at => -candidates[at].inspected)
   Problem { candidates, prices, packs, hottest_first }
+}
+
+// `widths` has the result of `offers.field_width` for each field of each alternative.
+pub fn Problem.of(machine: Machine, variant: Variant, widths: [List<Width?>]) -> Problem {
+  proved require widths.size == variant.alternatives.size
+  claim result.is_for(machine, variant, widths)
+
+  header_bits = shapes.header_width(widths.size)
+  candidates = List.filled_by(widths.size, at => {
+    offers.candidate(machine, variant.alternatives[at], widths[at], header_bits)
+  })
+
+  Problem(candidates, machine.prices, machine.packs)
+}
+
+// The choice is among all that this machine offers each alternative, at its prices.
+pub spec fn Problem.is_for(
+  self,
+  machine: Machine,
+  variant: Variant,
+  widths: [List<Width?>],
+) -> Bool {
+  @prices == machine.prices
+    and @packs == machine.packs
+    and @candidates.size == variant.alternatives.size
+    and widths.size == variant.alternatives.size
+    and every at, alternative in variant.alternatives {
+      @candidates[at]
+        == offers.candidate(machine, alternative, widths[at], shapes.header_width(widths.size))
+    }
 }
 
 pub fn Problem.all_headers(self) -> Plan {

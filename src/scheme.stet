@@ -2,6 +2,7 @@
 part proofs/scheme
 
 import ./bits
+import ./fallback
 import ./lookup { Lookup }
 import ./machine { Machine }
 import ./nesting
@@ -297,13 +298,15 @@ fn encoding(
   claim if succeeds { result.lays_out(machine, variant, type_widths) }
   claim if succeeds and is_held and result.is_all_immediates() { result.is_narrowest() }
 
-  // The costs are those of the storage that's laid out, and of all headers, at this machine's
-  // prices.
+  // What's laid out is the plan that was chosen, so the claims of that choice hold of it. The costs
+  // are those of that plan, and of all headers, at this machine's prices.
   claim if succeeds {
-    any Problem.new(_, prices, packs) returned problem {
+    any fallback.choose(problem, _, _, _, _) returned choice {
       plan = result.layouts.map(chosen => chosen.storage)
-      prices == machine.prices
-        and packs == machine.packs
+      plan == choice.plan
+        and result.is_cheapest == (choice.outcome == :finished)
+        and problem.prices == machine.prices
+        and problem.packs == machine.packs
         and problem.is_feasible(plan)
         and result.sequence == problem.sequence(plan)
         and result.costs == problem.costs(plan)
@@ -312,7 +315,8 @@ fn encoding(
   }
 
   // The choice is among all that each alternative is offered.
-  claim before Problem.new(offered, _, _) {
+  claim before fallback.choose(problem, _, _, _, _) {
+    offered = problem.candidates
     offered.size == variant.alternatives.size and every at, alternative in variant.alternatives {
       needed = alternative.fields.map(field => offers.field_width(field.kind, type_widths))
       offered[at] == offers.candidate(
@@ -343,15 +347,6 @@ fn encoding(
     }
   }
 
-  // What's laid out is the search's answer, so the search's claims hold of it.
-  claim if succeeds {
-    any search.choose(problem, _) returned choice {
-      result.layouts.map(chosen => chosen.storage) == choice.plan
-        and result.is_cheapest == choice.is_cheapest
-        and any Problem.new(_, _, _) returned made { made == problem }
-    }
-  }
-
   if variant.alternatives.size > i128(1) << machine.word_bits {
     fail TooManyAlternatives { variant: variant.name }
   }
@@ -360,13 +355,8 @@ fn encoding(
     alternative.fields.map(field => offers.field_width(field.kind, type_widths))
   })
 
-  header_bits = shapes.header_width(variant.alternatives.size)
-  candidates = List.filled_by(widths.size, at => {
-    offers.candidate(machine, variant.alternatives[at], widths[at], header_bits)
-  })
-
-  problem = Problem(candidates, machine.prices, machine.packs)
-  choice = search.choose(problem, effort)
+  problem = Problem.of(machine, variant, widths)
+  choice = fallback.choose(problem, machine, variant, widths, effort)
   plan = choice.plan
   sequence = problem.sequence(plan)
 
@@ -375,6 +365,7 @@ fn encoding(
   is_narrowed = is_held and plan.all(storage => storage == :immediate)
   narrow_by = if is_narrowed { problem.slack(plan) } else { 0 }
   tag_of = assign_tags(problem, plan, sequence, narrow_by)
+  header_bits = shapes.header_width(variant.alternatives.size)
   header = Header { bits: header_bits, is_loaded: sequence.loads_header() }
   layouts = List.filled_by(plan.size, at => {
     layout(machine, variant.alternatives[at], plan[at], tag_of[at], widths[at], header)
@@ -403,7 +394,7 @@ fn encoding(
     sequence,
     costs: problem.costs(plan),
     all_header_costs: problem.costs(problem.all_headers()),
-    is_cheapest: choice.is_cheapest,
+    is_cheapest: choice.outcome == :finished,
   }
 }
 

@@ -17,8 +17,12 @@ import ./ordering
 // same as another have an equal allowance of their own, so that they don't use up this one.
 pub const usual_effort = 20_000_000
 
-// `is_cheapest` is false if the search gave up, and the plan is only a good one.
-pub data Choice { plan: Plan, is_cheapest: Bool }
+pub data Choice { plan: Plan, outcome: Outcome }
+
+pub type Outcome =
+  | finished
+  | gave_up_on_tie  // no plan costs less, but one that costs the same may have fewer headers
+  | gave_up         // the plan is only a good one
 
 // An open chain holds the price of the tests that come before its next entry. It ends either with
 // an entry that needs no test, or with a table, whose entries are all reached at the same price.
@@ -49,22 +53,29 @@ pub fn choose(problem: Problem, effort: Int = usual_effort) -> Choice {
       or problem.cost(result.plan) < problem.cost(packed)
   }
 
-  good = greedy.good_plan(problem)
-  cheapest = improved(problem, good, effort, counts_headers: false) catch GaveUp {} {
-    return Choice { plan: good, is_cheapest: false }
-  }
-
-  if not problem.packs or not cheapest.has(:header) {
-    return Choice { plan: cheapest, is_cheapest: true }
-  }
+  found = cheapest(problem, effort)
+  if found.outcome == :gave_up or not problem.packs or not found.plan.has(:header) { return found }
 
   // Counting headers leaves more partial plans to try. It gets a search of its own, so that giving
   // up on a tie can't lose the cheapest plan.
-  fewest = improved(problem, cheapest, effort, counts_headers: true) catch GaveUp {} {
-    return Choice { plan: cheapest, is_cheapest: false }
+  fewest = improved(problem, found.plan, effort, counts_headers: true) catch GaveUp {} {
+    return Choice { plan: found.plan, outcome: :gave_up_on_tie }
   }
 
-  Choice { plan: fewest, is_cheapest: true }
+  Choice { plan: fewest, outcome: :finished }
+}
+
+// Looks for the least cost and then the most immediates, with any number of headers.
+pub fn cheapest(problem: Problem, effort: Int) -> Choice {
+  claim problem.is_feasible(result.plan)
+  claim problem.score(result.plan) <= problem.score(greedy.good_plan(problem))
+
+  good = greedy.good_plan(problem)
+  plan = improved(problem, good, effort, counts_headers: false) catch GaveUp {} {
+    return Choice { plan: good, outcome: :gave_up }
+  }
+
+  Choice { plan, outcome: :finished }
 }
 
 // Returns a plan with the best score, which is `known` if nothing beats that.

@@ -76,14 +76,14 @@ test "no plan is cheaper than the chosen one, or wins a tie with it" (drawn: Wor
   // Trying every plan is only quick for a few alternatives.
   problem = World { ..world, others: world.others.first_items(5) }.problem()
   choice = choose(problem)
-  expect choice.is_cheapest and problem.has_room(choice.plan)
+  expect choice.outcome == :finished and problem.has_room(choice.plan)
   expect ranking(problem, choice.plan, problem.cost(choice.plan)) == best_possible(problem)
   expect optimum.best(problem) == best_possible(problem)
 }
 
 fn expect_optimum(problem: Problem) {
   choice = choose(problem)
-  expect choice.is_cheapest
+  expect choice.outcome == :finished
   expect ranking(problem, choice.plan, problem.cost(choice.plan)) == optimum.best(problem)
 
   // The plan has enough tags, and no other place for its headers or its tables would be cheaper.
@@ -159,9 +159,10 @@ fn trap_for_greed() -> Problem {
 
 test "the search beats the greedy plan, and says when it has given up" {
   problem = trap_for_greed()
-  expect choose(problem) == Choice { plan: [:tagged, :tagged, :tagged, :tagged], is_cheapest: true }
+  expect choose(problem)
+    == Choice { plan: [:tagged, :tagged, :tagged, :tagged], outcome: :finished }
   expect choose(problem, effort: 3)
-    == Choice { plan: [:tagged, :header, :header, :immediate], is_cheapest: false }
+    == Choice { plan: [:tagged, :header, :header, :immediate], outcome: :gave_up }
 }
 
 test "a search that gives up still finds all immediates, unless they cost more" {
@@ -171,7 +172,7 @@ test "a search that gives up still finds all immediates, unless they cost more" 
   (immediate, header) = (Offer { cost, longest_tag: 1 }, Offer { cost: 0, longest_tag: 0 })
   candidate = Candidate { inspected: 1, immediate, tagged: header, header }
   expect choose(Problem([candidate, candidate], Prices { load: 0 }), effort: 0)
-    == Choice { plan: [expected, expected], is_cheapest: false }
+    == Choice { plan: [expected, expected], outcome: :gave_up }
 }
 
 test "giving up on the fewest headers keeps the cheapest plan" {
@@ -196,8 +197,8 @@ test "giving up on the fewest headers keeps the cheapest plan" {
   expect problem.cost(greedy.good_plan(problem)) == 20
 
   (hurried, finished) = (choose(problem, effort: 10_000), choose(problem))
-  expect not hurried.is_cheapest and problem.cost(hurried.plan) == 10
-  expect finished.is_cheapest and finished.plan.count(storage => storage == :tagged) == 63
+  expect hurried.outcome == :gave_up_on_tie and problem.cost(hurried.plan) == 10
+  expect finished.outcome == :finished and finished.plan.count(storage => storage == :tagged) == 63
 }
 
 fn holding(width: Width?, count: Int, machine: Machine = Machine {}) -> Candidate {
@@ -217,5 +218,5 @@ test "a thousand alternatives that cost nothing take little effort" {
   choice = choose(Problem(free + [holding(54, 100, machine)], prices, machine.packs), effort)
 
   // Of 1,024 tags of ten bits, the headers take 128, the 54s 257, the 55s 512, and a 56 takes four.
-  expect choice.is_cheapest and immediates(choice.plan) == 257 + 256 + 127 / 4
+  expect choice.outcome == :finished and immediates(choice.plan) == 257 + 256 + 127 / 4
 }
