@@ -86,6 +86,16 @@ test "small fields are packed with --pack, and only then" with scenarios {
   check_example(packed, name, options)
 }
 
+test "the line about bytes counts the padding that spare bits force" with scenarios {
+  (name, options) = each(
+    ("padded", "--pack --tag-bits 4"),
+    ("padded_rows", "--pack --word-bits 32 --tag-bits 3"),
+    ("padded_huge", "--pack --tag-bits 63"),  // Its figures don't fit in 128 bits.
+  )
+
+  check_example(packed, name, options)
+}
+
 test "a signed last field runs to the top with --sign-extend, and only then" with scenarios {
   (name, options) = each(
     ("fixnum", "--sign-extend"),
