@@ -13,7 +13,8 @@ import subprocess
 
 FLOATS = {"f32": "<f", "f64": "<d"}
 NAMED_WIDTHS = {"bool": 1, "char": 21, "f32": 32, "f64": 64, "text": None}
-Machine = collections.namedtuple("Machine", "word_bits prices packs")
+USUAL_PRICES = {"test": 1, "jump": 5, "shift": 1, "load": 4, "store": 1, "allocate": 10}
+Machine = collections.namedtuple("Machine", "word_bits tag_bits prices packs")
 
 # Quotes, escapes, the report's own punctuation, what a table would change, and each size of UTF-8.
 CHARACTERS = "a '\"\\\n\r\t\0,()#\x7f\x85\xe9\u03bb\u200e\u2028\u202e\uffff\U0001f600\U0010ffff"
@@ -273,6 +274,12 @@ def best_object(machine, header_bits, is_loaded, widths, created, inspected):
     return words, cost(words)
 
 
+def spacing(machine, words):
+    """Returns how many bytes apart such objects lie, if each address has zeros in its spare bits."""
+    last_byte = len(words) * machine.word_bits // 8 - 1
+    return (last_byte | 2 ** machine.tag_bits - 1) + 1
+
+
 def least_to_recognize_headers(prices, counts):
     counts = sorted(counts, reverse=True)
     return sum(counts) * prices["load"] * (len(counts) > 1) + min(
@@ -312,8 +319,8 @@ def check_costs(text, kinds, machine, types, parts):
             places = [place_of(word_bits, words, each) for each in ["header"] * bool(bits) + [*widths]]
             assert re.findall(r" ((?:at|in) [^,]+)", encoding) == places, f"{name} isn't {places}"
             if widths:
-                size += created * len(words) * word_bits // 8
-                unpacked += created * len(lay_out(word_bits, bits, widths, False)) * word_bits // 8
+                size += created * spacing(machine, words)
+                unpacked += created * spacing(machine, lay_out(word_bits, bits, widths, False))
 
         recognizing = sum(count * prices[step] for step, count in work.items())
         assert cost == own + inspected * recognizing, f"{name} doesn't cost {cost}"
@@ -325,7 +332,8 @@ def check_costs(text, kinds, machine, types, parts):
     assert total == ["(total)", str(cost), str(baseline)] and cost <= baseline == with_headers
     amount = "the same" if cost == baseline else f"{(baseline - cost) * 1000 // baseline / 10}% less"
     assert " ".join(saving).startswith(f"This costs {amount} "), saving
-    assert sizes in (None, f"Its objects take {size:,} bytes, and would take {unpacked:,} unpacked.")
+    expected = f"Its objects take {size:,} bytes, and would take {unpacked:,} unpacked."
+    assert sizes in (None, expected), f"{machine} should give: {expected}"
 
 
 def check_extended(word_bits, kinds, plain, extended):
@@ -371,8 +379,8 @@ def follow(seed, packs, extends_signs):
     given = [literal for literal in drawn if literal]
     text += "".join(f"\nsample {given_type}: {literal}" for literal in given)
 
-    command = [os.environ["PROGRAM"], f"--word-bits={word_bits}", f"--tag-bits={rng.randint(0, 4)}"]
-    prices = {"test": 1, "jump": 5, "shift": 1, "load": 4, "store": 1, "allocate": 10}
+    tag_bits, prices = rng.randint(0, 4), dict(USUAL_PRICES)
+    command = [os.environ["PROGRAM"], f"--word-bits={word_bits}", f"--tag-bits={tag_bits}"]
     for step in rng.sample(list(prices), rng.randint(0, 6)):
         prices[step] = rng.randint(0, 12)
         command.append(f"--{step}={prices[step]}")
@@ -381,7 +389,7 @@ def follow(seed, packs, extends_signs):
     report = run(command, text)
     types = sections(report)
     for parts in types.values():
-        check_costs(text, kinds, Machine(word_bits, prices, packs), types, parts)
+        check_costs(text, kinds, Machine(word_bits, tag_bits, prices, packs), types, parts)
 
     if extends_signs:
         extended = run(command + ["--sign-extend"], text)
@@ -412,6 +420,21 @@ def follow(seed, packs, extends_signs):
         count += len(values)
     return count
 
+
+def check_huge_counts(word_bits, tag_bits):
+    """The figures are exact with any number of spare bits, and counts near the limit."""
+    rng = random.Random(tag_bits)
+    text, kinds, _ = random_types(rng, word_bits, 6, False)
+    text = re.sub(r"(?<=ed )\d+", lambda found: str(2 ** 63 - 1 - int(found[0])), text)
+    options = ["--pack", f"--word-bits={word_bits}", f"--tag-bits={tag_bits}"]
+    types = sections(run([os.environ["PROGRAM"], *options], text))
+    for parts in types.values():
+        check_costs(text, kinds, Machine(word_bits, tag_bits, USUAL_PRICES, True), types, parts)
+
+
+for word_bits in 16, 32, 64:
+    for tag_bits in range(word_bits):
+        check_huge_counts(word_bits, tag_bits)
 
 checked, met = 0, collections.Counter()
 for seed in range(900):
