@@ -32,6 +32,7 @@ keeps the rest of every report the same, and the owner's cases have that very li
     another. The open question has the one exception.
 16. A type's total never rises with more spare bits or with `--pack`, while its fields keep their
     widths, even when the search gives up.
+17. The bytes that I'm shown include the padding that my spare bits force on each object.
 
 ## Other rules
 - Nothing is printed unless the whole report can be. So a sample that I wrote and that doesn't fit in

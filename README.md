@@ -108,8 +108,9 @@ examples/packed/beside_header.out:
     Its objects take 752 bytes, and would take 1,312 unpacked.
 
 The last is given for each type that isn't all immediates. It adds up `created` times the object's
-size, for the chosen storage. Alternatives without fields, padding and texts' own objects aren't
-counted.
+size, for the chosen storage. In both figures, each size is rounded up to a multiple of 2^(spare bits)
+bytes, since objects lie that far apart. Alternatives without fields and texts' own objects aren't
+counted. Costs, and whether an object is packed, ignore that padding.
 
 ## Extending signs
 

@@ -32,3 +32,9 @@ pub fn Machine.words_for(self, bits: Size) -> Size {
 
   max(bits.ceil_div(@word_bits), 1)
 }
+
+// Objects start only at multiples of 2^tag_bits bytes, so each takes whole blocks of that size.
+pub fn Machine.blocks_for(self, words: Size) -> i128 {
+  block_bytes = i128(1) << @tag_bits
+  (words * @word_bytes() + block_bytes - 1) / block_bytes
+}

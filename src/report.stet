@@ -1,4 +1,5 @@
 // Describes a scheme for the person who has to implement it.
+import big
 import unicode
 import ./decode { Recognized }
 import ./listing
@@ -179,16 +180,23 @@ fn costs_table(machine: Machine, variant: Variant, encoding: Encoding) -> Text {
 
 fn bytes_note(machine: Machine, variant: Variant, encoding: Encoding) -> Text {
   if not machine.packs or encoding.layouts.all(layout => layout.storage == :immediate) { return "" }
-  var bytes: i128 = 0, unpacked: i128 = 0
+  var blocks: i128 = 0, unpacked_blocks: i128 = 0
   for at, layout in encoding.layouts {
     if layout.storage == :immediate or layout.slots.is_empty() { continue }
-    per_word = i128(variant.alternatives[at].created) * machine.word_bytes()
+    created = i128(variant.alternatives[at].created)
     header = if layout.storage == :header { 1 } else { 0 }
-    bytes += per_word * layout.words
-    unpacked += per_word * (header + layout.slots.sum(slot => machine.words_for(slot.width)))
+    unpacked_words = header + layout.slots.sum(slot => machine.words_for(slot.width))
+    blocks += created * machine.blocks_for(layout.words)
+    unpacked_blocks += created * machine.blocks_for(unpacked_words)
   }
 
-  "Its objects take {with_commas(bytes)} bytes, and would take {with_commas(unpacked)} unpacked.\n"
+  "Its objects take {in_bytes(machine, blocks)} bytes, "
+    + "and would take {in_bytes(machine, unpacked_blocks)} unpacked.\n"
+}
+
+// With many spare bits, the number can pass 128 bits.
+fn in_bytes(machine: Machine, blocks: i128) -> Text {
+  big.Integer.from_i128(blocks).shl(machine.tag_bits).decimal().with_commas()
 }
 
 fn search_outcome(is_cheapest: Bool) -> Text {
