@@ -71,6 +71,13 @@ test "a type is made narrow if a field holds it, and otherwise has even tags" wi
   check_example(held, name, options)
 }
 
+test "a held type that could be all immediates says what that would cost" with scenarios {
+  (name, options) =
+    each(("dear_to_holder", "--shift 5"), ("dear_to_holder_packed", "--pack --shift 5"))
+
+  check_example(held, name, options)
+}
+
 test "small fields are packed with --pack, and only then" with scenarios {
   (name, options) = each(
     ("expr", "--pack"),
