@@ -280,22 +280,36 @@ def spacing(machine, words):
     return (last_byte | 2 ** machine.tag_bits - 1) + 1
 
 
-def least_to_recognize_headers(prices, counts):
+def least_branching(prices, counts):
     counts = sorted(counts, reverse=True)
-    return sum(counts) * prices["load"] * (len(counts) > 1) + min(
+    return min(
         sum(count * min(at + 1, tested) * prices["test"] for at, count in enumerate(counts))
         + sum(counts[tested:]) * prices["jump"] * (tested < len(counts) - 1)
         for tested in range(len(counts)))
 
 
-def check_costs(text, kinds, machine, types, parts):
-    word_bits, prices = machine.word_bits, machine.prices
+def cost_as_immediates(kinds, machine, types, rows):
+    """Returns what a type would cost as all immediates, or None if it has more values than words."""
+    words, shifts, counts = 0, 0, []
+    for name, created, inspected, *_ in rows:
+        widths = [width_of(types, kind) for kind in kinds[name]]
+        words += math.inf if None in widths else 2 ** sum(widths)
+        shifts += (int(created) + int(inspected)) * len(widths)
+        counts.append(int(inspected))
+    if words > 2 ** machine.word_bits:
+        return None
+    return shifts * machine.prices["shift"] + least_branching(machine.prices, counts)
+
+
+def check_costs(text, kinds, machine, types, type_name):
+    word_bits, prices, parts = machine.word_bits, machine.prices, types[type_name]
     lines = parts["Costs"][1:]
     mask = re.search(r"jump on word & (\w+)", "\n".join(parts["Test sequence"]))
     if mask and (entries := int(mask[1], 16) + 1) > 4096:
         note = lines.pop().strip()
         assert note == f"The jump table on the word has {entries:,} entries, and its size isn't priced."
 
+    about_holders = lines.pop().strip() if "its holders" in lines[-1] else None
     has_objects = any(row.split()[1] != "immediate" for row in parts["Encodings"][1:])
     sizes = lines.pop(-2).strip() if machine.packs and has_objects else None
     *rows, total, saving, _ = (line.replace(",", "").split() for line in lines)
@@ -327,13 +341,21 @@ def check_costs(text, kinds, machine, types, parts):
         baseline += best_object(machine, header_bits, len(rows) > 1, widths, created, inspected)[1]
         counts.append(inspected)
 
-    baseline += least_to_recognize_headers(prices, counts)
+    baseline += sum(counts) * prices["load"] * (len(counts) > 1) + least_branching(prices, counts)
     cost, with_headers = (sum(int(row[column]) for row in rows) for column in (-2, -1))
     assert total == ["(total)", str(cost), str(baseline)] and cost <= baseline == with_headers
     amount = "the same" if cost == baseline else f"{(baseline - cost) * 1000 // baseline / 10}% less"
     assert " ".join(saving).startswith(f"This costs {amount} "), saving
     expected = f"Its objects take {size:,} bytes, and would take {unpacked:,} unpacked."
     assert sizes in (None, expected), f"{machine} should give: {expected}"
+
+    is_held = any(type_name in fields for fields in kinds.values())
+    as_immediates = cost_as_immediates(kinds, machine, types, rows)
+    met["as immediates", is_held, has_objects, as_immediates is not None] += 1
+    expected = None
+    if is_held and has_objects and as_immediates is not None:
+        expected = f"As all immediates it would cost {as_immediates:,}, and its holders might cost less."
+    assert about_holders == expected, f"{type_name} should say: {expected}"
 
 
 def check_extended(word_bits, kinds, plain, extended):
@@ -388,8 +410,8 @@ def follow(seed, packs, extends_signs):
     command += ["--pack"] * packs
     report = run(command, text)
     types = sections(report)
-    for parts in types.values():
-        check_costs(text, kinds, Machine(word_bits, tag_bits, prices, packs), types, parts)
+    for type_name in types:
+        check_costs(text, kinds, Machine(word_bits, tag_bits, prices, packs), types, type_name)
 
     if extends_signs:
         extended = run(command + ["--sign-extend"], text)
@@ -428,13 +450,9 @@ def check_huge_counts(word_bits, tag_bits):
     text = re.sub(r"(?<=ed )\d+", lambda found: str(2 ** 63 - 1 - int(found[0])), text)
     options = ["--pack", f"--word-bits={word_bits}", f"--tag-bits={tag_bits}"]
     types = sections(run([os.environ["PROGRAM"], *options], text))
-    for parts in types.values():
-        check_costs(text, kinds, Machine(word_bits, tag_bits, USUAL_PRICES, True), types, parts)
+    for type_name in types:
+        check_costs(text, kinds, Machine(word_bits, tag_bits, USUAL_PRICES, True), types, type_name)
 
-
-for word_bits in 16, 32, 64:
-    for tag_bits in range(word_bits):
-        check_huge_counts(word_bits, tag_bits)
 
 checked, met = 0, collections.Counter()
 for seed in range(900):
@@ -442,6 +460,10 @@ for seed in range(900):
         checked += follow(seed, packs=300 <= seed < 750, extends_signs=seed >= 600)
     except Exception as error:
         raise AssertionError(f"seed {seed}") from error
+
+for word_bits in 16, 32, 64:
+    for tag_bits in range(word_bits):
+        check_huge_counts(word_bits, tag_bits)
 
 assert checked > 10_000, f"only {checked} samples were checked"
 
@@ -456,3 +478,8 @@ for kind, width in [("bool", 1), ("char", 21), ("f32", 32), ("f64", 64), ("text"
 for place in (True, False), (False, False), (False, True):
     for word_bits in 16, 32, 64:
         assert met[("held sign", *place, word_bits)], f"no held sign at {place} with {word_bits} bits"
+
+# So were types with objects, held or not, that could and couldn't have been all immediates.
+for is_held in False, True:
+    for could_be in False, True:
+        assert met["as immediates", is_held, True, could_be] >= 10
