@@ -149,7 +149,11 @@ A type that's all immediates can be packed by those that hold it, at any depth a
 declaration.
 
 **A type never takes a scheme that costs it more,** even if that would save more in a type that holds
-it. So "No other choice of storage costs less" is about that one type, and not the file's total.
+it. So "No other choice of storage costs less" is about that one type, and not the file's total. If
+a held type has an object, though all its alternatives could be immediates at once, the next line
+gives its total if they were. This one is from examples/held/dear_to_holder.out:
+
+    As all immediates it would cost 40, and its holders might cost less.
 
 **A held type that's all immediates is as narrow as any choice of tags can make it.** A type is held
 if any field in the file has that type, whether the field ends up in an immediate or in an object.
@@ -238,7 +242,8 @@ Only tested:
   takes no more bits than its width.
 - That narrowing changes no storage or cost, that tags are as even as the width allows, and that
   other types aren't narrowed.
-- That a sample that fits in memory is accepted and shown, and the line about a large jump table.
+- That a sample that fits in memory is accepted and shown, and the lines about a type's holders and
+  about a large jump table.
 - That the costs, and a sample's count of tests, are those of encoding a value and running the tests
   one at a time. A script also works out each row's cost, both totals and the saving from the printed
   encodings and test sequences.

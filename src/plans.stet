@@ -345,6 +345,9 @@ pub fn Problem.cost(self, plan: [Storage]) -> Cost {
   @costs(plan).sum()
 }
 
+// Returns none if the alternatives can't all be immediates at once.
+pub fn Problem.cost_as_immediates(self) -> Cost? { @cost(try @all_immediates()) }
+
 pub fn Problem.score(self, plan: [Storage], counts_headers: Bool = false) -> Score {
   proved require @is_offered(plan)
   claim result.cost == @cost(plan) and result.objects >= 0

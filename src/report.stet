@@ -175,6 +175,7 @@ fn costs_table(machine: Machine, variant: Variant, encoding: Encoding) -> Text {
     + "{saving(cost, baseline)}\n"
     + bytes_note(machine, variant, encoding)
     + "{search_outcome(encoding.is_cheapest)}\n"
+    + holders_note(encoding)
     + large_table_note(encoding)
 }
 
@@ -202,6 +203,11 @@ fn in_bytes(machine: Machine, blocks: i128) -> Text {
 fn search_outcome(is_cheapest: Bool) -> Text {
   if is_cheapest { return "No other choice of storage costs less." }
   "There were too many choices to try them all, so a cheaper one may exist."
+}
+
+fn holders_note(encoding: Encoding) -> Text {
+  cost = encoding.cost_as_immediates else return ""
+  "As all immediates it would cost {with_commas(cost)}, and its holders might cost less.\n"
 }
 
 fn large_table_note(encoding: Encoding) -> Text {

@@ -48,6 +48,23 @@ test "long tags that aren't in a table don't count toward its size" {
   expect small_table.contains("jump on word & 0xfff:") and small_table.ends_with("costs less.\n")
 }
 
+test "the line about holders comes after giving up, and before a large table" {
+  // With dear shifts, Rare is cheaper as an object.
+  types = parse.parse(
+    "type T \{ {staircase(20, _ => 1)} Rare(n: u8) created 0 inspected 1 }"
+      + `type Holder { Holder(t: T) created 1 inspected 1 }`
+  )
+
+  target = Machine { tag_bits: 30, prices: machine.Prices { shift: 5 } }
+  chosen = scheme.choose(target, types, effort: 0)
+  text = describe_type(target, types.variants[0], chosen.encodings[0], is_cut: false)
+  expect text.lines().last_items(3) == [
+    "    There were too many choices to try them all, so a cheaper one may exist.",
+    "    As all immediates it would cost 10,210, and its holders might cost less.",
+    "    The jump table on the word has 1,048,576 entries, and its size isn't priced.",
+  ]
+}
+
 test "a large table on the header isn't pointed out" {
   alternatives = List.filled_by(5000, at => "A{at}(n: u64) created 1 inspected 1")
   text = described(alternatives.join(" "), Machine { tag_bits: 0 })

@@ -46,6 +46,8 @@ pub type Encoding {
   pub readonly costs: List<Cost>,
   pub readonly all_header_costs: List<Cost>,
   pub readonly is_cheapest: Bool,
+  // only if it's held, and could be all immediates but isn't
+  pub readonly cost_as_immediates: Cost?,
 }
   // Each alternative has both costs, and together they're no dearer than with all headers.
   claim @costs.size == @layouts.size and @all_header_costs.size == @layouts.size
@@ -299,7 +301,7 @@ fn encoding(
   claim if succeeds and is_held and result.is_all_immediates() { result.is_narrowest() }
 
   // What's laid out is the plan that was chosen, so the claims of that choice hold of it. The costs
-  // are those of that plan, and of all headers, at this machine's prices.
+  // are those of that plan, of all headers and of all immediates, at this machine's prices.
   claim if succeeds {
     any fallback.choose(problem, _, _, _, _) returned choice {
       plan = result.layouts.map(chosen => chosen.storage)
@@ -311,6 +313,12 @@ fn encoding(
         and result.sequence == problem.sequence(plan)
         and result.costs == problem.costs(plan)
         and result.all_header_costs == problem.costs(problem.all_headers())
+        and result.cost_as_immediates
+          == if is_held and not result.is_all_immediates() {
+            problem.cost_as_immediates()
+          } else {
+            none
+          }
     }
   }
 
@@ -359,10 +367,11 @@ fn encoding(
   choice = fallback.choose(problem, machine, variant, widths, effort)
   plan = choice.plan
   sequence = problem.sequence(plan)
+  has_objects = plan.any(storage => storage != :immediate)
 
   // A narrow type leaves more bits for those that hold it. Any other is better off with even tags,
   // which keep its jump table small.
-  is_narrowed = is_held and plan.all(storage => storage == :immediate)
+  is_narrowed = is_held and not has_objects
   narrow_by = if is_narrowed { problem.slack(plan) } else { 0 }
   tag_of = assign_tags(problem, plan, sequence, narrow_by)
   header_bits = shapes.header_width(variant.alternatives.size)
@@ -395,6 +404,7 @@ fn encoding(
     costs: problem.costs(plan),
     all_header_costs: problem.costs(problem.all_headers()),
     is_cheapest: choice.outcome == :finished,
+    cost_as_immediates: if is_held and has_objects { problem.cost_as_immediates() } else { none },
   }
 }
 
