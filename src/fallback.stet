@@ -2,6 +2,8 @@
 //
 // A lesser machine has fewer spare bits, or doesn't pack, or both. Its plan works on the real
 // machine too, and costs no more there. So a search that gives up falls back on those plans.
+part proofs/fallback
+
 import ./machine { Machine }
 import ./offers { Storage }
 import ./plans { Problem }
@@ -15,7 +17,7 @@ pub fn choose(
   widths: [List<Width?>],
   effort: Int,
 ) -> Choice {
-  proved require problem.is_for(machine, variant, widths)
+  proved require widths.size == variant.alternatives.size, has_offers(problem, machine, widths)
 
   // The plan uses only what was offered, has enough tags, and is no dearer than all headers.
   claim problem.is_feasible(result.plan)
@@ -38,9 +40,15 @@ pub fn choose(
   var choice = search.choose(problem, effort)
   if choice.outcome != :gave_up { return choice }
 
+  spec quick = choice.plan
   for lesser in lesser_machines(machine) {
+    invariant problem.is_feasible(choice.plan)
+      and problem.score(choice.plan) <= problem.score(quick)
+
     // This has to be the very search that the lesser machine gets, or it could miss that plan.
-    found = search.cheapest(Problem.of(lesser, variant, widths), effort)
+    lesser_problem = Problem.of(lesser, variant, widths)
+    found = search.cheapest(lesser_problem, effort)
+    proof still_works(problem, machine, lesser_problem, lesser, widths, found.plan)
     if problem.score(found.plan) < problem.score(choice.plan) { choice.plan = found.plan }
 
     // The rest are all lesser than this one, so they can't beat its cheapest plan.

@@ -108,7 +108,11 @@ pub fn Problem.new(
 // `widths` has the result of `offers.field_width` for each field of each alternative.
 pub fn Problem.of(machine: Machine, variant: Variant, widths: [List<Width?>]) -> Problem {
   proved require widths.size == variant.alternatives.size
-  claim result.is_for(machine, variant, widths)
+  claim result.prices == machine.prices and result.packs == machine.packs
+  claim result.candidates.size == widths.size and every at, alternative in variant.alternatives {
+    result.candidates[at]
+      == offers.candidate(machine, alternative, widths[at], shapes.header_width(widths.size))
+  }
 
   header_bits = shapes.header_width(widths.size)
   candidates = List.filled_by(widths.size, at => {
@@ -116,23 +120,6 @@ pub fn Problem.of(machine: Machine, variant: Variant, widths: [List<Width?>]) ->
   })
 
   Problem(candidates, machine.prices, machine.packs)
-}
-
-// The choice is among all that this machine offers each alternative, at its prices.
-pub spec fn Problem.is_for(
-  self,
-  machine: Machine,
-  variant: Variant,
-  widths: [List<Width?>],
-) -> Bool {
-  @prices == machine.prices
-    and @packs == machine.packs
-    and @candidates.size == variant.alternatives.size
-    and widths.size == variant.alternatives.size
-    and every at, alternative in variant.alternatives {
-      @candidates[at]
-        == offers.candidate(machine, alternative, widths[at], shapes.header_width(widths.size))
-    }
 }
 
 pub fn Problem.all_headers(self) -> Plan {

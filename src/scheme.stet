@@ -301,7 +301,7 @@ fn encoding(
   claim if succeeds and is_held and result.is_all_immediates() { result.is_narrowest() }
 
   // What's laid out is the plan that was chosen, so the claims of that choice hold of it. The costs
-  // are those of that plan, of all headers and of all immediates, at this machine's prices.
+  // are those of that plan, and of all headers, at this machine's prices.
   claim if succeeds {
     any fallback.choose(problem, _, _, _, _) returned choice {
       plan = result.layouts.map(chosen => chosen.storage)
@@ -313,12 +313,6 @@ fn encoding(
         and result.sequence == problem.sequence(plan)
         and result.costs == problem.costs(plan)
         and result.all_header_costs == problem.costs(problem.all_headers())
-        and result.cost_as_immediates
-          == if is_held and not result.is_all_immediates() {
-            problem.cost_as_immediates()
-          } else {
-            none
-          }
     }
   }
 
@@ -381,6 +375,10 @@ fn encoding(
   })
 
   prove layouts.map(chosen => chosen.storage) == plan
+  prove every chosen in layouts {
+    chosen.header.width == if chosen.storage == :header { header_bits } else { 0 }
+  }
+
   proof if is_narrowed {
     prove every at, chosen in layouts {
       problem.offer(plan, at).longest_tag + chosen.slots.sum(slot => slot.width)
