@@ -26,8 +26,6 @@ proof fn still_works(
   require lesser_problem.is_feasible(plan)
   claim problem.is_feasible(plan)
 
-  prove problem.reference_room() <= lesser_problem.reference_room()
-
   sum_le(
     range_list(0, plan.size),
     at => problem.own_room(at, plan.get(at) else :header),
