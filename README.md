@@ -108,9 +108,9 @@ examples/packed/beside_header.out:
     Its objects take 752 bytes, and would take 1,312 unpacked.
 
 The last is given for each type that isn't all immediates. It adds up `created` times the object's
-size, for the chosen storage. In both figures, each size is rounded up to a multiple of 2^(spare bits)
-bytes, since objects lie that far apart. Alternatives without fields and texts' own objects aren't
-counted. Costs, and whether an object is packed, ignore that padding.
+size, for the chosen storage. In both figures, each size is rounded up to a multiple of
+2^(spare bits) bytes, since objects are aligned to that. Alternatives without fields and texts' own
+objects aren't counted. Costs, and whether an object is packed, ignore that padding.
 
 ## Extending signs
 
@@ -250,3 +250,4 @@ Only tested:
 - That the time outside the search grows in proportion to the input.
 - Reading the options and the input, making up samples, and printing. A separate decoder follows the
   printed report alone, for every kind of field, as an immediate and in objects, on each size of word.
+  It needs a signed field's declared width only if that field has whole words of an object.

@@ -210,7 +210,8 @@ def decode(types, kinds, word_bits, memory, type_name, word, is_cut):
         elif kind in FLOATS:
             stored = stored.to_bytes(struct.calcsize(FLOATS[kind]), "little")
         elif place.startswith("signed"):
-            half = 1 << width - 1 if storage == "immediate" else -ends(kind)[0]
+            # The report doesn't give the width of a field that has whole words.
+            half = 1 << width - 1 if " bit" in place else -ends(kind)[0]
             stored = (stored ^ half) - half
         elif found := re.match(r"\(\w+ ([-+]) (\d+)\)", place):
             stored -= int(found[1] + found[2])
