@@ -122,6 +122,18 @@ test "the report says where a sign ends in a field that has only some bits" with
   check_example(signs, name, options)
 }
 
+test "a signed field that doesn't fill its own words is shown with its width" with scenarios {
+  (name, options) = each(
+    ("width_list", ""),
+    ("width_row", "--word-bits 32"),
+    ("width_headers", "--word-bits 16 --tag-bits 0"),
+    ("width_packed", "--pack"),
+    ("width_beside_held", "--sign-extend"),
+  )
+
+  check_example(signs, name, options)
+}
+
 test "an extended field keeps its declared range" with scenarios {
   number = each(-129, 128)
   input =

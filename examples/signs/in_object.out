@@ -7,7 +7,7 @@ type Expr
     alternative  storage    tag  contents
     Int          immediate   00  signed n in bits 2-63
     Jump         tagged      01  target at +0, line at +8 bits 0-19, signed by at +8 bits 20-31
-    Scale        tagged      10  inner at +0, signed by at +8
+    Scale        tagged      10  inner at +0, signed by at +8 (low 8 bits)
 
   Test sequence
     if word & 0x3 == 0x0: Int
