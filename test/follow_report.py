@@ -19,6 +19,9 @@ Machine = collections.namedtuple("Machine", "word_bits tag_bits prices packs")
 # Quotes, escapes, the report's own punctuation, what a table would change, and each size of UTF-8.
 CHARACTERS = "a '\"\\\n\r\t\0,()#\x7f\x85\xe9\u03bb\u200e\u2028\u202e\uffff\U0001f600\U0010ffff"
 
+# A field with words of its own: its offset, and then its bits and its words if they're given.
+WHOLE_WORDS = r"at \+(\d+)(?: \((?:low (\d+) bits?(?: of )?)?(?:(\d+) words)?\))?$"
+
 
 def random_types(rng, word_bits, most_fields, favors_signed):
     """Returns the input, the kinds of each alternative's fields, and each type's alternatives."""
@@ -28,7 +31,8 @@ def random_types(rng, word_bits, most_fields, favors_signed):
         for position in range(rng.choice([1, 2, 5, 25])):
             low = rng.randint(-300, 300)
             choices = [f"{low}..{low + rng.randint(0, 40)}", f"i{word_bits - rng.randint(0, 5)}",
-                       f"u{rng.randint(1, 64)}", f"T{rng.randint(number, 2)}"]
+                       f"u{rng.randint(1, 64)}", f"i{rng.randint(1, 64)}",
+                       f"T{rng.randint(number, 2)}"]
             choices = choices * 2 + ["bool", "char", "f32", "f64", "text"]
             if favors_signed:
                 # The last type is small, so that the others can hold it in part of a word.
@@ -161,6 +165,12 @@ def runs_to_top(parts, name, word_bits):
     return any(row.split()[0] == name and used_bits(row) == word_bits for row in parts["Encodings"])
 
 
+def without_ranges(kinds):
+    """Hides how each integer was declared, so that only the report can say how to read it."""
+    return {name: [kind if kind.startswith("T") or kind in NAMED_WIDTHS else "integer"
+                   for kind in fields] for name, fields in kinds.items()}
+
+
 def decode(types, kinds, word_bits, memory, type_name, word, is_cut):
     """A word is cut if it comes from a field that has only some of its bits."""
     name, _ = recognize(types[type_name]["Test sequence"], word, memory.__getitem__)
@@ -182,9 +192,11 @@ def decode(types, kinds, word_bits, memory, type_name, word, is_cut):
     fields = []
     for kind, place in zip(kinds[name], places, strict=True):
         width = word_bits
-        if found := re.search(r"at \+(\d+)(?: \((\d+) words\))?$", place):
-            start, words = address + int(found[1]), range(int(found[2] or 1))
+        if whole := re.search(WHOLE_WORDS, place):
+            start, words = address + int(whole[1]), range(int(whole[3] or 1))
             stored = sum(memory[start + at * word_bits // 8] << at * word_bits for at in words)
+            width = int(whole[2] or len(words) * word_bits)
+            assert stored < 1 << width, f"{name} has stray bits"
         elif found := re.search(r"at \+(\d+) bits? (\d+)(?:-(\d+))?$", place):
             stored = memory[address + int(found[1])] % (2 << int(found[3] or found[2])) >> int(found[2])
             width = int(found[3] or found[2]) + 1 - int(found[2])
@@ -210,9 +222,10 @@ def decode(types, kinds, word_bits, memory, type_name, word, is_cut):
         elif kind in FLOATS:
             stored = stored.to_bytes(struct.calcsize(FLOATS[kind]), "little")
         elif place.startswith("signed"):
-            # The report doesn't give the width of a field that has whole words.
-            half = 1 << width - 1 if " bit" in place else -ends(kind)[0]
+            half = 1 << width - 1
             stored = (stored ^ half) - half
+            if whole and stored < 0:
+                met["sign in whole words", width, word_bits] += 1
         elif found := re.match(r"\(\w+ ([-+]) (\d+)\)", place):
             stored -= int(found[1] + found[2])
         fields.append(stored)
@@ -249,11 +262,21 @@ def lay_out(word_bits, header_bits, widths, packs):
     return words
 
 
-def place_of(word_bits, words, name):
+def is_signed(kind):
+    if kind.startswith("T") or kind in NAMED_WIDTHS:
+        return False
+    low, high = ends(kind)
+    return -low == high + 1 == 1 << high.bit_length()
+
+
+def place_of(word_bits, words, name, signed_width):
     held_in = [at for at, word in enumerate(words) if name in word]
     if not held_in:
         return "in no bits"
     word, start = words[held_in[0]], f"at +{held_in[0] * word_bits // 8}"
+    if len(word) == 1 and signed_width and signed_width % word_bits:
+        low_bits = "low 1 bit" if signed_width == 1 else f"low {signed_width} bits"
+        return f"{start} ({low_bits}{f' of {len(held_in)} words' * (len(held_in) > 1)})"
     if len(word) == 1:
         return start + f" ({len(held_in)} words)" * (len(held_in) > 1)
     low = sum(list(word.values())[:list(word).index(name)])
@@ -331,7 +354,9 @@ def check_costs(text, kinds, machine, types, type_name):
         else:
             bits = header_bits if header else 0
             words, own = best_object(machine, bits, work["load"], widths, created, inspected)
-            places = [place_of(word_bits, words, each) for each in ["header"] * bool(bits) + [*widths]]
+            signed = {each: widths[each] for each, kind in zip(widths, kinds[name]) if is_signed(kind)}
+            places = [place_of(word_bits, words, each, signed.get(each))
+                      for each in ["header"] * bool(bits) + [*widths]]
             assert re.findall(r" ((?:at|in) [^,]+)", encoding) == places, f"{name} isn't {places}"
             if widths:
                 size += created * spacing(machine, words)
@@ -419,7 +444,7 @@ def follow(seed, packs, extends_signs):
         check_extended(word_bits, kinds, report, extended)
         types = sections(extended)
 
-    count = 0
+    count, undeclared = 0, without_ranges(kinds)
     for type_name, parts in types.items():
         values = []
         for line in parts["Samples"]:
@@ -430,7 +455,7 @@ def follow(seed, packs, extends_signs):
                 for at, stored in enumerate(rest[1:]):
                     memory[int(rest[0], 16) + at * word_bits // 8] = int(stored, 16)
             elif label == "decoded":
-                value = decode(types, kinds, word_bits, memory, type_name, word, is_cut=False)
+                value = decode(types, undeclared, word_bits, memory, type_name, word, is_cut=False)
                 shown, _ = line.split(None, 1)[1].rsplit(", after ", 1)
                 assert value == read_literal(kinds, type_name, sample), f"{sample} came back as {value}"
                 assert shown == sample, f"{sample} is said to decode as {shown}"
@@ -479,6 +504,11 @@ for kind, width in [("bool", 1), ("char", 21), ("f32", 32), ("f64", 64), ("text"
 for place in (True, False), (False, False), (False, True):
     for word_bits in 16, 32, 64:
         assert met[("held sign", *place, word_bits)], f"no held sign at {place} with {word_bits} bits"
+
+# So was a negative number of every width, in whole words of an object.
+for width in range(1, 65):
+    for word_bits in 16, 32, 64:
+        assert met["sign in whole words", width, word_bits], f"no i{width} with {word_bits} bits"
 
 # So were types with objects, held or not, that could and couldn't have been all immediates.
 for is_held in False, True:
