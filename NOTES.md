@@ -1,11 +1,5 @@
 # Notes
 
-## Open question
-Should the report give the width of a signed field that has whole words of an object? An `i8` is
-shown as `signed by at +8`, and -1 is stored there as `00000000000000ff`, so reading it takes the
-width from the field's declaration. That falls short of rule 15. But the ticket that gave that rule
-keeps the rest of every report the same, and the owner's cases have that very line, so it stays.
-
 ## Rules that must always hold
 1. No two different values of a type share an encoding.
 2. Every sample decodes to exactly the value that was encoded.
@@ -28,8 +22,8 @@ keeps the rest of every report the same, and the owner's cases have that very li
     same storage.
 14. `--sign-extend` changes no alternative's storage or tag, no test sequence and no cost. So the
     copies of a sign don't count toward a type's width, in rule 10 or anywhere else.
-15. The report alone is enough to read back every signed field, also of a value that's held in
-    another. The open question has the one exception.
+15. The report alone is enough to read back every signed field, with no exception, and without the
+    field's declaration. That includes the fields of a value that's held in another.
 16. A type's total never rises with more spare bits or with `--pack`, while its fields keep their
     widths, even when the search gives up.
 17. The bytes that I'm shown include the padding that my spare bits force on each object.

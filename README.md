@@ -53,7 +53,9 @@ that each hold 999 texts give 148 MB. Writing one sample for the type avoids tha
   field whose type is all immediates is packed like a number.
 - In an **object**, `at +8` is an offset in bytes. A field has whole words, lowest first, unless
   [`--pack`](#packing) has it share one. A text points to its size in bytes and then its UTF-8.
-  A `signed` field with whole words has its declared width, which isn't shown, and zeros above it.
+- A `signed` field that has whole words of an object, and doesn't fill them, is shown with its width:
+  `signed n at +0 (low 8 bits)`, or `(low 40 bits of 2 words)`. Its sign is the highest of those
+  bits, with zeros above it. Extending that sign after a load isn't priced.
 - There are only three kinds of storage. So a wrapper around one reference, such as `Name(t: text)`,
   is an object of its own, even in a type with one alternative.
 - In a **jump table**, an `x` stands for either bit. Samples' words and addresses are in hex.
@@ -250,4 +252,5 @@ Only tested:
 - That the time outside the search grows in proportion to the input.
 - Reading the options and the input, making up samples, and printing. A separate decoder follows the
   printed report alone, for every kind of field, as an immediate and in objects, on each size of word.
-  It needs a signed field's declared width only if that field has whole words of an object.
+- That the report alone is enough to read back every signed field. That decoder isn't told how any
+  integer was declared, and meets negative numbers of every width in objects, on each size of word.

@@ -93,29 +93,37 @@ fn cut_sign_note(machine: Machine, variant: Variant, encoding: Encoding) -> Text
 fn contents(machine: Machine, alternative: Alternative, header: Size, layout: Layout) -> Text {
   var parts = List<Text>()
   if layout.storage == :header {
-    parts.push("header {header} {place_in_object(machine, layout.header)}")
+    parts.push("header {header} {place_in_object(machine, layout.header, is_signed: false)}")
   }
 
   for at, slot in layout.slots {
+    field = alternative.fields[at]
     place = if at == layout.slots.size - 1 and layout.extends_sign(machine, alternative) {
       "in {bit_range(Slot { ..slot, width: machine.word_bits - slot.offset })}"
     } else if layout.storage == :immediate {
       "in {bit_range(slot)}"
     } else {
-      place_in_object(machine, slot)
+      place_in_object(machine, slot, field.is_signed())
     }
 
-    parts.push("{stored_form(alternative.fields[at])} {place}")
+    parts.push("{stored_form(field)} {place}")
   }
 
   parts.join(", ")
 }
 
-fn place_in_object(machine: Machine, slot: Slot) -> Text {
+fn place_in_object(machine: Machine, slot: Slot, is_signed: Bool) -> Text {
   if slot.is_empty() { return "in no bits" }
   start = "at +{slot.word * machine.word_bytes()}"
   if not slot.is_whole { return "{start} {bit_range(slot)}" }
   words = machine.words_for(slot.width)
+
+  // There are zeros above the field, so only its width says which bit is the sign.
+  if is_signed and slot.width < words * machine.word_bits {
+    low_bits = "low {slot.width.with_noun("bit")}"
+    return if words > 1 { "{start} ({low_bits} of {words} words)" } else { "{start} ({low_bits})" }
+  }
+
   if words > 1 { "{start} ({words} words)" } else { start }
 }
 

@@ -52,9 +52,9 @@ pub fn Schema.held_types(self) -> List<Bool> {
   is_held
 }
 
-pub fn Alternative.ends_signed(self) -> Bool {
-  @fields.last() is some(last) and last.kind is :scalar(scalar) and scalar.range.is_signed()
-}
+pub fn Field.is_signed(self) -> Bool { @kind is :scalar(scalar) and scalar.range.is_signed() }
+
+pub fn Alternative.ends_signed(self) -> Bool { @fields.last() is some(last) and last.is_signed() }
 
 pub fn unsigned(width: Width) -> Range { Range { low: 0, high: (i128(1) << width) - 1 } }
 
