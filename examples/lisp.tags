@@ -1,3 +1,5 @@
+# lisp.out is the report with no options.
+
 # The values of a small Lisp, with counts from a run of its interpreter.
 type Value {
   Fixnum(n: i62)                    created 9_000_000  inspected 41_000_000

@@ -37,101 +37,86 @@ fn example_file(folder: [(Str, [u8])], name: Str) -> Text {
   contents.utf8_lossy()
 }
 
-// NAME.tags has to give the report in NAME.out.
-fn check_example(folder: [(Str, [u8])], name: Str, options: Str) {
+// Returns the input that gives NAME.out, and the options that a comment in that input names.
+fn example_source(folder: [(Str, [u8])], name: Str) -> (Text, Text) {
+  for (_, contents) in folder {
+    input = contents.utf8_lossy()
+    for line in input.lines() {
+      options = line.strip_prefix("# {name}.out is the report with ") else continue
+      return (input, if options == "no options." { "" } else { options.trim_suffix(".") })
+    }
+  }
+
+  panic("no input says how to get this report")
+}
+
+fn check_example(folder: [(Str, [u8])], name: Str) {
+  (input, options) = example_source(folder, name)
   with_tool(() => {
-    expect run_command(options, input: example_file(folder, "{name}.tags"))
+    expect run_command(options, input: input)
       == CommandResult { stdout: example_file(folder, "{name}.out") }
   })
 }
 
 test "an immediate wins a tie, and is packed by the types that hold it" with scenarios {
-  (name, options) = each(
-    ("unseen_constant", ""),
-    ("unit", ""),
-    ("nested", "--word-bits 32"),
-    ("full_word", ""),
-    ("list", ""),
-    ("wide_option", ""),
-    ("dear_immediate", "--shift 100"),  // This is no tie, so the cheaper object wins.
+  name = each(
+    "unseen_constant",
+    "unit",
+    "nested",
+    "full_word",
+    "list",
+    "wide_option",
+    "dear_immediate",  // This is no tie, so the cheaper object wins.
   )
 
-  check_example(ties, name, options)
+  check_example(ties, name)
 }
 
 test "a type is made narrow if a field holds it, and otherwise has even tags" with scenarios {
-  (name, options) = each(
-    ("pair", ""),
-    ("option", ""),
-    ("nested", "--word-bits 32"),
-    ("in_object", ""),
-    ("not_held", ""),
-  )
-
-  check_example(held, name, options)
+  check_example(held, each("pair", "option", "nested", "in_object", "not_held"))
 }
 
 test "a held type that could be all immediates says what that would cost" with scenarios {
-  (name, options) =
-    each(("dear_to_holder", "--shift 5"), ("dear_to_holder_packed", "--pack --shift 5"))
-
-  check_example(held, name, options)
+  check_example(held, each("dear_to_holder", "dear_to_holder_packed"))
 }
 
 test "small fields are packed with --pack, and only then" with scenarios {
-  (name, options) = each(
-    ("expr", "--pack"),
-    ("beside_header", "--pack --tag-bits 0"),
-    ("first_fit", "--pack --word-bits 32"),
-    ("break_even", "--pack"),
-    ("held", "--pack"),
-    ("scarce_tags", "--pack --tag-bits 1"),
-    ("scarce_tags_unpacked", "--tag-bits 1"),
-    ("header_table", "--pack --word-bits 16 --tag-bits 0 --jump 1"),
+  name = each(
+    "expr",
+    "beside_header",
+    "first_fit",
+    "break_even",
+    "held",
+    "scarce_tags",
+    "scarce_tags_unpacked",
+    "header_table",
   )
 
-  check_example(packed, name, options)
+  check_example(packed, name)
 }
 
 test "the line about bytes counts the padding that spare bits force" with scenarios {
-  (name, options) = each(
-    ("padded", "--pack --tag-bits 4"),
-    ("padded_rows", "--pack --word-bits 32 --tag-bits 3"),
-    ("padded_huge", "--pack --tag-bits 63"),  // Its figures don't fit in 128 bits.
+  name = each(
+    "padded",
+    "padded_rows",
+    "padded_huge",  // Its figures don't fit in 128 bits.
   )
 
-  check_example(packed, name, options)
+  check_example(packed, name)
 }
 
 test "a signed last field runs to the top with --sign-extend, and only then" with scenarios {
-  (name, options) = each(
-    ("fixnum", "--sign-extend"),
-    ("fixnum_unextended", ""),
-    ("last_field", "--sign-extend --word-bits 32"),
-    ("edges", "--sign-extend --word-bits 16"),
-    ("in_object", "--sign-extend --pack"),
-  )
-
-  check_example(signs, name, options)
+  check_example(signs, each("fixnum", "fixnum_unextended", "last_field", "edges", "in_object"))
 }
 
 test "the report says where a sign ends in a field that has only some bits" with scenarios {
-  (name, options) =
-    each(("held", "--sign-extend"), ("held_packed", "--sign-extend --pack --word-bits 32"))
-
-  check_example(signs, name, options)
+  check_example(signs, each("held", "held_packed"))
 }
 
 test "a signed field that doesn't fill its own words is shown with its width" with scenarios {
-  (name, options) = each(
-    ("width_list", ""),
-    ("width_row", "--word-bits 32"),
-    ("width_headers", "--word-bits 16 --tag-bits 0"),
-    ("width_packed", "--pack"),
-    ("width_beside_held", "--sign-extend"),
-  )
+  name = each("width_list", "width_row", "width_headers", "width_packed", "width_beside_held")
 
-  check_example(signs, name, options)
+  check_example(signs, name)
 }
 
 test "an extended field keeps its declared range" with scenarios {
@@ -146,7 +131,7 @@ test "an extended field keeps its declared range" with scenarios {
 }
 
 test "a jump table of 8,192 entries is pointed out, and one of 4,096 isn't" with scenarios {
-  check_example(extremes, "large_table", "--word-bits 16")
+  check_example(extremes, "large_table")
 }
 
 test "samples are made up for a type that has none" with scenarios {
@@ -162,7 +147,7 @@ test "samples are made up for a type that has none" with scenarios {
 const small_memory = "--word-bits 16 --tag-bits 14"  // This has room for three objects.
 
 test "a made-up sample that doesn't fit in memory is left out" with scenarios {
-  check_example(extremes, "small_memory", small_memory)
+  check_example(extremes, "small_memory")
 }
 
 test "a written sample that doesn't fit in memory is an error" with scenarios {

@@ -1,3 +1,5 @@
+# large_table.out is the report with --word-bits 16.
+
 type Over {
   A15(n: u15) created 10 inspected 10
   A14(n: u14) created 10 inspected 10

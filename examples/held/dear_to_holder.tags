@@ -1,3 +1,5 @@
+# dear_to_holder.out is the report with --shift 5.
+
 type Id {
   Id(n: u8) created 1 inspected 7
 }

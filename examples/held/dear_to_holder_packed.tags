@@ -1,3 +1,5 @@
+# dear_to_holder_packed.out is the report with --pack --shift 5.
+
 type Use {
   Use(id: Id, w: Wide) created 100 inspected 100
 }

@@ -1,3 +1,5 @@
+# in_object.out is the report with no options.
+
 type Token {
   Byte(b: u8) created 40 inspected 40
   Digit(d: u4) created 30 inspected 30

@@ -1,3 +1,5 @@
+# nested.out is the report with --word-bits 32.
+
 type Fits {
   Fits(m: Mid, n: u16) created 100 inspected 100
 }

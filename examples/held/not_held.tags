@@ -1,3 +1,5 @@
+# not_held.out is the report with no options.
+
 type Slot {
   Empty created 10 inspected 10
   Deleted created 10 inspected 10

@@ -1,3 +1,5 @@
+# option.out is the report with no options.
+
 type Option {
   Just(r: Reading) created 1000 inspected 1000
   Nothing created 1 inspected 1

@@ -1,3 +1,5 @@
+# beside_header.out is the report with --pack --tag-bits 0.
+
 type Node {
   Name(s: text) created 10 inspected 40
   Call(callee: Node, count: u8, tail: bool) created 30 inspected 90

@@ -1,3 +1,5 @@
+# break_even.out is the report with --pack.
+
 type Event {
   Read(s: text, x: u8, y: u8) created 10 inspected 60
   Even(s: text, x: u8, y: u8) created 20 inspected 10

@@ -1,3 +1,5 @@
+# header_table.out is the report with --pack --word-bits 16 --tag-bits 0 --jump 1.
+
 type Op {
   Move(to: u14, from: u14) created 10 inspected 50
   Push(n: u15, m: u15) created 10 inspected 40

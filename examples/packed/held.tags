@@ -1,3 +1,5 @@
+# held.out is the report with --pack.
+
 type Chain {
   End created 5 inspected 5
   Link(a: Slot, mark: Unit, next: Chain, b: Slot) created 100 inspected 300

@@ -1,3 +1,5 @@
+# padded_huge.out is the report with --pack --tag-bits 63.
+
 type Big {
   A(s: text) created 9223372036854775807 inspected 60
   B(s: text) created 9223372036854775807 inspected 50

@@ -1,3 +1,5 @@
+# edges.out is the report with --sign-extend --word-bits 16.
+
 type Cell {
   Full(n: i15) created 10 inspected 30
   Flag(s: i1) created 10 inspected 20

@@ -1,3 +1,6 @@
+# fixnum.out is the report with --sign-extend.
+# fixnum_unextended.out is the report with no options.
+
 type Value {
   Fixnum(n: i32) created 900 inspected 4100
   Pair(car: Value, cdr: Value) created 650 inspected 3800

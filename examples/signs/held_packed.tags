@@ -1,3 +1,5 @@
+# held_packed.out is the report with --sign-extend --pack --word-bits 32.
+
 type Shared {
   Long(n: i10) created 9 inspected 9
   Short(n: i2) created 1 inspected 1

@@ -1,3 +1,5 @@
+# in_object.out is the report with --sign-extend --pack.
+
 type Expr {
   Int(n: i16) created 400 inspected 2000
   Jump(target: Expr, line: u20, by: i12) created 300 inspected 1000

@@ -1,3 +1,5 @@
+# last_field.out is the report with --sign-extend --word-bits 32.
+
 type Op {
   Move(to: u4, by: i8) created 10 inspected 60
   Back(by: i8, to: u4) created 10 inspected 50

@@ -1,3 +1,5 @@
+# width_beside_held.out is the report with --sign-extend.
+
 type Small {
   Int(n: i8) created 9 inspected 9
   Nil created 1 inspected 1

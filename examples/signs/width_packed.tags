@@ -1,3 +1,5 @@
+# width_packed.out is the report with --pack.
+
 type Edit {
   Edit(by: i8, name: text, time: i60, step: i16) created 100 inspected 900
 }

@@ -1,3 +1,5 @@
+# full_word.out is the report with no options.
+
 type Unit {
   U created 100 inspected 100
 }

@@ -1,3 +1,5 @@
+# list.out is the report with no options.
+
 type List {
   Nil created 5 inspected 0
   Cons(head: u32, tail: List) created 10 inspected 10

@@ -1,3 +1,5 @@
+# nested.out is the report with --word-bits 32.
+
 type Poll {
   Ready(r: Result) created 100 inspected 100
   Pending created 0 inspected 0

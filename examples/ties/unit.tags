@@ -1,3 +1,5 @@
+# unit.out is the report with no options.
+
 type Unit {
   U created 100 inspected 100
 }

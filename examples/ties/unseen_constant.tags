@@ -1,3 +1,5 @@
+# unseen_constant.out is the report with no options.
+
 type Op {
   Add created 500 inspected 900
   Sub created 300 inspected 400
