@@ -3,6 +3,7 @@ import server/scenarios { CommandResult, run_command, start_command }
 
 const lisp: [u8] = embed "../examples/lisp.tags"
 const lisp_report: [u8] = embed "../examples/lisp.out"
+const basics = embed "../examples/basics/"
 const ties = embed "../examples/ties/"
 const held = embed "../examples/held/"
 const extremes = embed "../examples/extremes/"
@@ -56,6 +57,16 @@ fn check_example(folder: [(Str, [u8])], name: Str) {
     expect run_command(options, input: input)
       == CommandResult { stdout: example_file(folder, "{name}.out") }
   })
+}
+
+test "a char and a float are immediates only if the word has room for them" with scenarios {
+  check_example(basics, each("atom", "atom_16_bits"))
+}
+
+test "the costs follow the prices that are given" with scenarios { check_example(basics, "prices") }
+
+test "a type with no finite value gets a scheme, but no samples" with scenarios {
+  check_example(basics, "endless")
 }
 
 test "an immediate wins a tie, and is packed by the types that hold it" with scenarios {
@@ -186,9 +197,17 @@ test "an impossible machine is refused" with scenarios {
   with_tool(() => { expect run_command("lisp.tags {option}").exit_code == 2 })
 }
 
+test "too many spare bits are refused by the option's name" with scenarios {
+  with_tool(() => {
+    refused =
+      run_command("--word-bits 16 --tag-bits 16", input: `type T { A created 1 inspected 1 }`)
+    expect refused.exit_code == 2 and refused.stdout == "" and refused.stderr.contains("--tag-bits")
+  })
+}
+
 test "bad input is refused, and nothing is printed" with scenarios {
   with_tool(() => {
-    expect run_command("x") == refusal(2, "\"x\": no such file or folder")
+    expect run_command("absent.tags") == refusal(2, "\"absent.tags\": no such file or folder")
     expect run_command("", input: "type T \{\n  A\n}")
       == refusal(1, "line 3, column 1: expected `created`")
     expect run_command("lisp.tags --word-bits 16 --tag-bits 15")
