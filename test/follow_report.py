@@ -6,103 +6,23 @@ that --sign-extend changes only what it should."""
 import collections
 import math
 import os
-import random
 import re
 import struct
 import subprocess
 
-FLOATS = {"f32": "<f", "f64": "<d"}
-NAMED_WIDTHS = {"bool": 1, "char": 21, "f32": 32, "f64": 64, "text": None}
-USUAL_PRICES = {"test": 1, "jump": 5, "shift": 1, "load": 4, "store": 1, "allocate": 10}
-Machine = collections.namedtuple("Machine", "word_bits tag_bits prices packs")
+from follow import inputs
+from follow.kinds import FLOATS, NAMED_WIDTHS, ends, is_integer, is_signed, is_type
+from follow.literals import read_literal
 
-# Quotes, escapes, the report's own punctuation, what a table would change, and each size of UTF-8.
-CHARACTERS = "a '\"\\\n\r\t\0,()#\x7f\x85\xe9\u03bb\u200e\u2028\u202e\uffff\U0001f600\U0010ffff"
+BATCHES = [
+    (range(0, 300), dict(packs=False, extends_signs=False)),
+    (range(300, 600), dict(packs=True, extends_signs=False)),
+    (range(600, 750), dict(packs=True, extends_signs=True)),
+    (range(750, 900), dict(packs=False, extends_signs=True)),
+]
 
 # A field with words of its own: its offset, and then its bits and its words if they're given.
 WHOLE_WORDS = r"at \+(\d+)(?: \((?:low (\d+) bits?(?: of )?)?(?:(\d+) words)?\))?$"
-
-
-def random_types(rng, word_bits, most_fields, favors_signed):
-    """Returns the input, the kinds of each alternative's fields, and each type's alternatives."""
-    lines, kinds, alternatives = [], {}, {}
-    for number in range(3):
-        lines.append(f"type T{number} {{")
-        for position in range(rng.choice([1, 2, 5, 25])):
-            low = rng.randint(-300, 300)
-            choices = [f"{low}..{low + rng.randint(0, 40)}", f"i{word_bits - rng.randint(0, 5)}",
-                       f"u{rng.randint(1, 64)}", f"i{rng.randint(1, 64)}",
-                       f"T{rng.randint(number, 2)}"]
-            choices = choices * 2 + ["bool", "char", "f32", "f64", "text"]
-            if favors_signed:
-                # The last type is small, so that the others can hold it in part of a word.
-                small = [f"i{rng.randint(1, word_bits // 3)}", "-8..7", "-5..5", "u3", "0..0"]
-                choices = small if number == 2 else choices + small + ["T2"] * 6
-            name = f"A{number}_{position}"
-            alternatives.setdefault(f"T{number}", []).append(name)
-            kinds[name] = [rng.choice(choices) for _ in range(rng.randint(0, most_fields))]
-            fields = ", ".join(f"f{at}: {kind}" for at, kind in enumerate(kinds[name]))
-            created, inspected = (rng.randint(0, 10 ** rng.randint(0, 4)) for _ in range(2))
-            lines.append(f"{name}{f'({fields})' * bool(fields)} created {created} inspected {inspected}")
-        lines.append("}")
-    return "\n".join(lines), kinds, alternatives
-
-
-def ends(kind):
-    """Returns the lowest and highest numbers of an integer's kind."""
-    if ".." in kind:
-        return tuple(map(int, kind.split("..")))
-    size = 1 << int(kind[1:])
-    return (0, size - 1) if kind.startswith("u") else (-size // 2, size // 2 - 1)
-
-
-def random_literal(rng, kinds, alternatives, kind, depth=0):
-    """Returns a value as it's written in a sample, or None if it has nested too deep."""
-    if kind.startswith("T"):
-        name = rng.choice(alternatives[kind])
-        if depth > 4:
-            return None
-        fields = [random_literal(rng, kinds, alternatives, each, depth + 1) for each in kinds[name]]
-        return None if None in fields else name + f"({', '.join(fields)})" * bool(fields)
-    if kind == "bool":
-        return rng.choice(["false", "true"])
-    if kind == "char":
-        code = rng.choice([ord(rng.choice(CHARACTERS)), 0xd800, rng.randrange(0x110000)])
-        return f"'\\u{{{code:x}}}'"
-    if kind == "text":
-        codes = map(ord, rng.choices(CHARACTERS, k=rng.randint(0, 9)))
-        return '"' + "".join(f"\\u{{{code:x}}}" for code in codes) + '"'
-    if kind in FLOATS:
-        size = struct.calcsize(FLOATS[kind])
-        stored = rng.choice([1, rng.getrandbits(size * 8)])
-        [number] = struct.unpack(FLOATS[kind], stored.to_bytes(size, "little"))
-        special = rng.choice(["0", "-0", "Infinity", "-Infinity", "NaN"])
-        return repr(number) if math.isfinite(number) and rng.random() < 0.7 else special
-    low, high = ends(kind)
-    return str(rng.choice([low, high, rng.randint(low, high)]))
-
-
-def read_literal(kinds, type_name, text):
-    """Returns the value that a sample spells. A float is its bytes, so that -0 isn't 0, and NaN is
-    itself."""
-    tokens = iter(re.findall(r"""'(?:\\.|[^\\'])*'|"(?:\\.|[^\\"])*"|[-+.\w]+""", text))
-
-    def unescape(found):
-        return chr(int(found[1], 16)) if found[1] else found[2].replace("n", "\n")
-
-    def read(kind):
-        token = next(tokens)
-        if kind.startswith("T"):
-            return token, [read(each) for each in kinds[token]]
-        if kind in ("char", "text"):
-            return re.sub(r"\\(?:u\{(\w+)\}|(.))", unescape, token[1:-1])
-        if kind in FLOATS:
-            return struct.pack(FLOATS[kind], float(token))
-        return ["false", "true"].index(token) if kind == "bool" else int(token)
-
-    value = read(type_name)
-    assert next(tokens, None) is None, text
-    return value
 
 
 def sections(report):
@@ -167,8 +87,8 @@ def runs_to_top(parts, name, word_bits):
 
 def without_ranges(kinds):
     """Hides how each integer was declared, so that only the report can say how to read it."""
-    return {name: [kind if kind.startswith("T") or kind in NAMED_WIDTHS else "integer"
-                   for kind in fields] for name, fields in kinds.items()}
+    return {name: ["integer" if is_integer(kind) else kind for kind in fields]
+            for name, fields in kinds.items()}
 
 
 def decode(types, kinds, word_bits, memory, type_name, word, is_cut):
@@ -211,7 +131,7 @@ def decode(types, kinds, word_bits, memory, type_name, word, is_cut):
             stored = 0
 
         met[kind, storage, word_bits] += 1
-        if kind.startswith("T"):
+        if is_type(kind):
             stored = decode(types, kinds, word_bits, memory, kind, stored, width < word_bits)
             if stored[1][-1:] == [-8] and runs_to_top(types[kind], stored[0], word_bits):
                 met["held sign", storage == "immediate", width == word_bits, word_bits] += 1
@@ -234,7 +154,7 @@ def decode(types, kinds, word_bits, memory, type_name, word, is_cut):
 
 def width_of(types, kind):
     """Returns a field's bits, or None if it may be a reference."""
-    if kind.startswith("T"):
+    if is_type(kind):
         rows = types[kind]["Encodings"][1:]
         if any(row.split()[1] != "immediate" for row in rows):
             return None
@@ -260,13 +180,6 @@ def lay_out(word_bits, header_bits, widths, packs):
         else:
             words.append({name: small[name]})
     return words
-
-
-def is_signed(kind):
-    if kind.startswith("T") or kind in NAMED_WIDTHS:
-        return False
-    low, high = ends(kind)
-    return -low == high + 1 == 1 << high.bit_length()
 
 
 def place_of(word_bits, words, name, signed_width):
@@ -411,36 +324,22 @@ def check_extended(word_bits, kinds, plain, extended):
     assert without_words(extended) == without_words(expected)
 
 
-def run(command, text):
-    return subprocess.run(command, input=text, encoding="utf-8", capture_output=True, check=True).stdout
+def run(options, text):
+    return subprocess.run([os.environ["PROGRAM"], *options], input=text, encoding="utf-8",
+                          capture_output=True, check=True).stdout
 
 
 def follow(seed, packs, extends_signs):
     """Returns how many samples were decoded."""
-    rng = random.Random(seed)
-    word_bits = rng.choice([16, 32, 64])
-    text, kinds, alternatives = random_types(rng, word_bits, 6 if packs else 2, extends_signs)
-
-    # The command makes up the samples for the other types.
-    given_type = rng.choice(list(alternatives))
-    drawn = (random_literal(rng, kinds, alternatives, given_type) for _ in range(30))
-    given = [literal for literal in drawn if literal]
-    text += "".join(f"\nsample {given_type}: {literal}" for literal in given)
-
-    tag_bits, prices = rng.randint(0, 4), dict(USUAL_PRICES)
-    command = [os.environ["PROGRAM"], f"--word-bits={word_bits}", f"--tag-bits={tag_bits}"]
-    for step in rng.sample(list(prices), rng.randint(0, 6)):
-        prices[step] = rng.randint(0, 12)
-        command.append(f"--{step}={prices[step]}")
-
-    command += ["--pack"] * packs
-    report = run(command, text)
+    machine, source = inputs.random_case(seed, packs, favors_signed=extends_signs)
+    text, kinds, word_bits = source.text(), source.kinds, machine.word_bits
+    report = run(machine.options(), text)
     types = sections(report)
     for type_name in types:
-        check_costs(text, kinds, Machine(word_bits, tag_bits, prices, packs), types, type_name)
+        check_costs(text, kinds, machine, types, type_name)
 
     if extends_signs:
-        extended = run(command + ["--sign-extend"], text)
+        extended = run(machine.options() + ["--sign-extend"], text)
         check_extended(word_bits, kinds, report, extended)
         types = sections(extended)
 
@@ -463,7 +362,7 @@ def follow(seed, packs, extends_signs):
             else:
                 sample, memory = line.strip(), {}
 
-        if type_name == given_type and given:
+        if given := source.samples.get(type_name):
             assert values == [read_literal(kinds, type_name, literal) for literal in given]
         count += len(values)
     return count
@@ -471,21 +370,19 @@ def follow(seed, packs, extends_signs):
 
 def check_huge_counts(word_bits, tag_bits):
     """The figures are exact with any number of spare bits, and counts near the limit."""
-    rng = random.Random(tag_bits)
-    text, kinds, _ = random_types(rng, word_bits, 6, False)
-    text = re.sub(r"(?<=ed )\d+", lambda found: str(2 ** 63 - 1 - int(found[0])), text)
-    options = ["--pack", f"--word-bits={word_bits}", f"--tag-bits={tag_bits}"]
-    types = sections(run([os.environ["PROGRAM"], *options], text))
+    machine, source = inputs.case_with_huge_counts(word_bits, tag_bits)
+    types = sections(run(machine.options(), source.text()))
     for type_name in types:
-        check_costs(text, kinds, Machine(word_bits, tag_bits, USUAL_PRICES, True), types, type_name)
+        check_costs(source.text(), source.kinds, machine, types, type_name)
 
 
 checked, met = 0, collections.Counter()
-for seed in range(900):
-    try:
-        checked += follow(seed, packs=300 <= seed < 750, extends_signs=seed >= 600)
-    except Exception as error:
-        raise AssertionError(f"seed {seed}") from error
+for seeds, options in BATCHES:
+    for seed in seeds:
+        try:
+            checked += follow(seed, **options)
+        except Exception as error:
+            raise AssertionError(f"seed {seed} with {options}") from error
 
 for word_bits in 16, 32, 64:
     for tag_bits in range(word_bits):
