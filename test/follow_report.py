@@ -13,6 +13,7 @@ import subprocess
 from follow import inputs
 from follow.kinds import FLOATS, NAMED_WIDTHS, ends, is_integer, is_signed, is_type
 from follow.literals import read_literal
+from follow.reports import read_report
 
 BATCHES = [
     (range(0, 300), dict(packs=False, extends_signs=False)),
@@ -20,21 +21,6 @@ BATCHES = [
     (range(600, 750), dict(packs=True, extends_signs=True)),
     (range(750, 900), dict(packs=False, extends_signs=True)),
 ]
-
-# A field with words of its own: its offset, and then its bits and its words if they're given.
-WHOLE_WORDS = r"at \+(\d+)(?: \((?:low (\d+) bits?(?: of )?)?(?:(\d+) words)?\))?$"
-
-
-def sections(report):
-    """Returns the lines of each section of each type, and where it says that a cut sign ends."""
-    found = {}
-    for text in report.split("\ntype ")[1:]:
-        name, *parts = text.strip().split("\n\n")
-        found[name] = {title.strip(): lines for title, *lines in map(str.splitlines, parts)}
-        if note := re.search(r"the sign ends at bit (\d+)", found[name]["Encodings"][-1]):
-            found[name]["Encodings"].pop()
-            found[name]["cut sign"] = int(note[1])
-    return found
 
 
 def recognize(lines, word, load):
@@ -75,16 +61,6 @@ def load_text(word_bits, memory, address):
     return b"".join(word.to_bytes(word_bytes, "little") for word in words)[:size].decode()
 
 
-def used_bits(row):
-    """Returns where an immediate's tag and fields end."""
-    tops = re.findall(r"in bits? (?:\d+-)?(\d+)", row)
-    return max([len(row.split()[2].replace("none", ""))] + [int(top) + 1 for top in tops])
-
-
-def runs_to_top(parts, name, word_bits):
-    return any(row.split()[0] == name and used_bits(row) == word_bits for row in parts["Encodings"])
-
-
 def without_ranges(kinds):
     """Hides how each integer was declared, so that only the report can say how to read it."""
     return {name: ["integer" if is_integer(kind) else kind for kind in fields]
@@ -93,60 +69,54 @@ def without_ranges(kinds):
 
 def decode(types, kinds, word_bits, memory, type_name, word, is_cut):
     """A word is cut if it comes from a field that has only some of its bits."""
-    name, _ = recognize(types[type_name]["Test sequence"], word, memory.__getitem__)
-    row = next(row for row in types[type_name]["Encodings"] if row.split()[0] == name)
-    _, storage, tag, *contents = row.split(None, 3)
-    address = word - (0 if tag == "none" else int(tag, 2))
-    places = [part for part in "".join(contents).split(", ") if part and "header" not in part]
+    shown = types[type_name]
+    name, _ = recognize(shown.test_sequence, word, memory.__getitem__)
+    encoding = shown.encodings[name]
+    address = word - encoding.tag
 
     # A word that's shared has zeros above its highest field.
-    tops = collections.Counter()
-    for offset, top in re.findall(r"at \+(\d+) bits? (?:\d+-)?(\d+)", row):
-        tops[int(offset)] = max(tops[int(offset)], int(top))
-    assert all(memory[address + offset] < 2 << top for offset, top in tops.items())
+    used = collections.Counter()
+    for place in encoding.places:
+        if place.shares_word:
+            used[place.offset] = max(used[place.offset], place.end)
+    assert all(memory[address + offset] < 1 << bits for offset, bits in used.items())
 
     # So does an immediate.
-    if storage == "immediate":
-        assert word < 1 << used_bits(row), f"{name} has stray bits"
+    if encoding.storage == "immediate":
+        assert word < 1 << encoding.used_bits, f"{name} has stray bits"
 
     fields = []
-    for kind, place in zip(kinds[name], places, strict=True):
-        width = word_bits
-        if whole := re.search(WHOLE_WORDS, place):
-            start, words = address + int(whole[1]), range(int(whole[3] or 1))
+    for kind, place in zip(kinds[name], encoding.fields, strict=True):
+        if is_cut and place.end == word_bits and shown.cut_sign_bit is not None:
+            place = place._replace(width=shown.cut_sign_bit + 1 - place.low_bit)
+        if place.whole_words:
+            start, words = address + place.offset, range(place.whole_words)
             stored = sum(memory[start + at * word_bits // 8] << at * word_bits for at in words)
-            width = int(whole[2] or len(words) * word_bits)
-            assert stored < 1 << width, f"{name} has stray bits"
-        elif found := re.search(r"at \+(\d+) bits? (\d+)(?:-(\d+))?$", place):
-            stored = memory[address + int(found[1])] % (2 << int(found[3] or found[2])) >> int(found[2])
-            width = int(found[3] or found[2]) + 1 - int(found[2])
-            met["shared", storage, word_bits] += 1
-        elif found := re.search(r"in bits? (\d+)(?:-(\d+))?$", place):
-            low, top = int(found[1]), int(found[2] or found[1])
-            if is_cut and top == word_bits - 1:
-                top = types[type_name].get("cut sign", top)
-            stored, width = word % (2 << top) >> low, top + 1 - low
+            assert stored < 1 << place.width, f"{name} has stray bits"
+        elif place.shares_word:
+            stored = memory[address + place.offset] % (1 << place.end) >> place.low_bit
+            met["shared", encoding.storage, word_bits] += 1
         else:
-            assert place.endswith("in no bits"), place
-            stored = 0
+            stored = word % (1 << place.end) >> place.low_bit
 
-        met[kind, storage, word_bits] += 1
+        met[kind, encoding.storage, word_bits] += 1
         if is_type(kind):
-            stored = decode(types, kinds, word_bits, memory, kind, stored, width < word_bits)
-            if stored[1][-1:] == [-8] and runs_to_top(types[kind], stored[0], word_bits):
-                met["held sign", storage == "immediate", width == word_bits, word_bits] += 1
+            is_whole = place.width == word_bits
+            stored = decode(types, kinds, word_bits, memory, kind, stored, not is_whole)
+            if stored[1][-1:] == [-8] and types[kind].encodings[stored[0]].used_bits == word_bits:
+                met["held sign", encoding.storage == "immediate", is_whole, word_bits] += 1
         elif kind == "text":
             stored = load_text(word_bits, memory, stored)
         elif kind == "char":
             stored = chr(stored)
         elif kind in FLOATS:
             stored = stored.to_bytes(struct.calcsize(FLOATS[kind]), "little")
-        elif place.startswith("signed"):
-            half = 1 << width - 1
+        elif place.is_signed:
+            half = 1 << place.width - 1
             stored = (stored ^ half) - half
-            if whole and stored < 0:
-                met["sign in whole words", width, word_bits] += 1
-        elif found := re.match(r"\(\w+ ([-+]) (\d+)\)", place):
+            if place.whole_words and stored < 0:
+                met["sign in whole words", place.width, word_bits] += 1
+        elif found := re.match(r"\(\w+ ([-+]) (\d+)\)", place.label):
             stored -= int(found[1] + found[2])
         fields.append(stored)
     return name, fields
@@ -155,14 +125,21 @@ def decode(types, kinds, word_bits, memory, type_name, word, is_cut):
 def width_of(types, kind):
     """Returns a field's bits, or None if it may be a reference."""
     if is_type(kind):
-        rows = types[kind]["Encodings"][1:]
-        if any(row.split()[1] != "immediate" for row in rows):
+        if types[kind].has_objects:
             return None
-        return max(map(used_bits, rows))
+        return max(encoding.used_bits for encoding in types[kind].encodings.values())
     if kind in NAMED_WIDTHS:
         return NAMED_WIDTHS[kind]
     low, high = ends(kind)
     return (high - low).bit_length()
+
+
+def field_widths(source, types, name):
+    return {field: width_of(types, kind) for field, kind in source.fields(name).items()}
+
+
+def header_width(alternatives):
+    return max((alternatives - 1).bit_length(), 1)
 
 
 def lay_out(word_bits, header_bits, widths, packs):
@@ -225,81 +202,126 @@ def least_branching(prices, counts):
         for tested in range(len(counts)))
 
 
-def cost_as_immediates(kinds, machine, types, rows):
-    """Returns what a type would cost as all immediates, or None if it has more values than words."""
-    words, shifts, counts = 0, 0, []
-    for name, created, inspected, *_ in rows:
-        widths = [width_of(types, kind) for kind in kinds[name]]
-        words += math.inf if None in widths else 2 ** sum(widths)
-        shifts += (int(created) + int(inspected)) * len(widths)
-        counts.append(int(inspected))
-    if words > 2 ** machine.word_bits:
+def cost_with_headers(machine, widths, counts):
+    """`widths` has the widths of the fields of each of a type's alternatives."""
+    bits, is_loaded = header_width(len(widths)), len(widths) > 1
+    objects = sum(best_object(machine, bits, is_loaded, fields, *counts[name])[1]
+                  for name, fields in widths.items())
+    inspections = [counts[name][1] for name in widths]
+    loads = sum(inspections) * machine.prices["load"] * is_loaded
+    return objects + loads + least_branching(machine.prices, inspections)
+
+
+def cost_as_immediates(machine, widths, counts):
+    """Returns None if the type has more values than there are words."""
+    values = sum(math.inf if None in fields.values() else 2 ** sum(fields.values())
+                 for fields in widths.values())
+    if values > 2 ** machine.word_bits:
         return None
-    return shifts * machine.prices["shift"] + least_branching(machine.prices, counts)
+    shifts = sum(sum(counts[name]) * len(fields) for name, fields in widths.items())
+    inspections = [counts[name][1] for name in widths]
+    return shifts * machine.prices["shift"] + least_branching(machine.prices, inspections)
 
 
-def check_costs(text, kinds, machine, types, type_name):
-    word_bits, prices, parts = machine.word_bits, machine.prices, types[type_name]
-    lines = parts["Costs"][1:]
-    mask = re.search(r"jump on word & (\w+)", "\n".join(parts["Test sequence"]))
-    if mask and (entries := int(mask[1], 16) + 1) > 4096:
-        note = lines.pop().strip()
-        assert note == f"The jump table on the word has {entries:,} entries, and its size isn't priced."
+class TypeChecker:
+    """Compares what the report says of one type with what README.md's rules give."""
 
-    about_holders = lines.pop().strip() if "its holders" in lines[-1] else None
-    has_objects = any(row.split()[1] != "immediate" for row in parts["Encodings"][1:])
-    sizes = lines.pop(-2).strip() if machine.packs and has_objects else None
-    *rows, total, saving, _ = (line.replace(",", "").split() for line in lines)
-    header_bits = max((len(rows) - 1).bit_length(), 1)
-    baseline, counts, size, unpacked = 0, [], 0, 0
-    for encoding, (name, *numbers) in zip(parts["Encodings"][1:], rows, strict=True):
-        created, inspected, tests, jumps, cost, _ = map(int, numbers)
-        assert re.search(rf"^{name}\b.* created {created} inspected {inspected}$", text, re.M)
-        _, storage, tag, *_ = encoding.split()
-        header = re.search(r"header (\d+) at", encoding)
-        word = 0 if tag == "none" else int(tag, 2)
-        found, work = recognize(parts["Test sequence"], word, lambda _: int(header[1]))
-        assert (found, work["test"], work["jump"]) == (name, tests, jumps)
+    def __init__(self, machine, source, types, type_name):
+        self.machine, self.source, self.shown = machine, source, types[type_name]
+        self.widths = {name: field_widths(source, types, name) for name in self.shown.encodings}
+        self.is_held = any(type_name in kinds for kinds in source.kinds.values())
+        self.as_immediates = cost_as_immediates(machine, self.widths, source.counts)
+        self.work = {name: self.work_to_recognize(name) for name in self.shown.encodings}
 
-        widths = {f"f{at}": width_of(types, kind) for at, kind in enumerate(kinds[name])}
-        if storage == "immediate":
-            own = (created + inspected) * len(widths) * prices["shift"]
+    def work_to_recognize(self, name):
+        encoding = self.shown.encodings[name]
+        found, work = recognize(self.shown.test_sequence, encoding.tag,
+                                load=lambda _: encoding.header_value)
+        assert found == name, f"{name} is recognized as {found}"
+        return work
+
+    def header_bits(self, name):
+        return header_width(len(self.widths)) if self.shown.encodings[name].header else None
+
+    def object_of(self, name):
+        return best_object(self.machine, self.header_bits(name), self.work[name]["load"],
+                           self.widths[name], *self.source.counts[name])
+
+    def check_all(self):
+        assert list(self.shown.costs) == list(self.shown.encodings)
+        for name, encoding in self.shown.encodings.items():
+            if encoding.storage != "immediate":
+                self.check_layout(name)
+            self.check_cost(name)
+        self.check_totals()
+        self.check_saving()
+        self.check_note("bytes", self.bytes_note())
+        self.check_note("holders", self.holders_note())
+        self.check_note("table", self.table_note())
+
+    def check_layout(self, name):
+        encoding, widths = self.shown.encodings[name], self.widths[name]
+        words, _ = self.object_of(name)
+        signed = {field: widths[field] for field, kind in self.source.fields(name).items()
+                  if is_signed(kind)}
+        expected = [place_of(self.machine.word_bits, words, part, signed.get(part))
+                    for part in ["header"] * bool(encoding.header) + [*widths]]
+        assert [place.where for place in encoding.places] == expected, f"{name} isn't {expected}"
+
+    def check_cost(self, name):
+        row, work, prices = self.shown.costs[name], self.work[name], self.machine.prices
+        assert (row.created, row.inspected) == self.source.counts[name]
+        assert (row.tests, row.jumps) == (work["test"], work["jump"])
+        if self.shown.encodings[name].storage == "immediate":
+            own = (row.created + row.inspected) * len(self.widths[name]) * prices["shift"]
         else:
-            bits = header_bits if header else 0
-            words, own = best_object(machine, bits, work["load"], widths, created, inspected)
-            signed = {each: widths[each] for each, kind in zip(widths, kinds[name]) if is_signed(kind)}
-            places = [place_of(word_bits, words, each, signed.get(each))
-                      for each in ["header"] * bool(bits) + [*widths]]
-            assert re.findall(r" ((?:at|in) [^,]+)", encoding) == places, f"{name} isn't {places}"
-            if widths:
-                size += created * spacing(machine, words)
-                unpacked += created * spacing(machine, lay_out(word_bits, bits, widths, False))
-
+            _, own = self.object_of(name)
         recognizing = sum(count * prices[step] for step, count in work.items())
-        assert cost == own + inspected * recognizing, f"{name} doesn't cost {cost}"
-        baseline += best_object(machine, header_bits, len(rows) > 1, widths, created, inspected)[1]
-        counts.append(inspected)
+        assert row.cost == own + row.inspected * recognizing, f"{name} doesn't cost {row.cost}"
 
-    baseline += sum(counts) * prices["load"] * (len(counts) > 1) + least_branching(prices, counts)
-    cost, with_headers = (sum(int(row[column]) for row in rows) for column in (-2, -1))
-    assert total == ["(total)", str(cost), str(baseline)] and cost <= baseline == with_headers
-    amount = "the same" if cost == baseline else f"{(baseline - cost) * 1000 // baseline / 10}% less"
-    assert " ".join(saving).startswith(f"This costs {amount} "), saving
-    expected = f"Its objects take {size:,} bytes, and would take {unpacked:,} unpacked."
-    assert sizes in (None, expected), f"{machine} should give: {expected}"
+    def check_totals(self):
+        cost = sum(row.cost for row in self.shown.costs.values())
+        with_headers = sum(row.with_headers for row in self.shown.costs.values())
+        baseline = cost_with_headers(self.machine, self.widths, self.source.counts)
+        assert self.shown.totals == (cost, baseline) and cost <= baseline == with_headers
 
-    is_held = any(type_name in fields for fields in kinds.values())
-    as_immediates = cost_as_immediates(kinds, machine, types, rows)
-    met["as immediates", is_held, has_objects, as_immediates is not None] += 1
-    expected = None
-    if is_held and has_objects and as_immediates is not None:
-        expected = f"As all immediates it would cost {as_immediates:,}, and its holders might cost less."
-    assert about_holders == expected, f"{type_name} should say: {expected}"
+    def check_saving(self):
+        (cost, baseline), note = self.shown.totals, self.shown.notes["saving"]
+        saved = baseline - cost
+        amount = f"{saved * 1000 // baseline / 10}% less" if saved else "the same"
+        assert note.startswith(f"This costs {amount} "), note
+
+    def check_note(self, subject, expected):
+        assert self.shown.notes[subject] == expected, f"the note on {subject} should be: {expected}"
+
+    def bytes_note(self):
+        if not (self.machine.packs and self.shown.has_objects):
+            return None
+        size, unpacked = 0, 0
+        for name, widths in self.widths.items():
+            if widths and self.shown.encodings[name].storage != "immediate":
+                (created, _), (words, _) = self.source.counts[name], self.object_of(name)
+                plain = lay_out(self.machine.word_bits, self.header_bits(name), widths, packs=False)
+                size += created * spacing(self.machine, words)
+                unpacked += created * spacing(self.machine, plain)
+        return f"Its objects take {size:,} bytes, and would take {unpacked:,} unpacked."
+
+    def holders_note(self):
+        if not (self.is_held and self.shown.has_objects) or self.as_immediates is None:
+            return None
+        return (f"As all immediates it would cost {self.as_immediates:,}, "
+                "and its holders might cost less.")
+
+    def table_note(self):
+        mask = re.search(r"jump on word & (\w+)", "\n".join(self.shown.test_sequence))
+        if not mask or (entries := int(mask[1], 16) + 1) <= 4096:
+            return None
+        return f"The jump table on the word has {entries:,} entries, and its size isn't priced."
 
 
-def check_extended(word_bits, kinds, plain, extended):
+def check_extended(word_bits, kinds, types, plain, extended):
     """Apart from their samples' words, the reports differ only in where a signed last field ends,
-    in a whole word and in a field that has only some of it."""
+    in a whole word and in a field that has only some of it. `types` is what `plain` says."""
     def to_top(found):
         low, top = int(found[2]), word_bits - 1
         return found[1] + (f"bit {top}" if low == top else f"bits {low}-{top}")
@@ -309,13 +331,14 @@ def check_extended(word_bits, kinds, plain, extended):
                       lambda found: found[1] + re.sub(r"\w", "x", found[2]), report)
 
     expected = re.sub(r"(?m)(signed \w+ in )bits? (\d+)(?:-\d+)?$", to_top, plain)
-    types = sections(plain)
-    shown_with_bits = {kinds[row.split()[0]][int(at)]
-                       for parts in types.values() for row in parts["Encodings"]
-                       for at in re.findall(r"\bf(\d+) (?:in|at \+\d+) bit", row)}
-    for name, parts in types.items():
+    shown_with_bits = {kind for shown in types.values()
+                       for name, encoding in shown.encodings.items()
+                       for kind, place in zip(kinds[name], encoding.fields)
+                       if place.width and not place.whole_words}
+    for name, shown in types.items():
         width = width_of(types, name)
-        extends = any(re.search(r"signed \w+ in [^,]+$", row) for row in parts["Encodings"])
+        extends = any(encoding.fields and encoding.fields[-1].is_signed
+                      for encoding in shown.encodings.values())
         if width is not None and width < word_bits and extends and name in shown_with_bits:
             note = ("    Where a field has only some bits of this word, "
                     f"the sign ends at bit {width - 1}, not {word_bits - 1}.\n")
@@ -329,38 +352,35 @@ def run(options, text):
                           capture_output=True, check=True).stdout
 
 
+def check_types(machine, source, types):
+    for type_name, shown in types.items():
+        checker = TypeChecker(machine, source, types, type_name)
+        checker.check_all()
+        could_be = checker.as_immediates is not None
+        met["as immediates", checker.is_held, shown.has_objects, could_be] += 1
+
+
 def follow(seed, packs, extends_signs):
     """Returns how many samples were decoded."""
     machine, source = inputs.random_case(seed, packs, favors_signed=extends_signs)
     text, kinds, word_bits = source.text(), source.kinds, machine.word_bits
     report = run(machine.options(), text)
-    types = sections(report)
-    for type_name in types:
-        check_costs(text, kinds, machine, types, type_name)
+    types = read_report(report, word_bits)
+    check_types(machine, source, types)
 
     if extends_signs:
         extended = run(machine.options() + ["--sign-extend"], text)
-        check_extended(word_bits, kinds, report, extended)
-        types = sections(extended)
+        check_extended(word_bits, kinds, types, report, extended)
+        types = read_report(extended, word_bits)
 
     count, undeclared = 0, without_ranges(kinds)
-    for type_name, parts in types.items():
+    for type_name, shown in types.items():
         values = []
-        for line in parts["Samples"]:
-            label, *rest = line.split()
-            if label == "word":
-                word = int(rest[0], 16)
-            elif label == "at":
-                for at, stored in enumerate(rest[1:]):
-                    memory[int(rest[0], 16) + at * word_bits // 8] = int(stored, 16)
-            elif label == "decoded":
-                value = decode(types, undeclared, word_bits, memory, type_name, word, is_cut=False)
-                shown, _ = line.split(None, 1)[1].rsplit(", after ", 1)
-                assert value == read_literal(kinds, type_name, sample), f"{sample} came back as {value}"
-                assert shown == sample, f"{sample} is said to decode as {shown}"
-                values.append(value)
-            else:
-                sample, memory = line.strip(), {}
+        for literal, word, memory, decoded in shown.samples:
+            value = decode(types, undeclared, word_bits, memory, type_name, word, is_cut=False)
+            assert value == read_literal(kinds, type_name, literal), f"{literal} came back as {value}"
+            assert decoded == literal, f"{literal} is said to decode as {decoded}"
+            values.append(value)
 
         if given := source.samples.get(type_name):
             assert values == [read_literal(kinds, type_name, literal) for literal in given]
@@ -371,9 +391,7 @@ def follow(seed, packs, extends_signs):
 def check_huge_counts(word_bits, tag_bits):
     """The figures are exact with any number of spare bits, and counts near the limit."""
     machine, source = inputs.case_with_huge_counts(word_bits, tag_bits)
-    types = sections(run(machine.options(), source.text()))
-    for type_name in types:
-        check_costs(source.text(), source.kinds, machine, types, type_name)
+    check_types(machine, source, read_report(run(machine.options(), source.text()), word_bits))
 
 
 checked, met = 0, collections.Counter()
