@@ -3,15 +3,15 @@
 who implemented them would, on random types and machines. Works out the printed costs from them
 too, by README.md's table, and each object's layout by its rules, with and without --pack. Checks
 that --sign-extend changes only what it should."""
-import collections
 import math
 import os
 import re
-import struct
 import subprocess
 
 from follow import inputs
-from follow.kinds import FLOATS, NAMED_WIDTHS, ends, is_integer, is_signed, is_type
+from follow.coverage import Coverage
+from follow.decoding import Decoder, recognize, without_ranges
+from follow.kinds import NAMED_WIDTHS, integer_width, is_signed, is_type
 from follow.literals import read_literal
 from follow.reports import read_report
 
@@ -23,115 +23,13 @@ BATCHES = [
 ]
 
 
-def recognize(lines, word, load):
-    """Runs a test sequence, and returns the name that it arrives at, and the work that it took."""
-    values, skip_below, work = {"word": word}, None, collections.Counter()
-    for line in lines:
-        indent, line = len(line) - len(line.lstrip()), line.strip()
-        if skip_below is not None and indent > skip_below:
-            continue
-        skip_below = None
-        if line.startswith("header = "):
-            values["header"] = eval(line.removeprefix("header = "), {"load": load}, values)
-            work["load"] += 1
-            continue
-        head, name = line.split(":")
-        if head.startswith("jump on "):
-            table, taken = head.removeprefix("jump on "), True
-            work["jump"] += 1
-        elif head.startswith("if "):
-            taken = eval(head[3:], {}, values)
-            work["test"] += 1
-        elif head in ("always", "otherwise"):
-            taken = True
-        elif table == "header":
-            taken = int(head) == values["header"]
-        else:
-            taken = re.fullmatch(head.replace("x", "."), f"{eval(table, {}, values):0{len(head)}b}")
-        if not taken:
-            skip_below = indent
-        elif name:
-            return name.strip(), work
-    raise AssertionError("the sequence has no branch for this word")
-
-
-def load_text(word_bits, memory, address):
-    size, word_bytes = memory[address], word_bits // 8
-    words = (memory[address + word_bytes + at] for at in range(0, size, word_bytes))
-    return b"".join(word.to_bytes(word_bytes, "little") for word in words)[:size].decode()
-
-
-def without_ranges(kinds):
-    """Hides how each integer was declared, so that only the report can say how to read it."""
-    return {name: ["integer" if is_integer(kind) else kind for kind in fields]
-            for name, fields in kinds.items()}
-
-
-def decode(types, kinds, word_bits, memory, type_name, word, is_cut):
-    """A word is cut if it comes from a field that has only some of its bits."""
-    shown = types[type_name]
-    name, _ = recognize(shown.test_sequence, word, memory.__getitem__)
-    encoding = shown.encodings[name]
-    address = word - encoding.tag
-
-    # A word that's shared has zeros above its highest field.
-    used = collections.Counter()
-    for place in encoding.places:
-        if place.shares_word:
-            used[place.offset] = max(used[place.offset], place.end)
-    assert all(memory[address + offset] < 1 << bits for offset, bits in used.items())
-
-    # So does an immediate.
-    if encoding.storage == "immediate":
-        assert word < 1 << encoding.used_bits, f"{name} has stray bits"
-
-    fields = []
-    for kind, place in zip(kinds[name], encoding.fields, strict=True):
-        if is_cut and place.end == word_bits and shown.cut_sign_bit is not None:
-            place = place._replace(width=shown.cut_sign_bit + 1 - place.low_bit)
-        if place.whole_words:
-            start, words = address + place.offset, range(place.whole_words)
-            stored = sum(memory[start + at * word_bits // 8] << at * word_bits for at in words)
-            assert stored < 1 << place.width, f"{name} has stray bits"
-        elif place.shares_word:
-            stored = memory[address + place.offset] % (1 << place.end) >> place.low_bit
-            met["shared", encoding.storage, word_bits] += 1
-        else:
-            stored = word % (1 << place.end) >> place.low_bit
-
-        met[kind, encoding.storage, word_bits] += 1
-        if is_type(kind):
-            is_whole = place.width == word_bits
-            stored = decode(types, kinds, word_bits, memory, kind, stored, not is_whole)
-            if stored[1][-1:] == [-8] and types[kind].encodings[stored[0]].used_bits == word_bits:
-                met["held sign", encoding.storage == "immediate", is_whole, word_bits] += 1
-        elif kind == "text":
-            stored = load_text(word_bits, memory, stored)
-        elif kind == "char":
-            stored = chr(stored)
-        elif kind in FLOATS:
-            stored = stored.to_bytes(struct.calcsize(FLOATS[kind]), "little")
-        elif place.is_signed:
-            half = 1 << place.width - 1
-            stored = (stored ^ half) - half
-            if place.whole_words and stored < 0:
-                met["sign in whole words", place.width, word_bits] += 1
-        elif found := re.match(r"\(\w+ ([-+]) (\d+)\)", place.label):
-            stored -= int(found[1] + found[2])
-        fields.append(stored)
-    return name, fields
-
-
 def width_of(types, kind):
     """Returns a field's bits, or None if it may be a reference."""
     if is_type(kind):
         if types[kind].has_objects:
             return None
         return max(encoding.used_bits for encoding in types[kind].encodings.values())
-    if kind in NAMED_WIDTHS:
-        return NAMED_WIDTHS[kind]
-    low, high = ends(kind)
-    return (high - low).bit_length()
+    return NAMED_WIDTHS[kind] if kind in NAMED_WIDTHS else integer_width(kind)
 
 
 def field_widths(source, types, name):
@@ -347,85 +245,72 @@ def check_extended(word_bits, kinds, types, plain, extended):
     assert without_words(extended) == without_words(expected)
 
 
+def check_samples(word_bits, source, types, type_name):
+    """Each sample decodes to what it spells, and none that was written is left out. Returns their
+    values."""
+    undeclared, values = without_ranges(source.kinds), []
+    for literal, word, memory, decoded in types[type_name].samples:
+        value = Decoder(types, undeclared, word_bits, memory).decode(type_name, word)
+        assert value == read_literal(source.kinds, type_name, literal), f"{literal} became {value}"
+        assert decoded == literal, f"{literal} is said to decode as {decoded}"
+        values.append(value)
+
+    if given := source.samples.get(type_name):
+        assert values == [read_literal(source.kinds, type_name, literal) for literal in given]
+    return values
+
+
 def run(options, text):
     return subprocess.run([os.environ["PROGRAM"], *options], input=text, encoding="utf-8",
                           capture_output=True, check=True).stdout
 
 
-def check_types(machine, source, types):
+def check_types(coverage, machine, source, types):
     for type_name, shown in types.items():
         checker = TypeChecker(machine, source, types, type_name)
         checker.check_all()
-        could_be = checker.as_immediates is not None
-        met["as immediates", checker.is_held, shown.has_objects, could_be] += 1
+        if shown.has_objects:
+            coverage.add_type_with_objects(checker.is_held, checker.as_immediates is not None)
 
 
-def follow(seed, packs, extends_signs):
-    """Returns how many samples were decoded."""
+def follow(coverage, seed, packs, extends_signs):
     machine, source = inputs.random_case(seed, packs, favors_signed=extends_signs)
-    text, kinds, word_bits = source.text(), source.kinds, machine.word_bits
-    report = run(machine.options(), text)
-    types = read_report(report, word_bits)
-    check_types(machine, source, types)
+    report = run(machine.options(), source.text())
+    types = read_report(report, machine.word_bits)
+    check_types(coverage, machine, source, types)
 
     if extends_signs:
-        extended = run(machine.options() + ["--sign-extend"], text)
-        check_extended(word_bits, kinds, types, report, extended)
-        types = read_report(extended, word_bits)
+        extended = run(machine.options() + ["--sign-extend"], source.text())
+        check_extended(machine.word_bits, source.kinds, types, report, extended)
+        types = read_report(extended, machine.word_bits)
 
-    count, undeclared = 0, without_ranges(kinds)
-    for type_name, shown in types.items():
-        values = []
-        for literal, word, memory, decoded in shown.samples:
-            value = decode(types, undeclared, word_bits, memory, type_name, word, is_cut=False)
-            assert value == read_literal(kinds, type_name, literal), f"{literal} came back as {value}"
-            assert decoded == literal, f"{literal} is said to decode as {decoded}"
-            values.append(value)
-
-        if given := source.samples.get(type_name):
-            assert values == [read_literal(kinds, type_name, literal) for literal in given]
-        count += len(values)
-    return count
+    for type_name in types:
+        for value in check_samples(machine.word_bits, source, types, type_name):
+            coverage.add_sample(machine.word_bits, source.kinds, types, value)
 
 
-def check_huge_counts(word_bits, tag_bits):
+def check_huge_counts(coverage, word_bits, tag_bits):
     """The figures are exact with any number of spare bits, and counts near the limit."""
     machine, source = inputs.case_with_huge_counts(word_bits, tag_bits)
-    check_types(machine, source, read_report(run(machine.options(), source.text()), word_bits))
+    report = run(machine.options(), source.text())
+    check_types(coverage, machine, source, read_report(report, word_bits))
 
 
-checked, met = 0, collections.Counter()
-for seeds, options in BATCHES:
-    for seed in seeds:
-        try:
-            checked += follow(seed, **options)
-        except Exception as error:
-            raise AssertionError(f"seed {seed} with {options}") from error
+def main():
+    coverage = Coverage()
+    for seeds, options in BATCHES:
+        for seed in seeds:
+            try:
+                follow(coverage, seed, **options)
+            except Exception as error:
+                raise AssertionError(f"seed {seed} with {options}") from error
 
-for word_bits in 16, 32, 64:
-    for tag_bits in range(word_bits):
-        check_huge_counts(word_bits, tag_bits)
+    for word_bits in inputs.WORD_SIZES:
+        for tag_bits in range(word_bits):
+            check_huge_counts(coverage, word_bits, tag_bits)
 
-assert checked > 10_000, f"only {checked} samples were checked"
+    coverage.check()
 
-# Each of these kinds was met in every place that it can be, on every size of word.
-for kind, width in [("bool", 1), ("char", 21), ("f32", 32), ("f64", 64), ("text", math.inf),
-                    ("shared", math.inf)]:
-    for word_bits in 16, 32, 64:
-        for storage in ["tagged", "header"] + ["immediate"] * (width <= word_bits):
-            assert met[kind, storage, word_bits], f"no {storage} {kind} with {word_bits} bits"
 
-# So was an extended negative number: in part of an immediate, and in part or all of an object's word.
-for place in (True, False), (False, False), (False, True):
-    for word_bits in 16, 32, 64:
-        assert met[("held sign", *place, word_bits)], f"no held sign at {place} with {word_bits} bits"
-
-# So was a negative number of every width, in whole words of an object.
-for width in range(1, 65):
-    for word_bits in 16, 32, 64:
-        assert met["sign in whole words", width, word_bits], f"no i{width} with {word_bits} bits"
-
-# So were types with objects, held or not, that could and couldn't have been all immediates.
-for is_held in False, True:
-    for could_be in False, True:
-        assert met["as immediates", is_held, True, could_be] >= 10
+if __name__ == "__main__":
+    main()

@@ -19,6 +19,11 @@ def ends(kind):
     return (0, size - 1) if kind.startswith("u") else (-size // 2, size // 2 - 1)
 
 
+def integer_width(kind):
+    low, high = ends(kind)
+    return (high - low).bit_length()
+
+
 def is_signed(kind):
     if not is_integer(kind):
         return False
