@@ -1,6 +1,7 @@
 import random
 import ./dispatch { Dispatch }
 import ./encode { encode }
+import ./helpers
 import ./machine
 import ./parse
 import ./schema { Variant }
@@ -79,11 +80,11 @@ fn branch(dispatch: Dispatch, edit route: Route, matches: fn(Size) -> Bool) -> S
   panic("a jump table has no entry for a value")
 }
 
-type Several = Int where 1 <= it <= 20
+type OneToTwenty = Int where 1 <= it <= 20
 
 test "looking a branch up agrees with running the tests" (
   world: World,
-  size: Several,
+  size: OneToTwenty,
   profile: Profile,
   seed: u32,
 ) {
@@ -176,7 +177,7 @@ test "a held immediate with an extended sign decodes exactly, wherever it's held
     sample Outer: Last(Signed(0), -4)
     sample Outer: Boxed(Signed({range.low}), 0, "")
     """
-  types = parse.parse(text.replace(";", " created 9 inspected 9 "))
+  types = helpers.parse_with_counts(text, count: 9)
   target = machine.Machine { word_bits: word.bits, packs, extends_signs: true }
   chosen = scheme.choose(target, types)
   for value in types.variants[0].samples {
@@ -199,7 +200,7 @@ test "a nested immediate decodes exactly, however near it comes to filling the w
     sample Outer: Both(Unit, -4)
     sample Outer: Only(Wide({top}))
     """
-  types = parse.parse(text.replace(";", " created 9 inspected 9 "))
+  types = helpers.parse_with_counts(text, count: 9)
   chosen = scheme.choose(machine.Machine { word_bits: word.bits }, types)
   for value in types.variants[0].samples {
     encoded = encode(chosen, 0, value)

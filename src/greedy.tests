@@ -1,3 +1,4 @@
+import ./helpers
 import ./machine { Machine, Prices }
 import ./offers { Candidate, Offer }
 import ./parse
@@ -13,12 +14,7 @@ test "the busiest alternatives get the tags" {
       Symbol(x: T)  created 2   inspected 3
     }
     `)
-  machine = Machine { tag_bits: 2 }
-  candidates = types.variants[0].alternatives.map(alternative => {
-    offers.candidate(machine, alternative, alternative.fields.map(_ => none), header_bits: 3)
-  })
-
-  expect good_plan(Problem(candidates, machine.prices))
+  expect good_plan(helpers.problem_for(Machine { tag_bits: 2 }, types))
     == [:header, :tagged, :immediate, :tagged, :header]
 }
 
@@ -36,11 +32,11 @@ test "a plan has enough tags, and is no dearer than headers on everything" (worl
   expect problem.cost(plan) <= problem.cost(problem.all_headers())
 }
 
-type Several = Int where 3 <= it <= 12
+type ThreeToTwelve = Int where 3 <= it <= 12
 
 test "a plan saves as much as taking the header off any one alternative would" (
   drawn: World,
-  size: Several,
+  size: ThreeToTwelve,
   profile: Profile,
   seed: u32,
 ) {

@@ -1,9 +1,9 @@
+import ./helpers
 import ./literals
-import ./parse
 
-// Returns the samples for the first type. In the text, a semicolon stands for the counts.
+// Returns the samples for the first type.
 fn invented(text: Str) -> List<Text> {
-  types = parse.parse(text.replace(";", " created 1 inspected 1 "))
+  types = helpers.parse_with_counts(text)
   Inventor(types).samples(0).map(sample => literals.show(types, 0, sample))
 }
 

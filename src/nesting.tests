@@ -1,4 +1,4 @@
-import ./parse
+import ./helpers
 
 test "inner types come first, and those that contain a recursive type come last" {
   text = `
@@ -7,6 +7,6 @@ test "inner types come first, and those that contain a recursive type come last"
     type Pixel { P(front: Color, back: Color); }
     type Color { Red; Green; }
     `
-  types = parse.parse(text.replace(";", " created 1 inspected 1 "))
+  types = helpers.parse_with_counts(text)
   expect innermost_first(types) == [3, 2, 0, 1]
 }

@@ -1,7 +1,7 @@
 // The ways in which one alternative could be stored, and what each of them would cost.
 import ./machine { Machine }
 import ./packing
-import ./schema { Alternative, Count, Kind, Width }
+import ./schema { Alternative, Count, Kind, Variant, Width }
 import ./shapes { Header, Shape }
 
 pub type Storage =
@@ -41,6 +41,13 @@ pub fn field_width(kind: Kind, type_widths: [Width?]) -> Width? {
     :text => none
     :variant(at) => type_widths[at]
   }
+}
+
+// Returns the result of `field_width` for each field of each alternative.
+pub fn field_widths(variant: Variant, type_widths: [Width?]) -> List<List<Width?>> {
+  variant.alternatives.map(alternative => {
+    alternative.fields.map(field => field_width(field.kind, type_widths))
+  })
 }
 
 // Returns the bits that all the fields need together, or none if one of them may be a reference.

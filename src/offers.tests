@@ -1,14 +1,9 @@
+import ./helpers
 import ./parse
 
 fn offers_for(fields: Str, machine: Machine = Machine {}) -> Candidate {
   types = parse.parse("type T \{ A{fields} created 100 inspected 1000 }")
-  alternative = types.variants[0].alternatives[0]
-  candidate(
-    machine,
-    alternative,
-    alternative.fields.map(field => field_width(field.kind, [none])),
-    header_bits: 1,
-  )
+  helpers.problem_for(machine, types).candidates[0]
 }
 
 test "the costs of a pair of bytes, worked by hand" {

@@ -105,7 +105,7 @@ pub fn Problem.new(
   Problem { candidates, prices, packs, hottest_first }
 }
 
-// `widths` has the result of `offers.field_width` for each field of each alternative.
+// `widths` is the result of `offers.field_widths`.
 pub fn Problem.of(machine: Machine, variant: Variant, widths: [List<Width?>]) -> Problem {
   proved require widths.size == variant.alternatives.size
   claim result.prices == machine.prices and result.packs == machine.packs

@@ -353,10 +353,7 @@ fn encoding(
     fail TooManyAlternatives { variant: variant.name }
   }
 
-  widths = variant.alternatives.map(alternative => {
-    alternative.fields.map(field => offers.field_width(field.kind, type_widths))
-  })
-
+  widths = offers.field_widths(variant, type_widths)
   problem = Problem.of(machine, variant, widths)
   choice = fallback.choose(problem, machine, variant, widths, effort)
   plan = choice.plan

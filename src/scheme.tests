@@ -170,12 +170,12 @@ test "extending signs changes no choice, in a type or in one that holds it" (wor
   }
 }
 
-type Several = Int where 2 <= it <= 24
+type TwoToTwentyFour = Int where 2 <= it <= 24
 
 // The efforts run from giving up on every machine, through giving up on some, to finishing on all.
 test "no total rises with more spare bits or with packing, whatever the effort" (
   drawn: World,
-  size: Several,
+  size: TwoToTwentyFour,
   profile: Profile,
   seed: u32,
 ) {

@@ -1,10 +1,9 @@
 // Generated machines and types, for other modules' tests.
 import random
+import ./helpers
 import ./machine { Machine, Prices }
-import ./offers
 import ./plans { Problem }
 import ./schema { Alternative, Field, Kind, Range, Scalar, Schema, Variant }
-import ./shapes
 
 pub data World {
   word: Word,
@@ -137,12 +136,4 @@ fn World.kind(self, field: DrawnField) -> Kind {
 
 fn integer(range: Range) -> Kind { :scalar(Scalar { notation: :integer, range }) }
 
-pub fn World.problem(self) -> Problem {
-  alternatives = @schema().variants[0].alternatives
-  candidates = alternatives.map(alternative => {
-    widths = alternative.fields.map(field => offers.field_width(field.kind, [none]))
-    offers.candidate(@machine(), alternative, widths, shapes.header_width(alternatives.size))
-  })
-
-  Problem(candidates, @machine().prices, @packs)
-}
+pub fn World.problem(self) -> Problem { helpers.problem_for(@machine(), @schema()) }
