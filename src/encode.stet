@@ -69,7 +69,7 @@ fn Encoder.instance(edit self, variant: Size, instance: Instance) -> u64 {
     invariant @extends(old self) and stored.size == at
     invariant every done in 0..at {
       @has_encoded(fields[done].kind, instance.fields[done], stored[done])
-        and stored[done] <= bits.mask(layout.slots[done].room(scheme.machine))
+        and stored[done] <= bits.mask(layout.slots[done].capacity(scheme.machine))
     }
 
     whole = @field(field.kind, instance.fields[at])
@@ -85,7 +85,7 @@ fn Encoder.instance(edit self, variant: Size, instance: Instance) -> u64 {
     stored.push(cut_to(layout.slots[at], whole))
   }
 
-  prove every at, slot in layout.slots { stored[at] <= bits.mask(slot.room(scheme.machine)) }
+  prove every at, slot in layout.slots { stored[at] <= bits.mask(slot.capacity(scheme.machine)) }
   if layout.storage == :immediate {
     word = immediate_word(scheme.machine, layout, stored)
     if not layout.extends_sign(scheme.machine, alternative) { return word }
@@ -145,7 +145,7 @@ fn immediate_word(machine: Machine, layout: Layout, stored: [u64]) -> u64 {
   proved require layout.storage == :immediate,
     layout.is_arranged(machine),
     fit(machine, layout, stored)
-  claim layout.tag.matches(result) and result < 1 << layout.packed_width()
+  claim layout.tag.matches(result) and result < 1 << layout.immediate_width()
   claim every at, field in stored { meaning.bits_in(machine, layout, at, result, []) == field }
 
   var word = layout.tag.value
@@ -266,7 +266,7 @@ fn joined_bytes(bytes: [u8]) -> u64 {
 // Puts a field or a header in its slot of an object.
 fn write(edit words: List<u64>, machine: Machine, slot: Slot, field: u64) {
   proved require memory.can_be_object(machine, words)
-  proved require slot.is_inside(machine, words.size), field <= bits.mask(slot.room(machine))
+  proved require slot.is_inside(machine, words.size), field <= bits.mask(slot.capacity(machine))
   claim words.size == old words.size and memory.can_be_object(machine, words)
   claim meaning.bits_at(machine, slot, words) == field
   claim every other: Slot {

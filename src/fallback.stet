@@ -22,13 +22,7 @@ pub fn choose(
   // The plan uses only what was offered, has enough tags, and is no dearer than all headers.
   claim problem.is_feasible(result.plan)
   claim problem.costs(result.plan).sum() <= problem.costs(problem.all_headers()).sum()
-
-  // A type that could be packed has an object only if that costs less.
-  spec packed = List.filled(problem.candidates.size, Storage.immediate)
-  claim if problem.is_feasible(packed) {
-    result.plan.all(storage => storage == :immediate)
-      or problem.cost(result.plan) < problem.cost(packed)
-  }
+  claim problem.favors_immediates(result.plan)
 
   // The outcome is the search's, and so is the plan unless it gave up.
   claim any search.choose(searched, _) returned first {
@@ -47,7 +41,7 @@ pub fn choose(
 
     // This has to be the very search that the lesser machine gets, or it could miss that plan.
     lesser_problem = Problem.of(lesser, variant, widths)
-    found = search.cheapest(lesser_problem, effort)
+    found = search.best_found(lesser_problem, effort)
     proof still_works(problem, machine, lesser_problem, lesser, widths, found.plan)
     if problem.score(found.plan) < problem.score(choice.plan) { choice.plan = found.plan }
 

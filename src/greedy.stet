@@ -11,13 +11,7 @@ type Priority = saving_for_room | saving
 pub fn good_plan(problem: Problem) -> Plan {
   claim problem.is_feasible(result)
   claim problem.cost(result) <= problem.cost(problem.all_headers())
-
-  spec immediates = List.filled(problem.candidates.size, Storage.immediate)
-  claim if problem.is_feasible(immediates) {
-    problem.cost(result) <= problem.cost(immediates)
-      and (result.all(storage => storage == :immediate)
-        or problem.cost(result) < problem.cost(immediates))
-  }
+  claim problem.favors_immediates(result)
 
   // Going by the saving for the room usually does best. But a tiny tag can then take a sliver of
   // the room that a wide one needs all of, however much more the wide one would save.
@@ -30,8 +24,8 @@ pub fn good_plan(problem: Problem) -> Plan {
   best = if problem.score(filled) < problem.score(plain) { filled } else { plain }
 
   // Filling misses this plan if it needs the headers' tag, or has an immediate that saves nothing.
-  packed = problem.all_immediates() else return best
-  if problem.score(packed) < problem.score(best) { packed } else { best }
+  immediates = problem.all_immediates() else return best
+  if problem.score(immediates) < problem.score(best) { immediates } else { best }
 }
 
 fn fill_tags(problem: Problem, priority: Priority) -> Plan {

@@ -69,7 +69,7 @@ test "a type with no finite value gets a scheme, but no samples" with scenarios 
   check_example(basics, "endless")
 }
 
-test "an immediate wins a tie, and is packed by the types that hold it" with scenarios {
+test "an immediate wins a tie, and takes only its width in the types that hold it" with scenarios {
   name = each(
     "unseen_constant",
     "unit",

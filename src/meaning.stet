@@ -73,7 +73,7 @@ pub spec fn has_right_top(scheme: Scheme, variant: Size, instance: Instance, wor
       and layout.slots.last() is some(slot)
       and bits.as_signed(word, scheme.machine.word_bits) >> slot.offset == number
   } else {
-    word < 1 << layout.packed_width()
+    word < 1 << layout.immediate_width()
   }
 }
 

@@ -1,5 +1,5 @@
 // Orders the types so that each is encoded after those in its fields. A field whose type turns out
-// to be all immediates can then be packed into a word like a number.
+// to be all immediates then needs only its own width, like a number.
 import ./ordering
 import ./schema { Schema }
 

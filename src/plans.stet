@@ -9,6 +9,16 @@ import ./shapes
 
 pub type Plan = List<Storage>
 
+pub spec fn is_all_immediates(plan: [Storage]) -> Bool {
+  every storage in plan { storage == :immediate }
+}
+
+pub fn has_objects(plan: [Storage]) -> Bool {
+  claim result == not is_all_immediates(plan)
+
+  plan.any(storage => storage != :immediate)
+}
+
 // The plan with the lower score is better: it costs less, or costs the same with more immediates,
 // or ties on both with fewer headers, if they're counted. `objects` counts the alternatives that
 // aren't immediates.
@@ -88,6 +98,20 @@ pub spec fn Problem.own_room(self, at: Int, storage: Storage) -> Int {
   if storage == :header { 0 } else { room_for(offer.longest_tag) }
 }
 
+// Every alternative is an immediate, whether or not that's feasible.
+pub spec fn Problem.immediate_plan(self) -> [Storage] {
+  List.filled(@candidates.size, Storage.immediate)
+}
+
+// If the type could be all immediates, the plan has an object only if that costs less.
+pub spec fn Problem.favors_immediates(self, plan: [Storage]) -> Bool {
+  require @is_offered(plan)
+
+  not @is_feasible(@immediate_plan())
+    or is_all_immediates(plan)
+    or @cost(plan) < @cost(@immediate_plan())
+}
+
 pub fn Problem.new(
   take candidates: List<Candidate>,
   prices: Prices,
@@ -130,8 +154,7 @@ pub fn Problem.all_headers(self) -> Plan {
 
 // Returns none if an alternative's fields don't fit in a word, or there aren't enough tags.
 pub fn Problem.all_immediates(self) -> Plan? {
-  spec packed = List.filled(@candidates.size, Storage.immediate)
-  claim result == if @is_feasible(packed) { packed } else { none }
+  claim result == if @is_feasible(@immediate_plan()) { @immediate_plan() } else { none }
 
   if @candidates.any(candidate => candidate.immediate is none) { return none }
   plan = List.filled(@candidates.size, Storage.immediate)
@@ -338,7 +361,7 @@ pub fn Problem.cost_as_immediates(self) -> Cost? { @cost(try @all_immediates()) 
 pub fn Problem.score(self, plan: [Storage], counts_headers: Bool = false) -> Score {
   proved require @is_offered(plan)
   claim result.cost == @cost(plan) and result.objects >= 0
-  claim (result.objects == 0) == plan.all(storage => storage == :immediate)
+  claim (result.objects == 0) == is_all_immediates(plan)
 
   Score {
     cost: @cost(plan),

@@ -188,7 +188,7 @@ fn costs_table(machine: Machine, variant: Variant, encoding: Encoding) -> Text {
 }
 
 fn bytes_note(machine: Machine, variant: Variant, encoding: Encoding) -> Text {
-  if not machine.packs or encoding.layouts.all(layout => layout.storage == :immediate) { return "" }
+  if not machine.packs or not encoding.has_objects() { return "" }
   var blocks: i128 = 0, unpacked_blocks: i128 = 0
   for at, layout in encoding.layouts {
     if layout.storage == :immediate or layout.slots.is_empty() { continue }

@@ -97,15 +97,15 @@ pub spec fn are_told_apart(a: Storage, a_tag: Tag, b: Storage, b_tag: Tag) -> Bo
 
 pub spec fn Encoding.fits_in(self, width: Int) -> Bool {
   every chosen in @layouts {
-    chosen.storage == :immediate and chosen.packed_width() <= width
+    chosen.storage == :immediate and chosen.immediate_width() <= width
   }
 }
 
-pub spec fn Layout.packed_width(self) -> Int { @tag.width + @slots.sum(slot => slot.width) }
+pub spec fn Layout.immediate_width(self) -> Int { @tag.width + @slots.sum(slot => slot.width) }
 
-pub spec fn Encoding.is_all_immediates(self) -> Bool {
-  every chosen in @layouts { chosen.storage == :immediate }
-}
+pub spec fn Encoding.plan(self) -> [Storage] { @layouts.map(chosen => chosen.storage) }
+
+pub spec fn Encoding.is_all_immediates(self) -> Bool { plans.is_all_immediates(@plan()) }
 
 // The type fits in any width that it would fit in with other tags.
 pub spec fn Encoding.is_narrowest(self) -> Bool {
@@ -141,7 +141,7 @@ pub spec fn Encoding.lays_out(
 pub spec fn Layout.is_arranged(self, machine: Machine) -> Bool {
   if @storage == :immediate {
     (every at, slot in @slots { slot.offset == @end_of(at) and not slot.is_whole })
-      and @packed_width() <= machine.word_bits
+      and @immediate_width() <= machine.word_bits
   } else {
     @tag.width <= machine.tag_bits and @words > 0 and @shape().is_sound(machine)
   }
@@ -276,9 +276,11 @@ pub fn Layout.extends_sign(self, machine: Machine, alternative: Alternative) -> 
   machine.extends_signs and @storage == :immediate and alternative.ends_signed()
 }
 
+pub fn Encoding.has_objects(self) -> Bool { @width() is none }
+
 // Returns how many low bits tell the type's words apart, or none if one of them may be a reference.
 pub fn Encoding.width(self) -> Width? {
-  claim (result is not none) == @layouts.all(chosen => chosen.storage == :immediate)
+  claim (result is not none) == @is_all_immediates()
   claim if result is some(width) { @fits_in(width) and (width == 0 or not @fits_in(width - 1)) }
 
   var widest: Width = 0
@@ -304,7 +306,7 @@ fn encoding(
   // are those of that plan, and of all headers, at this machine's prices.
   claim if succeeds {
     any fallback.choose(problem, _, _, _, _) returned choice {
-      plan = result.layouts.map(chosen => chosen.storage)
+      plan = result.plan()
       plan == choice.plan
         and result.is_cheapest == (choice.outcome == :finished)
         and problem.prices == machine.prices
@@ -358,7 +360,7 @@ fn encoding(
   choice = fallback.choose(problem, machine, variant, widths, effort)
   plan = choice.plan
   sequence = problem.sequence(plan)
-  has_objects = plan.any(storage => storage != :immediate)
+  has_objects = plans.has_objects(plan)
 
   // A narrow type leaves more bits for those that hold it. Any other is better off with even tags,
   // which keep its jump table small.

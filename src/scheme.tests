@@ -33,7 +33,7 @@ test "63 bits leave room for a tag, and 64 don't" {
   expect layouts(text)[0].storage == expected
 }
 
-test "a field whose type is all immediates is packed like a number" {
+test "a field whose type is all immediates is stored like a number" {
   pixels = layouts(`
     type Pixel {
       Plain(color: Color, alpha: u8) created 9 inspected 9

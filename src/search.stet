@@ -46,14 +46,10 @@ pub fn choose(problem: Problem, effort: Int = usual_effort) -> Choice {
   claim problem.is_feasible(result.plan)
   claim problem.costs(result.plan).sum() <= problem.costs(problem.all_headers()).sum()
 
-  // Even if the search gives up, a type that could be packed has an object only if that costs less.
-  spec packed = List.filled(problem.candidates.size, Storage.immediate)
-  claim if problem.candidates.all(each => each.immediate is not none) and problem.has_room(packed) {
-    result.plan.all(storage => storage == :immediate)
-      or problem.cost(result.plan) < problem.cost(packed)
-  }
+  // This holds even if the search gives up.
+  claim problem.favors_immediates(result.plan)
 
-  found = cheapest(problem, effort)
+  found = best_found(problem, effort)
   if found.outcome == :gave_up or not problem.packs or not found.plan.has(:header) { return found }
 
   // Counting headers leaves more partial plans to try. It gets a search of its own, so that giving
@@ -65,8 +61,9 @@ pub fn choose(problem: Problem, effort: Int = usual_effort) -> Choice {
   Choice { plan: fewest, outcome: :finished }
 }
 
-// Looks for the least cost and then the most immediates, with any number of headers.
-pub fn cheapest(problem: Problem, effort: Int) -> Choice {
+// Looks for the least cost and then the most immediates, with any number of headers. If it gives
+// up, the plan is the quick method's.
+pub fn best_found(problem: Problem, effort: Int) -> Choice {
   claim problem.is_feasible(result.plan)
   claim problem.score(result.plan) <= problem.score(greedy.good_plan(problem))
 

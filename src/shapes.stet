@@ -30,7 +30,7 @@ pub spec fn Slot.end(self, machine: Machine) -> Int {
 }
 
 // Returns how many bits the slot can hold.
-pub spec fn Slot.room(self, machine: Machine) -> Width {
+pub spec fn Slot.capacity(self, machine: Machine) -> Width {
   if @is_whole { machine.words_for(@width) * machine.word_bits } else { @width }
 }
 

@@ -32,7 +32,7 @@ proof fn low_bits_decide(
   spec layout = scheme.encodings[variant].layouts[instance.alternative]
 
   require layout.storage == :immediate,
-    layout.packed_width() <= width,
+    layout.immediate_width() <= width,
     whole & bits.mask(width) == cut
 
   claim stands_for(scheme, objects, :variant(variant), whole, :instance(instance))
@@ -61,7 +61,7 @@ proof fn cutting_keeps_value(
   require stands_for(scheme, objects, kind, whole, value), is_narrow(scheme, kind, whole)
 
   spec cut = cut_to(slot, whole)
-  claim cut <= bits.mask(slot.room(scheme.machine)) and is_narrow(scheme, kind, cut)
+  claim cut <= bits.mask(slot.capacity(scheme.machine)) and is_narrow(scheme, kind, cut)
   claim stands_for(scheme, objects, kind, cut, value)
 
   if not slot.is_whole and kind is :variant(variant) and value is :instance(instance) {
@@ -95,7 +95,7 @@ proof fn other_slot_is_kept(
 ) {
   require after.size == before.size,
     slot.is_inside(machine, before.size),
-    field <= bits.mask(slot.room(machine))
+    field <= bits.mask(slot.capacity(machine))
   require every at, word in after {
     if slot.is_empty() or at < slot.word or at >= slot.end(machine) {
       word == before[at]
@@ -132,5 +132,5 @@ proof fn header_is_readable(machine: Machine, header: Slot, words: [u64], altern
 
 spec fn fit(machine: Machine, layout: Layout, stored: [u64]) -> Bool {
   stored.size == layout.slots.size
-    and every at, slot in layout.slots { stored[at] <= bits.mask(slot.room(machine)) }
+    and every at, slot in layout.slots { stored[at] <= bits.mask(slot.capacity(machine)) }
 }
