@@ -12,7 +12,8 @@ class TypeChecker:
 
     def __init__(self, machine, source, types, type_name):
         self.machine, self.source, self.shown = machine, source, types[type_name]
-        self.widths = {name: model.field_widths(source, types, name) for name in self.shown.encodings}
+        self.widths = {name: model.field_widths(source, types, name)
+                       for name in self.shown.encodings}
         self.is_held = any(type_name in kinds for kinds in source.kinds.values())
         self.as_immediates = model.cost_as_immediates(machine, self.widths, source.counts)
         self.work = {name: self.work_to_recognize(name) for name in self.shown.encodings}

@@ -68,7 +68,7 @@ def best_object(machine, header_bits, is_loaded, widths, created, inspected):
 
 
 def spacing(machine, words):
-    """Returns how many bytes apart such objects lie, if each address has zeros in its spare bits."""
+    """Returns how many bytes apart such objects lie, if each address's spare bits are zero."""
     last_byte = len(words) * machine.word_bits // 8 - 1
     return (last_byte | 2 ** machine.tag_bits - 1) + 1
 

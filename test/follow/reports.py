@@ -152,7 +152,7 @@ def read_samples(lines, word_bits):
                 memory[int(rest[0], 16) + at * word_bits // 8] = int(stored, 16)
         elif label == "decoded":
             decoded, _ = line.split(None, 1)[1].rsplit(", after ", 1)
-            samples.append(Sample(literal, word, memory, decoded))
+            samples.append(Sample(literal, word, dict(memory), decoded))
         else:
             literal, memory = line.strip(), {}
     return samples
