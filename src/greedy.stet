@@ -61,7 +61,7 @@ fn most_promising_first(problem: Problem, priority: Priority) -> List<Change> {
 
   var changes = List<Change>()
   for at, candidate in problem.candidates {
-    with_header = candidate.header.cost + Cost(candidate.inspected) * problem.prices.load
+    with_header = candidate.header_cost(problem.prices, is_only: false)
     for storage in [Storage.immediate, Storage.tagged] {
       offer = candidate.offer(storage) else continue
       room = plans.room_for(offer.longest_tag)

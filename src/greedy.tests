@@ -1,4 +1,4 @@
-import ./helpers
+import ./helpers { offering }
 import ./machine { Machine, Prices }
 import ./offers { Candidate, Offer }
 import ./parse
@@ -20,7 +20,7 @@ test "the busiest alternatives get the tags" {
 
 test "many small savings add up, though none pays for the first test alone" {
   (cheap, dear) = (Offer { cost: 0, longest_tag: 32 }, Offer { cost: 10, longest_tag: 3 })
-  candidate = Candidate { inspected: 1, immediate: cheap, tagged: dear, header: dear }
+  candidate = offering(inspected: 1, immediate: cheap, tagged: dear, header: dear)
   problem = Problem(List.filled(400, candidate), Machine {}.prices)
   expect good_plan(problem) == List.filled(400, Storage.immediate)
 }

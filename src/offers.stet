@@ -1,5 +1,5 @@
 // The ways in which one alternative could be stored, and what each of them would cost.
-import ./machine { Machine }
+import ./machine { Machine, Prices }
 import ./packing
 import ./schema { Alternative, Count, Kind, Variant, Width }
 import ./shapes { Header, Shape }
@@ -15,14 +15,13 @@ pub type Cost = i128
 // The cost covers creating the values and reading their fields, but not telling them from others.
 pub data Offer { cost: Cost, longest_tag: Width }
 
-// The header's offer counts on the test sequence to load the header's word. A type's only header
-// isn't loaded, so fields beside it then cost `only_header_extra` more.
+// For all that a header costs, see `header_cost`.
 pub data Candidate {
   inspected: Count,
   immediate: Offer?,
   tagged: Offer?,
   header: Offer,
-  only_header_extra: Cost = 0,
+  only_header_cost: Cost,
 }
 
 pub fn Candidate.offer(self, storage: Storage) -> Offer? {
@@ -31,6 +30,15 @@ pub fn Candidate.offer(self, storage: Storage) -> Offer? {
     :tagged => @tagged
     :header => @header
   }
+}
+
+// Returns what the alternative costs with a header, apart from tests and jumps.
+//
+// If its type has several headers, the test sequence loads the header's word. The offer leaves that
+// load out, and reads any fields in that word for free. A type's only header is never loaded, so
+// its object is priced separately, and may even be laid out differently.
+pub fn Candidate.header_cost(self, prices: Prices, is_only: Bool) -> Cost {
+  if is_only { @only_header_cost } else { @header.cost + Cost(@inspected) * prices.load }
 }
 
 // Returns the bits that a field needs, or none if it may be a reference. `type_widths` has the
@@ -87,7 +95,7 @@ pub fn candidate(
     offer.cost == object_cost(machine, alternative, widths, Header {})
       and result.header.cost
         == object_cost(machine, alternative, widths, Header { bits: header_bits, is_loaded: true })
-      and result.header.cost + result.only_header_extra
+      and result.only_header_cost
         == object_cost(machine, alternative, widths, Header { bits: header_bits })
   }
 
@@ -109,6 +117,7 @@ pub fn candidate(
       immediate,
       tagged: none,
       header: Offer { cost: 0, longest_tag },
+      only_header_cost: 0,
     }
   }
 
@@ -120,7 +129,7 @@ pub fn candidate(
     immediate,
     tagged: Offer { cost: tagged, longest_tag },
     header: Offer { cost: loaded, longest_tag },
-    only_header_extra: unloaded - loaded,
+    only_header_cost: unloaded,
   }
 }
 

@@ -12,6 +12,7 @@ test "the costs of a pair of bytes, worked by hand" {
     immediate: Offer { cost: 1100 * 2, longest_tag: 48 },
     tagged: Offer { cost: 100 * (10 + 2) + 1000 * 2 * 4, longest_tag: 3 },
     header: Offer { cost: 100 * (10 + 3) + 1000 * 2 * 4, longest_tag: 3 },
+    only_header_cost: 100 * (10 + 3) + 1000 * 2 * 4,
   }
 }
 
@@ -44,7 +45,7 @@ test "the costs of two bytes and a text when they're packed, worked by hand" {
     immediate: none,
     tagged: Offer { cost: creating + 1000 * (2 * 4 + 2), longest_tag: 3 },
     header: Offer { cost: creating + 1000 * (4 + 2), longest_tag: 3 },
-    only_header_extra: 1000 * 4,
+    only_header_cost: creating + 1000 * (2 * 4 + 2),
   }
 }
 
@@ -53,11 +54,12 @@ test "packing is judged separately for each storage" {
   (packed, plain) = (offers_for("(a: u8, t: text)", packer), offers_for("(a: u8, t: text)"))
   expect packed.tagged == plain.tagged
   expect packed.header.cost == 100 * (10 + 2 + 1) + 1000 * (4 + 1)
-  expect packed.header.cost + packed.only_header_extra == plain.header.cost
+  expect packed.only_header_cost == plain.header.cost
 }
 
 test "an object isn't packed into nothing" {
   (packed, plain) = (offers_for("(a: 1..1, b: 2..2)", packer), offers_for("(a: 1..1, b: 2..2)"))
   expect packed.tagged == plain.tagged
-  expect packed.header.cost == 100 * (10 + 1 + 2) + 1000 * 2 and packed.only_header_extra == 0
+  expect packed.header.cost == 100 * (10 + 1 + 2) + 1000 * 2
+  expect packed.only_header_cost == packed.header.cost
 }

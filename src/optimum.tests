@@ -70,7 +70,7 @@ fn choices(candidate: Candidate, prices: Prices, now: Situation) -> List<(Outcom
     if now.on_header != :not_yet { continue }
 
     // The branch can go to the only header, which then isn't read, or to all the headers to come.
-    unread = header.cost + candidate.only_header_extra
+    unread = candidate.only_header_cost
     only = Outcome { cost: unread + count * price, objects: 1, headers: 1, words: words(header) }
     found.push((only, Situation { decided, on_word, on_header: :no_more }))
     shared = Outcome { cost: 0, objects: 0, words: words(header) }

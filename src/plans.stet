@@ -333,20 +333,15 @@ pub fn Problem.costs(self, plan: [Storage]) -> List<Cost> {
   sequence = @sequence(plan)
   routes = sequence.routes(plan.size)
   List.filled_by(plan.size, at => {
-    loading = if plan[at] == :header {
-      @header_loads(at, is_only: not sequence.loads_header())
+    candidate = @candidates[at]
+    storing = if plan[at] == :header {
+      candidate.header_cost(@prices, is_only: not sequence.loads_header())
     } else {
-      0
+      @offer(plan, at).cost
     }
 
-    @offer(plan, at).cost + Cost(@candidates[at].inspected) * routes[at].price(@prices) + loading
+    storing + Cost(candidate.inspected) * routes[at].price(@prices)
   })
-}
-
-// Returns what loading its header's word adds to an alternative's offer.
-pub fn Problem.header_loads(self, at: Size, is_only: Bool) -> Cost {
-  candidate = @candidates[at]
-  if is_only { candidate.only_header_extra } else { Cost(candidate.inspected) * @prices.load }
 }
 
 pub fn Problem.cost(self, plan: [Storage]) -> Cost {

@@ -1,10 +1,11 @@
+import ./helpers { offering }
+
 // Only the tests and the header's load cost anything here.
 fn problem(counts: [Int], immediate_tag: Width = 8) -> Problem {
   boxed = Offer { cost: 0, longest_tag: 1 }
   immediate = Offer { cost: 0, longest_tag: immediate_tag }
-  candidates = counts.map(inspected => {
-    Candidate { inspected, immediate, tagged: boxed, header: boxed }
-  })
+  candidates =
+    counts.map(inspected => { offering(inspected, immediate, tagged: boxed, header: boxed) })
 
   Problem(candidates, Prices {})
 }

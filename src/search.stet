@@ -132,13 +132,12 @@ fn best_below(problem: Problem, to_beat: Score, effort: Int, counts_headers: Boo
         ties_tried += ties
         if max(tried, ties_tried) > effort { fail GaveUp {} }
 
-        var cost = offer.cost + Cost(candidate.inspected) * move.price
+        var cost = Cost(candidate.inspected) * move.price
         var room: Room = if move.starts_headers { reference_room } else { 0 }
         if move.storage == :header {
-          // Unpacked, an only header is never cheaper than a tag. Charging it for a load that it
-          // wouldn't need gives the tag any tie.
-          cost += problem.header_loads(at, is_only: problem.packs and move.is_only_header())
+          cost += header_charge(problem, candidate, is_only: move.is_only_header())
         } else {
+          cost += offer.cost
           room += plans.room_for(offer.longest_tag)
         }
 
@@ -178,6 +177,12 @@ fn best_below(problem: Problem, to_beat: Score, effort: Int, counts_headers: Boo
   prove is_complete(problem, order, best.last.path)
   proof is_feasible_in_any_order(problem, order, best.last.path, plan)
   plan
+}
+
+// Unless objects are packed, an only header is never cheaper than a tag. So it's then charged like
+// one of several, for a load that it wouldn't need, which gives the tag any tie.
+fn header_charge(problem: Problem, candidate: Candidate, is_only: Bool) -> Cost {
+  candidate.header_cost(problem.prices, is_only: is_only and problem.packs)
 }
 
 // A free alternative costs nothing, whether it's an immediate or has a header.
@@ -288,7 +293,9 @@ fn rests_after(
   for at in reverse order {
     rests.push(rest)
     candidate = problem.candidates[at]
-    with_header = candidate.header.cost + problem.header_loads(at, is_only: problem.packs)
+
+    // `least` prunes the search, so it mustn't be above any charge. An only header's is the lowest.
+    with_header = header_charge(problem, candidate, is_only: true)
     var least = Score.of_one(:header, with_header, counts_headers)
     if candidate.tagged is some(offer) {
       least = min(least, Score.of_one(:tagged, offer.cost, counts_headers))

@@ -1,3 +1,4 @@
+import ./helpers { offering }
 import ./machine { Machine, Prices }
 import ./offers { Candidate, Offer }
 import ./optimum
@@ -31,11 +32,11 @@ fn model_cost(hottest: [Candidate], prices: Prices, plan: [Storage]) -> Cost? {
   var cost: Cost = 0, words: i128 = 0, owns = List<Int>(), headers = List<Int>()
   for at, candidate in hottest {
     offer = try candidate.offer(plan[at])
-    cost += offer.cost
+    is_only_header = plan[at] == :header and plan.count(storage => storage == :header) == 1
+    cost += if is_only_header { candidate.only_header_cost } else { offer.cost }
     if plan[at] != :header or headers.is_empty() { words += i128(1) << (64 - offer.longest_tag) }
     if plan[at] == :header {
       headers.push(candidate.inspected)
-      if plan.count(storage => storage == :header) == 1 { cost += candidate.only_header_extra }
     } else {
       owns.push(candidate.inspected)
     }
@@ -144,15 +145,10 @@ test "with any effort, a plan fits and is no dearer than all headers" (world: Wo
 // and then only one of the other three can have a tag too.
 fn trap_for_greed() -> Problem {
   (free, dear) = (Offer { cost: 0, longest_tag: 2 }, Offer { cost: 10, longest_tag: 2 })
-  boxed = Candidate { inspected: 0, immediate: none, tagged: free, header: dear }
+  boxed = offering(inspected: 0, immediate: none, tagged: free, header: dear)
   costly = Offer { cost: 21, longest_tag: 2 }
   wide = Offer { cost: 0, longest_tag: 1 }
-  last = Candidate {
-    inspected: 0,
-    immediate: wide,
-    tagged: Offer { ..free, cost: 19 },
-    header: costly,
-  }
+  last = offering(inspected: 0, immediate: wide, tagged: Offer { ..free, cost: 19 }, header: costly)
 
   Problem([boxed, boxed, boxed, last], Prices {})
 }
@@ -170,7 +166,7 @@ test "a search that gives up still finds all immediates, unless they cost more" 
 
   // As immediates, the two use every tag.
   (immediate, header) = (Offer { cost, longest_tag: 1 }, Offer { cost: 0, longest_tag: 0 })
-  candidate = Candidate { inspected: 1, immediate, tagged: header, header }
+  candidate = offering(inspected: 1, immediate: immediate, tagged: header, header: header)
   expect choose(Problem([candidate, candidate], Prices { load: 0 }), effort: 0)
     == Choice { plan: [expected, expected], outcome: :gave_up }
 }
@@ -178,20 +174,17 @@ test "a search that gives up still finds all immediates, unless they cost more" 
 test "giving up on the fewest headers keeps the cheapest plan" {
   // Half of the tags save more on two narrow candidates than on a wide one, which greed prefers.
   (free, dear) = (Offer { cost: 0, longest_tag: 8 }, Offer { cost: 10, longest_tag: 8 })
-  narrow = Candidate {
+  narrow =
+    offering(inspected: 0, immediate: Offer { cost: 0, longest_tag: 2 }, tagged: dear, header: dear)
+
+  wide = offering(
     inspected: 0,
-    immediate: Offer { cost: 0, longest_tag: 2 },
-    tagged: dear,
-    header: dear,
-  }
-
-  wide = Candidate {
-    ..narrow,
     immediate: Offer { cost: 0, longest_tag: 1 },
+    tagged: dear,
     header: Offer { ..dear, cost: 21 },
-  }
+  )
 
-  unseen = Candidate { inspected: 0, immediate: none, tagged: free, header: free }
+  unseen = offering(inspected: 0, immediate: none, tagged: free, header: free)
   problem =
     Problem(List.filled(200, unseen) + [narrow, narrow, narrow, wide], Prices {}, packs: true)
   expect problem.cost(greedy.good_plan(problem)) == 20
