@@ -2,12 +2,13 @@
 part proofs/encode
 
 import ./bits
+import ./layouts { Layout, is_wide_enough }
 import ./machine { Machine }
 import ./meaning { stands_for }
 import ./memory { Memory, Object }
 import ./offers { Storage }
 import ./schema { Instance, Kind, Value, Width }
-import ./scheme { Layout, Scheme, is_wide_enough }
+import ./scheme { Scheme }
 import ./shapes { Slot }
 import ./tags { Tag }
 

@@ -1,10 +1,11 @@
 // Says which value a word stands for, and proves that it never stands for two. Nothing here runs.
 // The encoder and the decoder are each proved against it.
 import ./bits
+import ./layouts { Layout }
 import ./machine { Machine }
 import ./memory { Object }
 import ./schema { Instance, Kind, Value }
-import ./scheme { Layout, Scheme }
+import ./scheme { Scheme }
 import ./shapes { Slot }
 
 // `stored` is a field's bits, or a whole word, and `objects` is the memory that it may lead to.

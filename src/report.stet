@@ -2,13 +2,14 @@
 import big
 import unicode
 import ./decode { Recognized }
+import ./layouts { Layout }
 import ./listing
 import ./literals
 import ./machine { Machine }
 import ./offers { Cost }
 import ./samples { Demonstration }
 import ./schema { Alternative, Field, Variant }
-import ./scheme { Encoding, Layout, Scheme }
+import ./scheme { Encoding, Scheme }
 import ./shapes { Slot }
 
 // A jump table on the word is pointed out if it has more entries than this.

@@ -3,6 +3,7 @@ part proofs/scheme
 
 import ./bits
 import ./fallback
+import ./layouts { Layout }
 import ./lookup { Lookup }
 import ./machine { Machine }
 import ./nesting
@@ -76,15 +77,6 @@ pub type Encoding {
       == if chosen.storage == :header { shapes.header_width(@layouts.size) } else { 0 }
   }
 
-// A header holds the position of its alternative in the type. `words` is the size of the object.
-pub data Layout {
-  storage: Storage,
-  tag: Tag,
-  slots: List<Slot>,
-  header: Slot = Slot { width: 0 },
-  words: Size = 0,
-}
-
 pub data TooManyAlternatives { variant: Text }
 
 // A test on a header compares only its own bits, since there may be fields above them.
@@ -100,8 +92,6 @@ pub spec fn Encoding.fits_in(self, width: Int) -> Bool {
     chosen.storage == :immediate and chosen.immediate_width() <= width
   }
 }
-
-pub spec fn Layout.immediate_width(self) -> Int { @tag.width + @slots.sum(slot => slot.width) }
 
 pub spec fn Encoding.plan(self) -> [Storage] { @layouts.map(chosen => chosen.storage) }
 
@@ -134,55 +124,6 @@ pub spec fn Encoding.lays_out(
     and every at, chosen in @layouts {
       chosen.is_arranged(machine) and chosen.holds(machine, variant.alternatives[at], type_widths)
     }
-}
-
-// In an immediate, each field starts where the one before it ends, and the last ends inside the
-// word. A reference's tag has only spare bits, and nothing in its object overlaps.
-pub spec fn Layout.is_arranged(self, machine: Machine) -> Bool {
-  if @storage == :immediate {
-    (every at, slot in @slots { slot.offset == @end_of(at) and not slot.is_whole })
-      and @immediate_width() <= machine.word_bits
-  } else {
-    @tag.width <= machine.tag_bits and @words > 0 and @shape().is_sound(machine)
-  }
-}
-
-// Returns where an immediate's tag and its first `count` fields end.
-pub spec fn Layout.end_of(self, count: Int) -> Int {
-  require 0 <= count <= @slots.size
-
-  @tag.width + @slots[..count].sum(slot => slot.width)
-}
-
-pub spec fn Layout.shape(self) -> Shape { Shape { header: @header, slots: @slots, words: @words } }
-
-pub spec fn Layout.holds(
-  self,
-  machine: Machine,
-  alternative: Alternative,
-  type_widths: [Width?],
-) -> Bool {
-  @slots.size == alternative.fields.size
-    and (@storage != :tagged or @slots.size > 0)
-    and every at, slot in @slots {
-      is_wide_enough(machine, @storage, slot, alternative.fields[at].kind, type_widths)
-    }
-}
-
-// What may be a reference needs a whole word of an object.
-pub spec fn is_wide_enough(
-  machine: Machine,
-  storage: Storage,
-  slot: Slot,
-  kind: Kind,
-  type_widths: [Width?],
-) -> Bool {
-  is_whole_word = storage != :immediate and slot.is_whole and slot.width == machine.word_bits
-  match kind {
-    :scalar(scalar) => slot.width == scalar.range.width()
-    :text => is_whole_word
-    :variant(at) => at < type_widths.size and (type_widths[at] == slot.width or is_whole_word)
-  }
 }
 
 // In an object, no bit belongs to two fields, or to a field and the header.
@@ -268,12 +209,6 @@ pub fn Encoding.header_mask(self) -> u64? {
   sharing =
     try @layouts.first_where(chosen => chosen.storage == :header and not chosen.header.is_whole)
   bits.mask(sharing.header.width)
-}
-
-// Returns whether the last field runs on from its slot to the top of the word, in copies of its
-// sign bit. No slot includes those, so they have no effect on what's chosen, here or in a holder.
-pub fn Layout.extends_sign(self, machine: Machine, alternative: Alternative) -> Bool {
-  machine.extends_signs and @storage == :immediate and alternative.ends_signed()
 }
 
 pub fn Encoding.has_objects(self) -> Bool { @width() is none }
@@ -370,7 +305,7 @@ fn encoding(
   header_bits = shapes.header_width(variant.alternatives.size)
   header = Header { bits: header_bits, is_loaded: sequence.loads_header() }
   layouts = List.filled_by(plan.size, at => {
-    layout(machine, variant.alternatives[at], plan[at], tag_of[at], widths[at], header)
+    Layout.of(machine, variant.alternatives[at], plan[at], tag_of[at], widths[at], header)
   })
 
   prove layouts.map(chosen => chosen.storage) == plan
@@ -476,70 +411,4 @@ fn tag_limits(problem: Problem, plan: Plan, sequence: Sequence, narrow_by: Width
 
 spec fn step_to(plan: [Storage], at: Size) -> Step {
   if plan.get(at) == :header { :headers } else { :alternative(at) }
-}
-
-// `header` is the one that the object gets if its storage calls for one.
-fn layout(
-  machine: Machine,
-  alternative: Alternative,
-  storage: Storage,
-  tag: Tag,
-  widths: [Width?],
-  header: Header,
-) -> Layout {
-  proved require match storage {
-    :immediate => fit_in_word(machine, tag, widths)
-    :tagged => tag.width <= machine.tag_bits and widths.size > 0
-    :header => tag.width <= machine.tag_bits and header.bits > 0
-  }
-
-  claim result.storage == storage and result.tag == tag and result.is_arranged(machine)
-  claim result.shape().holds(machine, if storage == :header { header.bits } else { 0 }, widths)
-  claim storage == :immediate
-    or result.shape() == offers.object_shape(
-      machine,
-      alternative,
-      widths,
-      if storage == :header { header } else { Header {} },
-    )
-
-  shape = match storage {
-    :immediate => return Layout { storage, tag, slots: word_slots(machine, tag, widths) }
-    :tagged => offers.object_shape(machine, alternative, widths, Header {})
-    :header => offers.object_shape(machine, alternative, widths, header)
-  }
-
-  Layout { storage, tag, header: shape.header, words: shape.words, slots: shape.slots }
-}
-
-spec fn fit_in_word(machine: Machine, tag: Tag, widths: [Width?]) -> Bool {
-  widths.all(width => width is not none)
-    and tag.width + widths.sum(width => width else 0) <= machine.word_bits
-}
-
-fn word_slots(machine: Machine, tag: Tag, widths: [Width?]) -> List<Slot> {
-  proved require fit_in_word(machine, tag, widths)
-
-  // Each field gets all the bits that it needs, above the tag and the fields before it, and inside
-  // the word.
-  claim result.size == widths.size
-  claim every at, slot in result {
-    widths[at] == slot.width and tag.width <= slot.offset <= machine.word_bits - slot.width
-  }
-
-  claim every slot in result { not slot.is_whole }
-  claim every at in 1..result.size {
-    result[at].offset == result[at - 1].offset + result[at - 1].width
-  }
-
-  var slots = List<Slot>(), offset: Size = tag.width
-  for at, known in widths {
-    invariant offset == tag.width + widths[..at].sum(width => width else 0)
-
-    width = known else panic("a reference was put in an immediate")
-    slots.push(Slot { offset, width })
-    offset += width
-  }
-
-  slots
 }

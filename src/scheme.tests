@@ -1,5 +1,6 @@
 import random
 import ./parse
+import ./shapes { Slot }
 import ./worlds { Profile, World }
 
 fn layouts(text: Str, machine: Machine = Machine {}) -> List<Layout> {
