@@ -13,6 +13,7 @@ import ./plans { Plan, Problem, Sequence, Step }
 import ./schema { Alternative, Kind, Schema, Variant, Width }
 import ./search
 import ./shapes { Header, Shape, Slot }
+import ./tagging
 import ./tags { Tag }
 
 // The lists here and in an Encoding are in the same order as the schema's.
@@ -57,7 +58,9 @@ pub type Encoding {
   // The test sequence reaches every alternative, and the tag or else the header tells which it is.
   claim @sequence.covers(@layouts.map(chosen => chosen.storage))
   claim every i, a in @layouts {
-    every j, b in @layouts { i == j or are_told_apart(a.storage, a.tag, b.storage, b.tag) }
+    every j, b in @layouts {
+      i == j or tagging.are_told_apart(a.storage, a.tag, b.storage, b.tag)
+    }
   }
 
   // The lookups have what each branch of the sequence tests for.
@@ -81,11 +84,6 @@ pub data TooManyAlternatives { variant: Text }
 
 // A test on a header compares only its own bits, since there may be fields above them.
 fn header_pattern(alternative: Size, width: Width) -> Tag { Tag { width, value: u64(alternative) } }
-
-// Those with headers share a tag. No word matches the tags of any other two.
-pub spec fn are_told_apart(a: Storage, a_tag: Tag, b: Storage, b_tag: Tag) -> Bool {
-  if a == :header and b == :header { a_tag == b_tag } else { tags.are_distinct(a_tag, b_tag) }
-}
 
 pub spec fn Encoding.fits_in(self, width: Int) -> Bool {
   every chosen in @layouts {
@@ -301,7 +299,7 @@ fn encoding(
   // which keep its jump table small.
   is_narrowed = is_held and not has_objects
   narrow_by = if is_narrowed { problem.slack(plan) } else { 0 }
-  tag_of = assign_tags(problem, plan, sequence, narrow_by)
+  tag_of = tagging.assign_tags(problem, plan, sequence, narrow_by)
   header_bits = shapes.header_width(variant.alternatives.size)
   header = Header { bits: header_bits, is_loaded: sequence.loads_header() }
   layouts = List.filled_by(plan.size, at => {
@@ -338,77 +336,4 @@ fn encoding(
     is_cheapest: choice.outcome == :finished,
     cost_as_immediates: if is_held and has_objects { problem.cost_as_immediates() } else { none },
   }
-}
-
-// Returns each alternative's tag, which is at least `narrow_by` bits shorter than its offer allows.
-fn assign_tags(problem: Problem, plan: Plan, sequence: Sequence, narrow_by: Width) -> List<Tag> {
-  proved require problem.is_feasible(plan), sequence.covers(plan)
-  proved require sequence.by_word.sum(step => problem.step_room(plan, step))
-    == problem.room_needed(plan)
-  proved require problem.room_needed(plan) <= plans.room_for(narrow_by)
-  claim result.size == plan.size
-  claim every at, tag in result {
-    tag.width + narrow_by <= (problem.candidates[at].offer(plan[at])?.longest_tag else -1)
-  }
-
-  claim every i, a in result {
-    every j, b in result { i == j or are_told_apart(plan[i], a, plan[j], b) }
-  }
-
-  var tag_of = List.filled(plan.size, Tag { width: 0, value: 0 })
-  assigned = tags.assign(tag_limits(problem, plan, sequence, narrow_by))
-  for position, tag in assigned {
-    invariant every at in 0..plan.size {
-      if sequence.by_word[..position].has(step_to(plan, at)) {
-        any found in 0..position {
-          sequence.by_word[found] == step_to(plan, at) and tag_of[at] == assigned[found]
-        }
-      }
-    }
-
-    invariant every a in sequence.by_header {
-      every b in sequence.by_header { tag_of[a] == tag_of[b] }
-    }
-
-    spec before = tag_of
-    members = sequence.members(sequence.by_word[position])
-    for rank, at in members {
-      invariant every each in 0..plan.size {
-        tag_of[each] == if members[..rank].has(each) { tag } else { before[each] }
-      }
-
-      tag_of[at] = tag
-    }
-  }
-
-  tag_of
-}
-
-// Returns how long the tag of each branch on the word may be.
-fn tag_limits(problem: Problem, plan: Plan, sequence: Sequence, narrow_by: Width) -> List<Width> {
-  proved require problem.is_offered(plan), sequence.covers(plan)
-  proved require sequence.by_word.sum(step => problem.step_room(plan, step))
-    <= plans.room_for(narrow_by)
-  claim result.sum(width => plans.room_for(width)) <= plans.all_room
-  claim result.size == sequence.by_word.size
-  claim every position, step in sequence.by_word {
-    result[position] + narrow_by == problem.offer(plan, sequence.first_member(step)).longest_tag
-  }
-
-  longest =
-    sequence.by_word.map(step => problem.offer(plan, sequence.first_member(step)).longest_tag)
-
-  prove longest.map(width => Int(plans.room_for(width)))
-    == sequence.by_word.map(step => problem.step_room(plan, step))
-
-  // No limit is lowered past 0.
-  prove every width in longest { width >= narrow_by }
-
-  lowered: List<Width> = longest.map(width => width - narrow_by)
-  proof lowered_limits_have_room(longest, lowered, narrow_by)
-  lowered
-}
-
-spec fn step_to(plan: [Storage], at: Size) -> Step {
-  if plan.get(at) == :header { :headers } else { :alternative(at) }
 }

@@ -1,22 +1,5 @@
-// Why a type can be narrowed by its plan's slack, and by no more.
+// Why a type can't be narrowed by more than its plan's slack.
 part of scheme
-
-proof fn lowered_limits_have_room(longest: [Width], lowered: [Width], narrow_by: Width) {
-  require longest.sum(width => plans.room_for(width)) <= plans.room_for(narrow_by)
-  require lowered.size == longest.size,
-    every at, width in lowered { width + narrow_by == longest[at] }
-  claim lowered.sum(width => plans.room_for(width)) <= plans.all_room
-
-  prove lowered.map(width => Int(plans.room_for(width)))
-    == longest.map(width => (1 << narrow_by) * Int(plans.room_for(width)))
-
-  sum_scaled(
-    longest,
-    1 << narrow_by,
-    width => plans.room_for(width),
-    width => (1 << narrow_by) * plans.room_for(width),
-  )
-}
 
 // If any tags fit the alternatives in `width` bits, the plan's slack covers the rest of the word.
 proof fn other_tags_leave_slack(
