@@ -1,10 +1,11 @@
 // Turns a word back into a value, by taking the first branch of the test sequence that matches.
 import ./bits
 import ./dispatch { Route }
+import ./encodings { Encoding }
 import ./meaning { stands_for }
 import ./memory { Memory, words_at }
 import ./schema { Instance, Kind, Value }
-import ./scheme { Encoding, Scheme }
+import ./scheme { Scheme }
 import ./shapes { Slot }
 
 pub data Recognized { alternative: Size, route: Route, has_loaded_header: Bool }

@@ -71,6 +71,22 @@ pub fn Layout.extends_sign(self, machine: Machine, alternative: Alternative) -> 
   machine.extends_signs and @storage == :immediate and alternative.ends_signed()
 }
 
+// Each field has its width, and an object has the shape that it was priced at.
+pub spec fn Layout.is_laid_out(
+  self,
+  machine: Machine,
+  alternative: Alternative,
+  widths: [Width?],
+  header: Header,
+) -> Bool {
+  its_header = if @storage == :header { header } else { Header {} }
+  @is_arranged(machine)
+    and @shape().holds(machine, its_header.bits, widths)
+    and (@storage != :tagged or widths.size > 0)
+    and (@storage == :immediate
+      or @shape() == offers.object_shape(machine, alternative, widths, its_header))
+}
+
 // `header` is the one that the object gets if its storage calls for one.
 pub fn Layout.of(
   machine: Machine,
@@ -86,15 +102,8 @@ pub fn Layout.of(
     :header => tag.width <= machine.tag_bits and header.bits > 0
   }
 
-  claim result.storage == storage and result.tag == tag and result.is_arranged(machine)
-  claim result.shape().holds(machine, if storage == :header { header.bits } else { 0 }, widths)
-  claim storage == :immediate
-    or result.shape() == offers.object_shape(
-      machine,
-      alternative,
-      widths,
-      if storage == :header { header } else { Header {} },
-    )
+  claim result.storage == storage and result.tag == tag
+  claim result.is_laid_out(machine, alternative, widths, header)
 
   shape = match storage {
     :immediate => return Layout { storage, tag, slots: word_slots(machine, tag, widths) }

@@ -1,8 +1,8 @@
 // Writes a type's test sequence as pseudocode.
 import ./bits
 import ./dispatch { Dispatch }
+import ./encodings { Encoding }
 import ./schema { Variant, Width }
-import ./scheme { Encoding }
 import ./tags { Tag }
 
 // `test` selects the branch if it's tested for, and `label` if it's in the table.

@@ -1,5 +1,6 @@
 import ./machine { Machine, Prices }
 import ./parse
+import ./scheme
 
 test "tests and tables on the word and on the header" {
   types = parse.parse(`

@@ -2,6 +2,7 @@
 import big
 import unicode
 import ./decode { Recognized }
+import ./encodings { Encoding }
 import ./layouts { Layout }
 import ./listing
 import ./literals
@@ -9,7 +10,7 @@ import ./machine { Machine }
 import ./offers { Cost }
 import ./samples { Demonstration }
 import ./schema { Alternative, Field, Variant }
-import ./scheme { Encoding, Scheme }
+import ./scheme { Scheme }
 import ./shapes { Slot }
 
 // A jump table on the word is pointed out if it has more entries than this.

@@ -1,6 +1,8 @@
 import random
+import ./offers { Cost, Storage }
 import ./parse
 import ./shapes { Slot }
+import ./tags { Tag }
 import ./worlds { Profile, World }
 
 fn layouts(text: Str, machine: Machine = Machine {}) -> List<Layout> {
@@ -202,7 +204,7 @@ fn totals(world: World, effort: Int, packs: Bool) -> List<Cost> {
 test "a type can't have more alternatives than a header can number" {
   constant = schema.Alternative { name: "A", fields: [], created: 0, inspected: 0 }
   huge = Variant { name: "T", alternatives: List.filled(65_537, constant) }
-  expect encoding(
+  expect choose_encoding(
     Machine { word_bits: 16 },
     huge,
     [none],

@@ -1,5 +1,5 @@
 // Why a type can't be narrowed by more than its plan's slack.
-part of scheme
+part of encodings
 
 // If any tags fit the alternatives in `width` bits, the plan's slack covers the rest of the word.
 proof fn other_tags_leave_slack(
