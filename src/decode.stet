@@ -55,7 +55,7 @@ pub fn decode(scheme: Scheme, variant: Size, memory: Memory, word: u64) -> Insta
       }
     }
 
-    slot = layout.slots[at]
+    slot = layout.shape.slots[at]
     stored = if layout.storage == :immediate {
       bits.extract(word, slot.offset, slot.width)
     } else {

@@ -120,7 +120,7 @@ test "the reported cost is that of the work done" (world: World, seed: u32) {
 
       layout = chosen.encodings[0].layouts[at]
       for word in 0..object.words.size {
-        held = layout.slots.filter(slot => is_in_word(chosen.machine, slot, word))
+        held = layout.shape.slots.filter(slot => is_in_word(chosen.machine, slot, word))
         has_header = word == 0 and layout.storage == :header
         if held.size > 0 and not (has_header and found.has_loaded_header) {
           inspecting += prices.load

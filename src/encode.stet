@@ -70,7 +70,7 @@ fn Encoder.instance(edit self, variant: Size, instance: Instance) -> u64 {
     invariant @extends(old self) and stored.size == at
     invariant every done in 0..at {
       @has_encoded(fields[done].kind, instance.fields[done], stored[done])
-        and stored[done] <= bits.mask(layout.slots[done].capacity(scheme.machine))
+        and stored[done] <= bits.mask(layout.shape.slots[done].capacity(scheme.machine))
     }
 
     whole = @field(field.kind, instance.fields[at])
@@ -78,20 +78,23 @@ fn Encoder.instance(edit self, variant: Size, instance: Instance) -> u64 {
       scheme,
       @memory.objects,
       layout.storage,
-      layout.slots[at],
+      layout.shape.slots[at],
       field.kind,
       whole,
       instance.fields[at],
     )
-    stored.push(cut_to(layout.slots[at], whole))
+    stored.push(cut_to(layout.shape.slots[at], whole))
   }
 
-  prove every at, slot in layout.slots { stored[at] <= bits.mask(slot.capacity(scheme.machine)) }
+  prove every at, slot in layout.shape.slots {
+    stored[at] <= bits.mask(slot.capacity(scheme.machine))
+  }
+
   if layout.storage == :immediate {
     word = immediate_word(scheme.machine, layout, stored)
     if not layout.extends_sign(scheme.machine, alternative) { return word }
 
-    last = layout.slots[fields.size - 1]
+    last = layout.shape.slots[fields.size - 1]
     extended = bits.extend_sign(word, last.offset + last.width, scheme.machine.word_bits)
     proof low_bits_decide(
       scheme,
@@ -150,7 +153,7 @@ fn immediate_word(machine: Machine, layout: Layout, stored: [u64]) -> u64 {
   claim every at, field in stored { meaning.bits_in(machine, layout, at, result, []) == field }
 
   var word = layout.tag.value
-  for at, slot in layout.slots {
+  for at, slot in layout.shape.slots {
     invariant layout.tag.matches(word) and word < 1 << layout.end_of(at)
     invariant every done in 0..at {
       meaning.bits_in(machine, layout, done, word, []) == stored[done]
@@ -166,8 +169,8 @@ fn immediate_word(machine: Machine, layout: Layout, stored: [u64]) -> u64 {
         word,
         before,
         slot.offset,
-        layout.slots[done].offset,
-        layout.slots[done].width,
+        layout.shape.slots[done].offset,
+        layout.shape.slots[done].width,
       )
     }
   }
@@ -179,24 +182,30 @@ fn object_words(machine: Machine, layout: Layout, alternative: Size, stored: [u6
   proved require layout.storage != :immediate,
     layout.is_arranged(machine),
     fit(machine, layout, stored)
-  proved require layout.storage != :header or alternative <= bits.mask(layout.header.width)
+  proved require layout.storage != :header or alternative <= bits.mask(layout.shape.header.width)
   claim memory.can_be_object(machine, result)
-  claim if layout.storage == :header { meaning.has_header(layout.header, result[0], alternative) }
+  claim if layout.storage == :header {
+    meaning.has_header(layout.shape.header, result[0], alternative)
+  }
+
   claim every at, field in stored { meaning.bits_in(machine, layout, at, 0, result) == field }
 
-  var words = List.filled(layout.words, u64(0))
-  if layout.storage == :header { write(edit words, machine, layout.header, u64(alternative)) }
-  for at, slot in layout.slots {
+  var words = List.filled(layout.shape.words, u64(0))
+  if layout.storage == :header {
+    write(edit words, machine, layout.shape.header, u64(alternative))
+  }
+
+  for at, slot in layout.shape.slots {
     // Writing a field leaves the earlier ones as they were.
     invariant every done in 0..at {
-      meaning.bits_at(machine, layout.slots[done], words) == stored[done]
+      meaning.bits_at(machine, layout.shape.slots[done], words) == stored[done]
     }
 
     write(edit words, machine, slot, stored[at])
   }
 
   proof if layout.storage == :header {
-    header_is_readable(machine, layout.header, words, alternative)
+    header_is_readable(machine, layout.shape.header, words, alternative)
   }
 
   words

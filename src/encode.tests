@@ -40,14 +40,7 @@ test "a constant with a header has one object, however often it's used" {
 test "a packed object's fields are beside its header, and its unused bits are zero" {
   machine = Machine { word_bits: 16 }
   shape = packing.pack(machine, 2, [3, 20, 0, 8, 15])
-  layout = Layout {
-    storage: :header,
-    tag: Tag { width: 0, value: 0 },
-    slots: shape.slots,
-    header: shape.header,
-    words: shape.words,
-  }
-
+  layout = Layout { storage: :header, tag: Tag { width: 0, value: 0 }, shape }
   expect object_words(machine, layout, 2, [0b101, 0xabcde, 0, 0xff, 0x7fff])
     == [0b101_11111111_10, 0xbcde, 0xa, 0x7fff]
 }

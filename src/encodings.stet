@@ -50,7 +50,7 @@ pub type Encoding {
 
   // Every header has the fewest bits that number the alternatives.
   claim every chosen in @layouts {
-    chosen.header.width
+    chosen.shape.header.width
       == if chosen.storage == :header { shapes.header_width(@layouts.size) } else { 0 }
   }
 
@@ -84,7 +84,7 @@ pub spec fn Encoding.is_narrowest(self) -> Bool {
 // The other tags tell the alternatives apart, and leave room for their fields within the width.
 pub spec fn would_fit(layouts: [Layout], others: [Tag], width: Int) -> Bool {
   others.size == layouts.size and tags.are_all_distinct(others) and every at, tag in others {
-    tag.width + layouts[at].slots.sum(slot => slot.width) <= width
+    tag.width + layouts[at].shape.slots.sum(slot => slot.width) <= width
   }
 }
 
@@ -103,9 +103,10 @@ pub spec fn Encoding.lays_out(
 
 // Returns the bits that a loaded header is masked to, or none if no header shares its word.
 pub fn Encoding.header_mask(self) -> u64? {
-  sharing =
-    try @layouts.first_where(chosen => chosen.storage == :header and not chosen.header.is_whole)
-  bits.mask(sharing.header.width)
+  sharing = try @layouts.first_where(
+    chosen => chosen.storage == :header and not chosen.shape.header.is_whole
+  )
+  bits.mask(sharing.shape.header.width)
 }
 
 pub fn Encoding.has_objects(self) -> Bool { @width() is none }
@@ -118,7 +119,7 @@ pub fn Encoding.width(self) -> Width? {
   var widest: Width = 0
   for chosen in @layouts {
     if chosen.storage != :immediate { return none }
-    widest = max(widest, chosen.tag.width + chosen.slots.sum(slot => slot.width))
+    widest = max(widest, chosen.tag.width + chosen.shape.slots.sum(slot => slot.width))
   }
 
   widest
@@ -170,12 +171,12 @@ pub fn Encoding.of(
 
   prove layouts.map(chosen => chosen.storage) == plan
   prove every chosen in layouts {
-    chosen.header.width == if chosen.storage == :header { header_bits } else { 0 }
+    chosen.shape.header.width == if chosen.storage == :header { header_bits } else { 0 }
   }
 
   proof if is_narrowed {
     prove every at, chosen in layouts {
-      problem.offer(plan, at).longest_tag + chosen.slots.sum(slot => slot.width)
+      problem.offer(plan, at).longest_tag + chosen.shape.slots.sum(slot => slot.width)
         == machine.word_bits
     }
 

@@ -5,36 +5,30 @@ import ./schema { Alternative, Kind, Width }
 import ./shapes { Header, Shape, Slot }
 import ./tags { Tag }
 
-// A header holds the position of its alternative in the type. `words` is the size of the object.
-pub data Layout {
-  storage: Storage,
-  tag: Tag,
-  slots: List<Slot>,
-  header: Slot = Slot { width: 0 },
-  words: Size = 0,
-}
+// A header holds the position of its alternative in the type. An immediate's shape has only slots.
+pub data Layout { storage: Storage, tag: Tag, shape: Shape }
 
-pub spec fn Layout.immediate_width(self) -> Int { @tag.width + @slots.sum(slot => slot.width) }
+pub spec fn Layout.immediate_width(self) -> Int {
+  @tag.width + @shape.slots.sum(slot => slot.width)
+}
 
 // In an immediate, each field starts where the one before it ends, and the last ends inside the
 // word. A reference's tag has only spare bits, and nothing in its object overlaps.
 pub spec fn Layout.is_arranged(self, machine: Machine) -> Bool {
   if @storage == :immediate {
-    (every at, slot in @slots { slot.offset == @end_of(at) and not slot.is_whole })
+    (every at, slot in @shape.slots { slot.offset == @end_of(at) and not slot.is_whole })
       and @immediate_width() <= machine.word_bits
   } else {
-    @tag.width <= machine.tag_bits and @words > 0 and @shape().is_sound(machine)
+    @tag.width <= machine.tag_bits and @shape.words > 0 and @shape.is_sound(machine)
   }
 }
 
 // Returns where an immediate's tag and its first `count` fields end.
 pub spec fn Layout.end_of(self, count: Int) -> Int {
-  require 0 <= count <= @slots.size
+  require 0 <= count <= @shape.slots.size
 
-  @tag.width + @slots[..count].sum(slot => slot.width)
+  @tag.width + @shape.slots[..count].sum(slot => slot.width)
 }
-
-pub spec fn Layout.shape(self) -> Shape { Shape { header: @header, slots: @slots, words: @words } }
 
 pub spec fn Layout.holds(
   self,
@@ -42,9 +36,9 @@ pub spec fn Layout.holds(
   alternative: Alternative,
   type_widths: [Width?],
 ) -> Bool {
-  @slots.size == alternative.fields.size
-    and (@storage != :tagged or @slots.size > 0)
-    and every at, slot in @slots {
+  @shape.slots.size == alternative.fields.size
+    and (@storage != :tagged or @shape.slots.size > 0)
+    and every at, slot in @shape.slots {
       is_wide_enough(machine, @storage, slot, alternative.fields[at].kind, type_widths)
     }
 }
@@ -81,10 +75,10 @@ pub spec fn Layout.is_laid_out(
 ) -> Bool {
   its_header = if @storage == :header { header } else { Header {} }
   @is_arranged(machine)
-    and @shape().holds(machine, its_header.bits, widths)
+    and @shape.holds(machine, its_header.bits, widths)
     and (@storage != :tagged or widths.size > 0)
     and (@storage == :immediate
-      or @shape() == offers.object_shape(machine, alternative, widths, its_header))
+      or @shape == offers.object_shape(machine, alternative, widths, its_header))
 }
 
 // `header` is the one that the object gets if its storage calls for one.
@@ -106,12 +100,12 @@ pub fn Layout.of(
   claim result.is_laid_out(machine, alternative, widths, header)
 
   shape = match storage {
-    :immediate => return Layout { storage, tag, slots: word_slots(machine, tag, widths) }
+    :immediate => Shape { slots: word_slots(machine, tag, widths) }
     :tagged => offers.object_shape(machine, alternative, widths, Header {})
     :header => offers.object_shape(machine, alternative, widths, header)
   }
 
-  Layout { storage, tag, header: shape.header, words: shape.words, slots: shape.slots }
+  Layout { storage, tag, shape }
 }
 
 spec fn fit_in_word(machine: Machine, tag: Tag, widths: [Width?]) -> Bool {

@@ -56,7 +56,7 @@ pub spec fn object_of(layout: Layout, objects: [Object], word: u64) -> [u64] {
 pub spec fn is_marked(layout: Layout, alternative: Size, word: u64, words: [u64]) -> Bool {
   layout.tag.matches(word)
     and (layout.storage == :immediate or words.size > 0)
-    and (layout.storage != :header or has_header(layout.header, words[0], alternative))
+    and (layout.storage != :header or has_header(layout.shape.header, words[0], alternative))
 }
 
 // If signs are extended and an immediate's last field is signed, one arithmetic shift of the whole
@@ -71,7 +71,7 @@ pub spec fn has_right_top(scheme: Scheme, variant: Size, instance: Instance, wor
       and last.kind is :scalar(scalar)
       and scalar.range.is_signed() {
     instance.fields.last() is some(:scalar(number))
-      and layout.slots.last() is some(slot)
+      and layout.shape.slots.last() is some(slot)
       and bits.as_signed(word, scheme.machine.word_bits) >> slot.offset == number
   } else {
     word < 1 << layout.immediate_width()
@@ -85,7 +85,7 @@ pub spec fn has_header(header: Slot, word: u64, alternative: Size) -> Bool {
 
 // Returns the bits of the field at this position, from the word or from its object's words.
 pub spec fn bits_in(machine: Machine, layout: Layout, at: Int, word: u64, words: [u64]) -> u64 {
-  slot = layout.slots.get(at) else return 0
+  slot = layout.shape.slots.get(at) else return 0
   if layout.storage == :immediate {
     return if slot.offset + slot.width <= 64 {
       bits.extract(word, slot.offset, slot.width)

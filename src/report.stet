@@ -95,12 +95,12 @@ fn cut_sign_note(machine: Machine, variant: Variant, encoding: Encoding) -> Text
 fn contents(machine: Machine, alternative: Alternative, header: Size, layout: Layout) -> Text {
   var parts = List<Text>()
   if layout.storage == :header {
-    parts.push("header {header} {place_in_object(machine, layout.header, is_signed: false)}")
+    parts.push("header {header} {place_in_object(machine, layout.shape.header, is_signed: false)}")
   }
 
-  for at, slot in layout.slots {
+  for at, slot in layout.shape.slots {
     field = alternative.fields[at]
-    place = if at == layout.slots.size - 1 and layout.extends_sign(machine, alternative) {
+    place = if at == layout.shape.slots.size - 1 and layout.extends_sign(machine, alternative) {
       "in {bit_range(Slot { ..slot, width: machine.word_bits - slot.offset })}"
     } else if layout.storage == :immediate {
       "in {bit_range(slot)}"
@@ -193,11 +193,11 @@ fn bytes_note(machine: Machine, variant: Variant, encoding: Encoding) -> Text {
   if not machine.packs or not encoding.has_objects() { return "" }
   var blocks: i128 = 0, unpacked_blocks: i128 = 0
   for at, layout in encoding.layouts {
-    if layout.storage == :immediate or layout.slots.is_empty() { continue }
+    if layout.storage == :immediate or layout.shape.slots.is_empty() { continue }
     created = i128(variant.alternatives[at].created)
     header = if layout.storage == :header { 1 } else { 0 }
-    unpacked_words = header + layout.slots.sum(slot => machine.words_for(slot.width))
-    blocks += created * machine.blocks_for(layout.words)
+    unpacked_words = header + layout.shape.slots.sum(slot => machine.words_for(slot.width))
+    blocks += created * machine.blocks_for(layout.shape.words)
     unpacked_blocks += created * machine.blocks_for(unpacked_words)
   }
 

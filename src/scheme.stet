@@ -52,10 +52,10 @@ pub proof fn no_bit_is_shared(
   require variant < scheme.encodings.size, alternative < scheme.encodings[variant].layouts.size
 
   spec chosen = scheme.encodings[variant].layouts[alternative]
-  claim every i, a in chosen.slots {
+  claim every i, a in chosen.shape.slots {
     if chosen.storage != :immediate and a.owns(scheme.machine, word, bit) {
-      not chosen.header.owns(scheme.machine, word, bit)
-        and every j, b in chosen.slots { i == j or not b.owns(scheme.machine, word, bit) }
+      not chosen.shape.header.owns(scheme.machine, word, bit)
+        and every j, b in chosen.shape.slots { i == j or not b.owns(scheme.machine, word, bit) }
     }
   }
 }
@@ -64,7 +64,7 @@ pub proof fn no_bit_is_shared(
 pub proof fn references_have_words(scheme: Scheme, variant: Size, alternative: Size) {
   require variant < scheme.encodings.size, alternative < scheme.encodings[variant].layouts.size
 
-  spec slots = scheme.encodings[variant].layouts[alternative].slots
+  spec slots = scheme.encodings[variant].layouts[alternative].shape.slots
   claim every at, field in scheme.schema.variants[variant].alternatives[alternative].fields {
     if field.kind == :text
         or (field.kind is :variant(inner) and not scheme.encodings[inner].is_all_immediates()) {
@@ -109,7 +109,7 @@ pub fn Scheme.cut_types(self) -> List<Bool> {
   var is_cut = List.filled(@encodings.size, false)
   for holder, variant in @schema.variants {
     for position, chosen in @encodings[holder].layouts {
-      for at, slot in chosen.slots {
+      for at, slot in chosen.shape.slots {
         :variant(inner) = variant.alternatives[position].fields[at].kind else continue
         if not slot.is_whole and slot.width < @machine.word_bits { is_cut[inner] = true }
       }
@@ -166,7 +166,7 @@ fn choose_encoding(
       needed = alternative.fields.map(field => offers.field_width(field.kind, type_widths))
       its_header = if chosen.storage == :header { result.header() } else { Header {} }
       chosen.storage == :immediate
-        or chosen.shape() == offers.object_shape(machine, alternative, needed, its_header)
+        or chosen.shape == offers.object_shape(machine, alternative, needed, its_header)
     }
   }
 

@@ -1,7 +1,7 @@
 import random
 import ./offers { Cost, Storage }
 import ./parse
-import ./shapes { Slot }
+import ./shapes { Shape, Slot }
 import ./tags { Tag }
 import ./worlds { Profile, World }
 
@@ -25,8 +25,8 @@ test "a list has an immediate end and tagged cells" {
   ]
 
   expect list == [
-    Layout { storage: :immediate, tag: Tag { width: 1, value: 1 }, slots: [] },
-    Layout { storage: :tagged, tag: Tag { width: 1, value: 0 }, slots, words: 3 },
+    Layout { storage: :immediate, tag: Tag { width: 1, value: 1 }, shape: Shape { slots: [] } },
+    Layout { storage: :tagged, tag: Tag { width: 1, value: 0 }, shape: Shape { slots, words: 3 } },
   ]
 }
 
@@ -47,7 +47,7 @@ test "a field whose type is all immediates is stored like a number" {
     `)
 
   expect pixels.map(each => each.storage) == [:immediate, :tagged]
-  expect pixels[0].slots == [Slot { offset: 1, width: 5 }, Slot { offset: 6, width: 8 }]
+  expect pixels[0].shape.slots == [Slot { offset: 1, width: 5 }, Slot { offset: 6, width: 8 }]
 }
 
 test "a wrapper around one reference stays an object" {
@@ -61,7 +61,7 @@ test "a header that's never read is chosen if the fields pack better beside it" 
     packs: true,
   })[0]
 
-  expect only.storage == :header and only.slots.map(slot => slot.word) == [0, 1, 0, 0]
+  expect only.storage == :header and only.shape.slots.map(slot => slot.word) == [0, 1, 0, 0]
 }
 
 test "when packing, a tag wins a tie with a header" {

@@ -8,7 +8,7 @@ import ./schema { Alternative, Width }
 pub data Slot { word: Size = 0, offset: Size = 0, width: Width, is_whole: Bool = false }
 
 // The slots are in the fields' declared order. If there's no header, its slot has no bits.
-pub data Shape { header: Slot, slots: List<Slot>, words: Size }
+pub data Shape { header: Slot = Slot { width: 0 }, slots: List<Slot>, words: Size = 0 }
 
 // A header has no bits if there's none. It's loaded if the test sequence has to read it.
 pub data Header { bits: Width = 0, is_loaded: Bool = false } where bits > 0 or not is_loaded

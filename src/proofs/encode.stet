@@ -39,7 +39,7 @@ proof fn low_bits_decide(
     == stands_for(scheme, objects, :variant(variant), cut, :instance(instance))
 
   bits.low_fields_agree(whole, cut, width, 0, layout.tag.width)
-  prove every at, slot in layout.slots {
+  prove every at, slot in layout.shape.slots {
     meaning.bits_in(scheme.machine, layout, at, whole, [])
       == meaning.bits_in(scheme.machine, layout, at, cut, [])
   } by {
@@ -131,6 +131,6 @@ proof fn header_is_readable(machine: Machine, header: Slot, words: [u64], altern
 }
 
 spec fn fit(machine: Machine, layout: Layout, stored: [u64]) -> Bool {
-  stored.size == layout.slots.size
-    and every at, slot in layout.slots { stored[at] <= bits.mask(slot.capacity(machine)) }
+  stored.size == layout.shape.slots.size
+    and every at, slot in layout.shape.slots { stored[at] <= bits.mask(slot.capacity(machine)) }
 }

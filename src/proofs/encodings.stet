@@ -13,7 +13,7 @@ proof fn other_tags_leave_slack(
   require problem.is_offered(plan), layouts.size == plan.size
   require every at, chosen in layouts {
     plan[at] == :immediate
-      and problem.offer(plan, at).longest_tag + chosen.slots.sum(slot => slot.width)
+      and problem.offer(plan, at).longest_tag + chosen.shape.slots.sum(slot => slot.width)
         == machine.word_bits
   }
 
