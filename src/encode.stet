@@ -182,18 +182,16 @@ fn object_words(machine: Machine, layout: Layout, alternative: Size, stored: [u6
   proved require layout.storage != :immediate,
     layout.is_arranged(machine),
     fit(machine, layout, stored)
-  proved require layout.storage != :header or alternative <= bits.mask(layout.shape.header.width)
+  proved require if layout.shape.header is some(header) { alternative <= bits.mask(header.width) }
   claim memory.can_be_object(machine, result)
-  claim if layout.storage == :header {
-    meaning.has_header(layout.shape.header, result[0], alternative)
+  claim if layout.shape.header is some(header) {
+    meaning.has_header(header, result[0], alternative)
   }
 
   claim every at, field in stored { meaning.bits_in(machine, layout, at, 0, result) == field }
 
   var words = List.filled(layout.shape.words, u64(0))
-  if layout.storage == :header {
-    write(edit words, machine, layout.shape.header, u64(alternative))
-  }
+  if layout.shape.header is some(header) { write(edit words, machine, header, u64(alternative)) }
 
   for at, slot in layout.shape.slots {
     // Writing a field leaves the earlier ones as they were.
@@ -204,8 +202,8 @@ fn object_words(machine: Machine, layout: Layout, alternative: Size, stored: [u6
     write(edit words, machine, slot, stored[at])
   }
 
-  proof if layout.storage == :header {
-    header_is_readable(machine, layout.shape.header, words, alternative)
+  proof if layout.shape.header is some(header) {
+    header_is_readable(machine, header, words, alternative)
   }
 
   words

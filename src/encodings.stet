@@ -50,8 +50,8 @@ pub type Encoding {
 
   // Every header has the fewest bits that number the alternatives.
   claim every chosen in @layouts {
-    chosen.shape.header.width
-      == if chosen.storage == :header { shapes.header_width(@layouts.size) } else { 0 }
+    chosen.shape.header?.width
+      == if chosen.storage == :header { shapes.header_width(@layouts.size) } else { none }
   }
 
 // A test on a header compares only its own bits, since there may be fields above them.
@@ -103,10 +103,12 @@ pub spec fn Encoding.lays_out(
 
 // Returns the bits that a loaded header is masked to, or none if no header shares its word.
 pub fn Encoding.header_mask(self) -> u64? {
-  sharing = try @layouts.first_where(
-    chosen => chosen.storage == :header and not chosen.shape.header.is_whole
-  )
-  bits.mask(sharing.shape.header.width)
+  for chosen in @layouts {
+    header = chosen.shape.header else continue
+    if not header.is_whole { return bits.mask(header.width) }
+  }
+
+  none
 }
 
 pub fn Encoding.has_objects(self) -> Bool { @width() is none }
@@ -171,7 +173,7 @@ pub fn Encoding.of(
 
   prove layouts.map(chosen => chosen.storage) == plan
   prove every chosen in layouts {
-    chosen.shape.header.width == if chosen.storage == :header { header_bits } else { 0 }
+    chosen.shape.header?.width == if chosen.storage == :header { header_bits } else { none }
   }
 
   proof if is_narrowed {

@@ -73,9 +73,9 @@ pub spec fn Layout.is_laid_out(
   widths: [Width?],
   header: Header,
 ) -> Bool {
-  its_header = if @storage == :header { header } else { Header {} }
+  its_header = if @storage == :header { header } else { none }
   @is_arranged(machine)
-    and @shape.holds(machine, its_header.bits, widths)
+    and @shape.holds(machine, its_header?.bits, widths)
     and (@storage != :tagged or widths.size > 0)
     and (@storage == :immediate
       or @shape == offers.object_shape(machine, alternative, widths, its_header))
@@ -93,7 +93,7 @@ pub fn Layout.of(
   proved require match storage {
     :immediate => fit_in_word(machine, tag, widths)
     :tagged => tag.width <= machine.tag_bits and widths.size > 0
-    :header => tag.width <= machine.tag_bits and header.bits > 0
+    :header => tag.width <= machine.tag_bits
   }
 
   claim result.storage == storage and result.tag == tag
@@ -101,7 +101,7 @@ pub fn Layout.of(
 
   shape = match storage {
     :immediate => Shape { slots: word_slots(machine, tag, widths) }
-    :tagged => offers.object_shape(machine, alternative, widths, Header {})
+    :tagged => offers.object_shape(machine, alternative, widths, header: none)
     :header => offers.object_shape(machine, alternative, widths, header)
   }
 

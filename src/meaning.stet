@@ -56,7 +56,7 @@ pub spec fn object_of(layout: Layout, objects: [Object], word: u64) -> [u64] {
 pub spec fn is_marked(layout: Layout, alternative: Size, word: u64, words: [u64]) -> Bool {
   layout.tag.matches(word)
     and (layout.storage == :immediate or words.size > 0)
-    and (layout.storage != :header or has_header(layout.shape.header, words[0], alternative))
+    and (if layout.shape.header is some(header) { has_header(header, words[0], alternative) })
 }
 
 // If signs are extended and an immediate's last field is signed, one arithmetic shift of the whole

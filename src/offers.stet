@@ -2,7 +2,7 @@
 import ./machine { Machine, Prices }
 import ./packing
 import ./schema { Alternative, Count, Kind, Variant, Width }
-import ./shapes { Header, Shape }
+import ./shapes { Header, HeaderBits, Shape }
 
 pub type Storage =
   | immediate  // the fields are in the word, above its tag
@@ -74,7 +74,7 @@ pub fn candidate(
   machine: Machine,
   alternative: Alternative,
   widths: [Width?],
-  header_bits: Width,
+  header_bits: HeaderBits,
 ) -> Candidate {
   // An immediate is offered exactly when the fields fit in a word, and its tag may use only the
   // rest.
@@ -92,11 +92,11 @@ pub fn candidate(
 
   // An object is offered at the cost of the shape that it would get.
   claim if result.tagged is some(offer) {
-    offer.cost == object_cost(machine, alternative, widths, Header {})
+    offer.cost == object_cost(machine, alternative, widths, header: none)
       and result.header.cost
         == object_cost(machine, alternative, widths, Header { bits: header_bits, is_loaded: true })
       and result.only_header_cost
-        == object_cost(machine, alternative, widths, Header { bits: header_bits })
+        == object_cost(machine, alternative, widths, Header { bits: header_bits, is_loaded: false })
   }
 
   prices = machine.prices
@@ -121,9 +121,10 @@ pub fn candidate(
     }
   }
 
-  tagged = object_cost(machine, alternative, widths, Header {})
+  tagged = object_cost(machine, alternative, widths, header: none)
   loaded = object_cost(machine, alternative, widths, Header { bits: header_bits, is_loaded: true })
-  unloaded = object_cost(machine, alternative, widths, Header { bits: header_bits })
+  unloaded =
+    object_cost(machine, alternative, widths, Header { bits: header_bits, is_loaded: false })
   Candidate {
     inspected: alternative.inspected,
     immediate,
@@ -137,7 +138,7 @@ fn object_cost(
   machine: Machine,
   alternative: Alternative,
   widths: [Width?],
-  header: Header,
+  header: Header?,
 ) -> Cost {
   object_shape(machine, alternative, widths, header).cost(machine.prices, alternative, header)
 }
@@ -147,23 +148,23 @@ pub fn object_shape(
   machine: Machine,
   alternative: Alternative,
   widths: [Width?],
-  header: Header,
+  header: Header?,
 ) -> Shape {
-  claim result.is_sound(machine) and result.holds(machine, header.bits, widths)
+  claim result.is_sound(machine) and result.holds(machine, header?.bits, widths)
   claim widths.is_empty() or result.words > 0
 
   // It's never longer or dearer than with whole words for the header and for each field.
-  spec words = shapes.unpacked_words(machine, header.bits, widths)
-  spec loads = shapes.unpacked_words(machine, 0, widths)
+  spec words = shapes.unpacked_words(machine, header?.bits, widths)
+  spec loads = shapes.unpacked_words(machine, none, widths)
   claim result.words <= words
   claim result.cost(machine.prices, alternative, header)
     <= alternative.created * (machine.prices.allocate + words * machine.prices.store)
       + alternative.inspected * (loads * machine.prices.load)
 
-  plain = shapes.unpacked(machine, header.bits, widths)
+  plain = shapes.unpacked(machine, header?.bits, widths)
   if not machine.packs { return plain }
 
-  packed = packing.pack(machine, header.bits, widths)
+  packed = packing.pack(machine, header?.bits, widths)
   is_better = 0 < packed.words < plain.words
     and packed.cost(machine.prices, alternative, header)
       <= plain.cost(machine.prices, alternative, header)

@@ -1,18 +1,19 @@
 // Packs an object's small fields into words that they share with each other and with the header.
 import ./machine { Machine }
 import ./schema { Width }
-import ./shapes { Shape, Slot }
+import ./shapes { HeaderBits, Shape, Slot }
 
 // `used` has how many of each word's low bits are taken. A small field's slot is empty until it's
 // placed.
-type Packer { machine: Machine, header: Slot, slots: List<Slot>, used: List<Width> }
+type Packer { machine: Machine, header: Slot?, slots: List<Slot>, used: List<Width> }
   claim is_draft(@machine, @header, @slots, @used)
 
-spec fn is_draft(machine: Machine, header: Slot, slots: [Slot], used: [Width]) -> Bool {
-  is_counted(machine, header, used)
-    and (every slot in slots {
-      is_counted(machine, slot, used) and shapes.are_apart(machine, header, slot)
-    })
+spec fn is_draft(machine: Machine, header: Slot?, slots: [Slot], used: [Width]) -> Bool {
+  (if header is some(first) {
+    is_counted(machine, first, used)
+      and every slot in slots { shapes.are_apart(machine, first, slot) }
+  })
+    and (every slot in slots { is_counted(machine, slot, used) })
     and every i, a in slots {
       every j, b in slots { i == j or shapes.are_apart(machine, a, b) }
     }
@@ -40,9 +41,9 @@ spec fn Packer.has_placed(self, widths: [Width?], least: Int) -> Bool {
     and every at, slot in @slots { is_placed(@machine, slot, widths[at], least) }
 }
 
-// `header_bits` is 0 if there's no header. A field has no width if it may be a reference.
-pub fn pack(machine: Machine, header_bits: Width, widths: [Width?]) -> Shape {
-  require header_bits <= machine.word_bits
+// A field has no width if it may be a reference.
+pub fn pack(machine: Machine, header_bits: HeaderBits?, widths: [Width?]) -> Shape {
+  require if header_bits is some(bits) { bits <= machine.word_bits }
   claim result.is_sound(machine) and result.holds(machine, header_bits, widths)
 
   var packer = Packer(machine, header_bits, widths)
@@ -53,21 +54,21 @@ pub fn pack(machine: Machine, header_bits: Width, widths: [Width?]) -> Shape {
   }
 
   Shape {
-    header: whole_if_alone(packer.header, packer.used),
+    header: packer.header.map(slot => whole_if_alone(slot, packer.used)),
     slots: packer.slots.map(slot => whole_if_alone(slot, packer.used)),
     words: packer.used.size,
   }
 }
 
 // Places the header and the fields that aren't small.
-fn Packer.new(machine: Machine, header_bits: Width, widths: [Width?]) -> Packer {
-  proved require header_bits <= machine.word_bits
-  claim result.machine == machine and result.header == Slot { width: header_bits }
+fn Packer.new(machine: Machine, header_bits: HeaderBits?, widths: [Width?]) -> Packer {
+  proved require if header_bits is some(bits) { bits <= machine.word_bits }
+  claim result.machine == machine and result.header == header_bits.map(width => Slot { width })
   claim result.has_placed(widths, machine.word_bits)
 
-  header = Slot { width: header_bits }
+  header = header_bits.map(width => Slot { width })
   var slots = List<Slot>(), used = List<Width>()
-  if header_bits > 0 { used.push(header_bits) }
+  if header_bits is some(bits) { used.push(bits) }
   for at, known in widths {
     invariant is_draft(machine, header, slots, used) and slots.size == at
 

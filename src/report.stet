@@ -94,8 +94,8 @@ fn cut_sign_note(machine: Machine, variant: Variant, encoding: Encoding) -> Text
 
 fn contents(machine: Machine, alternative: Alternative, header: Size, layout: Layout) -> Text {
   var parts = List<Text>()
-  if layout.storage == :header {
-    parts.push("header {header} {place_in_object(machine, layout.shape.header, is_signed: false)}")
+  if layout.shape.header is some(slot) {
+    parts.push("header {header} {place_in_object(machine, slot, is_signed: false)}")
   }
 
   for at, slot in layout.shape.slots {

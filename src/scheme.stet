@@ -54,7 +54,7 @@ pub proof fn no_bit_is_shared(
   spec chosen = scheme.encodings[variant].layouts[alternative]
   claim every i, a in chosen.shape.slots {
     if chosen.storage != :immediate and a.owns(scheme.machine, word, bit) {
-      not chosen.shape.header.owns(scheme.machine, word, bit)
+      not (chosen.shape.header is some(header) and header.owns(scheme.machine, word, bit))
         and every j, b in chosen.shape.slots { i == j or not b.owns(scheme.machine, word, bit) }
     }
   }
@@ -164,7 +164,7 @@ fn choose_encoding(
     every at, chosen in result.layouts {
       alternative = variant.alternatives[at]
       needed = alternative.fields.map(field => offers.field_width(field.kind, type_widths))
-      its_header = if chosen.storage == :header { result.header() } else { Header {} }
+      its_header = if chosen.storage == :header { result.header() } else { none }
       chosen.storage == :immediate
         or chosen.shape == offers.object_shape(machine, alternative, needed, its_header)
     }

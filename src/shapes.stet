@@ -7,14 +7,17 @@ import ./schema { Alternative, Width }
 // the bottom of that word, or of an immediate. A whole slot has its words to itself.
 pub data Slot { word: Size = 0, offset: Size = 0, width: Width, is_whole: Bool = false }
 
-// The slots are in the fields' declared order. If there's no header, its slot has no bits.
-pub data Shape { header: Slot = Slot { width: 0 }, slots: List<Slot>, words: Size = 0 }
+// The slots are in the fields' declared order. `words` is the size of the object.
+pub data Shape { header: Slot? = none, slots: List<Slot>, words: Size = 0 }
 
-// A header has no bits if there's none. It's loaded if the test sequence has to read it.
-pub data Header { bits: Width = 0, is_loaded: Bool = false } where bits > 0 or not is_loaded
+// A header always has some bits. An object without one has `none` in its place.
+pub type HeaderBits = Int where 1 <= it <= 64
+
+// A header is loaded if the test sequence has to read it.
+pub data Header { bits: HeaderBits, is_loaded: Bool }
 
 // Returns the fewest bits that can number a type's alternatives, and at least one.
-pub fn header_width(alternatives: Size) -> Width {
+pub fn header_width(alternatives: Size) -> HeaderBits {
   claim result >= 1 and alternatives <= 1 << result
   claim result == 1 or alternatives > 1 << (result - 1)
 
@@ -58,39 +61,46 @@ pub spec fn are_apart(machine: Machine, a: Slot, b: Slot) -> Bool {
 
 // The header comes first, everything is inside the object, and nothing overlaps.
 pub spec fn Shape.is_sound(self, machine: Machine) -> Bool {
-  @header.word == 0
-    and @header.offset == 0
-    and @header.width <= machine.word_bits
-    and @header.is_inside(machine, @words)
-    and (every slot in @slots {
-      slot.is_inside(machine, @words) and are_apart(machine, @header, slot)
-    })
+  (if @header is some(header) {
+    header.word == 0
+      and header.offset == 0
+      and header.width <= machine.word_bits
+      and header.is_inside(machine, @words)
+      and every slot in @slots { are_apart(machine, header, slot) }
+  })
+    and (every slot in @slots { slot.is_inside(machine, @words) })
     and every i, a in @slots {
       every j, b in @slots { i == j or are_apart(machine, a, b) }
     }
 }
 
 // Each field has its width. One without a width may be a reference, and has a word to itself.
-pub spec fn Shape.holds(self, machine: Machine, header_bits: Int, widths: [Width?]) -> Bool {
-  @header.width == header_bits and @slots.size == widths.size and every at, slot in @slots {
+pub spec fn Shape.holds(
+  self,
+  machine: Machine,
+  header_bits: HeaderBits?,
+  widths: [Width?],
+) -> Bool {
+  @header?.width == header_bits and @slots.size == widths.size and every at, slot in @slots {
     slot.width == (widths[at] else machine.word_bits) and (slot.is_whole or widths[at] is not none)
   }
 }
 
-pub spec fn unpacked_words(machine: Machine, header_bits: Int, widths: [Width?]) -> Int {
-  (if header_bits > 0 { 1 } else { 0 })
+pub spec fn unpacked_words(machine: Machine, header_bits: HeaderBits?, widths: [Width?]) -> Int {
+  (if header_bits is none { 0 } else { 1 })
     + widths.sum(width => machine.words_for(width else machine.word_bits))
 }
 
-// Gives the header, if it has any bits, and then each field whole words.
-pub fn unpacked(machine: Machine, header_bits: Width, widths: [Width?]) -> Shape {
-  require header_bits <= machine.word_bits
+// Gives the header, if there's one, and then each field whole words.
+pub fn unpacked(machine: Machine, header_bits: HeaderBits?, widths: [Width?]) -> Shape {
+  require if header_bits is some(bits) { bits <= machine.word_bits }
   claim result.is_sound(machine) and result.holds(machine, header_bits, widths)
   claim result.words == unpacked_words(machine, header_bits, widths) and result.words >= widths.size
-  claim result.header.is_whole == (header_bits > 0) and every slot in result.slots { slot.is_whole }
+  claim if result.header is some(slot) { slot.is_whole }
+  claim every slot in result.slots { slot.is_whole }
 
-  header = Slot { width: header_bits, is_whole: header_bits > 0 }
-  var slots = List<Slot>(), words: Size = if header.is_whole { 1 } else { 0 }
+  header = header_bits.map(width => Slot { width, is_whole: true })
+  var slots = List<Slot>(), words: Size = if header is none { 0 } else { 1 }
   for at, known in widths {
     invariant words == unpacked_words(machine, header_bits, widths[..at]) and words >= at
 
@@ -103,9 +113,9 @@ pub fn unpacked(machine: Machine, header_bits: Width, widths: [Width?]) -> Shape
 }
 
 // Covers creating the objects and reading their fields, but not telling them from other values.
-pub fn Shape.cost(self, prices: Prices, alternative: Alternative, header: Header) -> Cost {
+pub fn Shape.cost(self, prices: Prices, alternative: Alternative, header: Header?) -> Cost {
   // Every word holds a field, unless it has just the header.
-  loads = if @header.is_whole or header.is_loaded { @words - 1 } else { @words }
+  loads = if @header?.is_whole == true or header?.is_loaded == true { @words - 1 } else { @words }
   shifting = @slots.count(slot => not slot.is_whole) * prices.shift
   Cost(alternative.created) * (prices.allocate + @words * prices.store + shifting)
     + Cost(alternative.inspected) * (loads * prices.load + shifting)

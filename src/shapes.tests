@@ -6,5 +6,5 @@ test "a header has the fewest bits that number the alternatives, and at least on
 test "unpacked, the header and every field have whole words, even a field of no bits" {
   shape = unpacked(Machine { word_bits: 16 }, 2, [0, 33, none, 1])
   expect shape.slots.map(slot => slot.word) == [1, 2, 5, 6] and shape.words == 7
-  expect shape.header.is_whole and shape.slots.all(slot => slot.is_whole)
+  expect shape.header?.is_whole == true and shape.slots.all(slot => slot.is_whole)
 }
