@@ -22,8 +22,10 @@ pub type Encoding {
   pub readonly costs: List<Cost>,
   pub readonly all_header_costs: List<Cost>,
   pub readonly is_cheapest: Bool,
-  // only if it's held, and could be all immediates but isn't
-  pub readonly cost_as_immediates: Cost?,
+
+  // These two are only for a type that's held in a field.
+  pub readonly cost_as_immediates: Cost?,  // if it could be all immediates, but isn't
+  pub cut_width: Width? = none,            // if any field has only some bits of its word, how many
 }
   // Each alternative has both costs, and together they're no dearer than with all headers.
   claim @costs.size == @layouts.size and @all_header_costs.size == @layouts.size

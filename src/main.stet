@@ -50,10 +50,9 @@ fn Options.machine(self) -> Machine {
 fn describe(machine: Machine, text: Str) -> Text {
   chosen = scheme.choose(machine, parse.parse(text))
   inventor = Inventor(chosen.schema)
-  is_cut = chosen.cut_types()
   var output = report.describe_machine(machine)
   for at, variant in chosen.schema.variants {
-    output.add(report.describe_type(machine, variant, chosen.encodings[at], is_cut[at]))
+    output.add(report.describe_type(machine, variant, chosen.encodings[at]))
     shown = samples.demonstrate_type(chosen, inventor, at)
     output.add(report.describe_samples(chosen, at, shown))
   }

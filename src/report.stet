@@ -1,8 +1,8 @@
 // Describes a scheme for the person who has to implement it.
-import big
 import unicode
 import ./decode { Recognized }
 import ./encodings { Encoding }
+import ./footprint
 import ./layouts { Layout }
 import ./listing
 import ./literals
@@ -24,9 +24,8 @@ pub fn describe_machine(machine: Machine) -> Text {
     + "store {prices.store}, allocate {prices.allocate}\n"
 }
 
-// A type is cut if any field of that type has only some bits of a word.
-pub fn describe_type(machine: Machine, variant: Variant, encoding: Encoding, is_cut: Bool) -> Text {
-  note = if is_cut { cut_sign_note(machine, variant, encoding) } else { "" }
+pub fn describe_type(machine: Machine, variant: Variant, encoding: Encoding) -> Text {
+  note = cut_sign_note(machine, variant, encoding)
   "\ntype {variant.name}\n"
     + section("Encodings", encodings_table(machine, variant, encoding) + note)
     + section("Test sequence", listing.test_sequence(variant, encoding))
@@ -81,7 +80,7 @@ fn encodings_table(machine: Machine, variant: Variant, encoding: Encoding) -> Te
 }
 
 fn cut_sign_note(machine: Machine, variant: Variant, encoding: Encoding) -> Text {
-  width = encoding.width() else panic("a field that may be a reference has a whole word")
+  width = encoding.cut_width else return ""
   for at, layout in encoding.layouts {
     if layout.extends_sign(machine, variant.alternatives[at]) {
       return "Where a field has only some bits of this word, "
@@ -191,23 +190,9 @@ fn costs_table(machine: Machine, variant: Variant, encoding: Encoding) -> Text {
 
 fn bytes_note(machine: Machine, variant: Variant, encoding: Encoding) -> Text {
   if not machine.packs or not encoding.has_objects() { return "" }
-  var blocks: i128 = 0, unpacked_blocks: i128 = 0
-  for at, layout in encoding.layouts {
-    if layout.storage == :immediate or layout.shape.slots.is_empty() { continue }
-    created = i128(variant.alternatives[at].created)
-    header = if layout.storage == :header { 1 } else { 0 }
-    unpacked_words = header + layout.shape.slots.sum(slot => machine.words_for(slot.width))
-    blocks += created * machine.blocks_for(layout.shape.words)
-    unpacked_blocks += created * machine.blocks_for(unpacked_words)
-  }
-
-  "Its objects take {in_bytes(machine, blocks)} bytes, "
-    + "and would take {in_bytes(machine, unpacked_blocks)} unpacked.\n"
-}
-
-// With many spare bits, the number can pass 128 bits.
-fn in_bytes(machine: Machine, blocks: i128) -> Text {
-  big.Integer.from_i128(blocks).shl(machine.tag_bits).decimal().with_commas()
+  taken = footprint.measure(machine, variant, encoding)
+  "Its objects take {taken.bytes.decimal().with_commas()} bytes, "
+    + "and would take {taken.unpacked_bytes.decimal().with_commas()} unpacked.\n"
 }
 
 fn search_outcome(is_cheapest: Bool) -> Text {
@@ -240,6 +225,8 @@ spec fn spells(text: [u8], number: Int) -> Bool {
   text.filter(c => c != ',') == signed_decimal(number)
 }
 
+// A cost can be too large for `Int.with_commas`. `Str.with_commas` would do for its digits, but it
+// doesn't claim `spells`, which `costs_table` needs to prove that it prints the right totals.
 fn with_commas(cost: Cost) -> Text {
   claim spells(result.bytes, cost)
 

@@ -2,7 +2,7 @@ import ./parse
 
 fn described(alternatives: Str, machine: Machine = Machine {}) -> Text {
   chosen = scheme.choose(machine, parse.parse("type T \{ {alternatives} }"))
-  describe_type(machine, chosen.schema.variants[0], chosen.encodings[0], is_cut: false)
+  describe_type(machine, chosen.schema.variants[0], chosen.encodings[0])
 }
 
 test "each field's place and stored form are given" {
@@ -57,7 +57,7 @@ test "the line about holders comes after giving up, and before a large table" {
 
   target = Machine { tag_bits: 30, prices: machine.Prices { shift: 5 } }
   chosen = scheme.choose(target, types, effort: 0)
-  text = describe_type(target, types.variants[0], chosen.encodings[0], is_cut: false)
+  text = describe_type(target, types.variants[0], chosen.encodings[0])
   expect text.lines().last_items(3) == [
     "    There were too many choices to try them all, so a cheaper one may exist.",
     "    As all immediates it would cost 10,210, and its holders might cost less.",

@@ -100,23 +100,26 @@ pub fn choose(machine: Machine, take schema: Schema, effort: Int = search.usual_
     found[at] = chosen
   }
 
-  encodings = found.map(known => known else panic("the order has every type"))
+  var encodings = found.map(known => known else panic("the order has every type"))
+
+  // This is only known once a type's holders have been laid out.
+  for at, width in cut_widths(machine, schema, encodings) { encodings[at].cut_width = width }
   Scheme { machine, schema, encodings, type_widths: proof_only(type_widths) }
 }
 
-// Returns, for each type, whether any field of that type has only some bits of a word.
-pub fn Scheme.cut_types(self) -> List<Bool> {
-  var is_cut = List.filled(@encodings.size, false)
-  for holder, variant in @schema.variants {
-    for position, chosen in @encodings[holder].layouts {
+// Returns, for each type, the width of its fields that have only some bits of a word, if any do.
+fn cut_widths(machine: Machine, schema: Schema, encodings: [Encoding]) -> List<Width?> {
+  var widths = List<Width?>.filled(encodings.size, none)
+  for holder, variant in schema.variants {
+    for position, chosen in encodings[holder].layouts {
       for at, slot in chosen.shape.slots {
         :variant(inner) = variant.alternatives[position].fields[at].kind else continue
-        if not slot.is_whole and slot.width < @machine.word_bits { is_cut[inner] = true }
+        if not slot.is_whole and slot.width < machine.word_bits { widths[inner] = slot.width }
       }
     }
   }
 
-  is_cut
+  widths
 }
 
 fn choose_encoding(
