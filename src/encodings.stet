@@ -25,14 +25,14 @@ pub type Encoding {
 
   // These two are only for a type that's held in a field.
   pub readonly cost_as_immediates: Cost?,  // if it could be all immediates, but isn't
-  pub cut_width: Width? = none,            // if any field has only some bits of its word, how many
+  pub readonly cut_width: Width? = none,   // the bits it gets, if any field has just part of a word
 }
   // Each alternative has both costs, and together they're no dearer than with all headers.
   claim @costs.size == @layouts.size and @all_header_costs.size == @layouts.size
   claim @costs.sum() <= @all_header_costs.sum()
 
   // The test sequence reaches every alternative, and the tag or else the header tells which it is.
-  claim @sequence.covers(@layouts.map(chosen => chosen.storage))
+  claim @sequence.covers(@plan())
   claim every i, a in @layouts {
     every j, b in @layouts {
       i == j or tagging.are_told_apart(a.storage, a.tag, b.storage, b.tag)
@@ -113,6 +113,8 @@ pub fn Encoding.header_mask(self) -> u64? {
   none
 }
 
+pub fn Encoding.set_cut_width(edit self, width: Width?) { @cut_width = width }
+
 pub fn Encoding.has_objects(self) -> Bool { @width() is none }
 
 // Returns how many low bits tell the type's words apart, or none if one of them may be a reference.
@@ -129,6 +131,7 @@ pub fn Encoding.width(self) -> Width? {
   widest
 }
 
+// A chosen plan, with what each alternative costs in it and would cost with headers on everything.
 pub data PricedPlan {
   plan: Plan,
   costs: List<Cost>,

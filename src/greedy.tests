@@ -1,6 +1,6 @@
 import ./helpers { offering }
 import ./machine { Machine, Prices }
-import ./offers { Candidate, Offer }
+import ./offers { Offer }
 import ./parse
 import ./worlds { Profile, World }
 

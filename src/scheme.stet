@@ -1,19 +1,14 @@
 // Chooses the encoding of every type, down to the position of each field.
-import ./bits
 import ./encodings { Encoding, PricedPlan }
 import ./fallback
-import ./layouts { Layout }
-import ./lookup { Lookup }
 import ./machine { Machine }
 import ./nesting
-import ./offers { Cost, Storage }
+import ./offers
 import ./ordering
-import ./plans { Plan, Problem, Sequence, Step }
-import ./schema { Alternative, Kind, Schema, Variant, Width }
+import ./plans { Problem }
+import ./schema { Schema, Variant, Width }
 import ./search
-import ./shapes { Header, Shape, Slot }
-import ./tagging
-import ./tags { Tag }
+import ./shapes
 
 // The lists are in the same order as the schema's.
 pub type Scheme {
@@ -100,10 +95,11 @@ pub fn choose(machine: Machine, take schema: Schema, effort: Int = search.usual_
     found[at] = chosen
   }
 
-  var encodings = found.map(known => known else panic("the order has every type"))
+  var encodings = List<Encoding>()
+  for known in take found { encodings.push(known else panic("the order has every type")) }
 
   // This is only known once a type's holders have been laid out.
-  for at, width in cut_widths(machine, schema, encodings) { encodings[at].cut_width = width }
+  for at, width in cut_widths(machine, schema, encodings) { encodings[at].set_cut_width(width) }
   Scheme { machine, schema, encodings, type_widths: proof_only(type_widths) }
 }
 

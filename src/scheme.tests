@@ -1,6 +1,8 @@
 import random
+import ./layouts { Layout }
 import ./offers { Cost, Storage }
 import ./parse
+import ./schema { Alternative }
 import ./shapes { Shape, Slot }
 import ./tags { Tag }
 import ./worlds { Profile, World }
