@@ -1,28 +1,80 @@
 # tags
 
-Chooses how to represent variant types. You give it each alternative's fields, and how often it's
-created and inspected. It decides which become **immediate** words, which get a reference **tag** of
-their own, and which share a tag and have a **header**. Then it prints the encodings, the test
-sequences and the costs, and encodes and decodes some samples.
+This command helps someone who is implementing a programming language decide how to store its values.
+A reference to an aligned object has only a few spare bits, and there are usually more kinds of value
+than those bits can tell apart.
 
-    stet build
-    tmp/main examples/lisp.tags                  # prints examples/lisp.out
-    tmp/main examples/lisp.tags --word-bits 32   # what if the words were smaller?
-    tmp/main examples/lisp.tags --pack           # what if small fields shared words?
-    tmp/main examples/signs/fixnum.tags --sign-extend
+You describe your variant types, and say how often each alternative is created and inspected. The
+command then looks for the cheapest way to store the alternatives. It has three choices for each:
 
-It reads standard input if there's no file. It exits with 1 for a mistake in the input, 2 for a bad
-option or a file that can't be read, and 3 if output was lost.
+- An **immediate** keeps its fields in the word itself, so it needs no memory.
+- A **tagged** reference points to an object, and its spare bits say which alternative that is.
+- An object with a **header** says which alternative it is in its first word, so many can share a tag.
 
-## The input
+## A first run
 
-    # Types come first, and may refer to each other in any order.
+Here is examples/basics/list.tags:
+
+    # list.out is the report with no options.
+
     type List {
       Nil                          created 1_000  inspected 4_000
       Cons(head: i32, tail: List)  created 9_000  inspected 20_000
     }
 
     sample List: Cons(-1, Cons(2, Nil))
+
+Build the command, and run it on that file:
+
+    stet build
+    tmp/main examples/basics/list.tags
+
+It prints this report:
+
+    Machine: 64-bit words, 3 spare bits in each reference
+    Prices: test 1, jump 5, shift 1, load 4, store 1, allocate 10
+
+    type List
+
+      Encodings
+        alternative  storage    tag  contents
+        Nil          immediate    1
+        Cons         tagged       0  signed head at +0 (low 32 bits), tail at +8
+
+      Test sequence
+        if word & 0x1 == 0x0: Cons
+        otherwise: Nil
+
+      Costs
+        alternative  created  inspected  tests  jumps     cost  with all headers
+        Nil            1,000      4,000      1      0    4,000            20,000
+        Cons           9,000     20,000      1      0  288,000           377,000
+        (total)                                        292,000           397,000
+        This costs 26.4% less than giving everything a header.
+        No other choice of storage costs less.
+
+      Samples
+        Cons(-1, Cons(2, Nil))
+          word     0000000000001010
+          at 1000  0000000000000002 0000000000000001
+          at 1010  00000000ffffffff 0000000000001000
+          decoded  Cons(-1, Cons(2, Nil)), after 1 test
+
+The report says that `Nil` is just the word 1, and that a `Cons` is the address of an object of two
+words. Testing the lowest bit tells them apart. It then compares the cost of that scheme with giving
+everything a header, and shows the sample's word and objects.
+
+You can add options to try another machine. For example, `--word-bits 32` makes the words smaller,
+and `--pack` lets an object's small fields share words. `--help` lists them all. Each input in
+examples/ has its report beside it, and a comment that says which options give that report.
+
+The command reads standard input if you name no file. It exits with 1 for a mistake in the input, 2
+for a bad option or a file that can't be read, and 3 if output was lost.
+
+## The input
+
+Types come first, and may refer to each other in any order. Samples follow them, and `#` starts a
+comment.
 
 | A field's type | In a sample |
 |-|-|
@@ -49,8 +101,10 @@ that each hold 999 texts give 148 MB. Writing one sample for the type avoids tha
   can have a tag of two bits while constants share a longer one. A reference's tag never has more
   than `--tag-bits`, and subtracting it gives the object's address.
 - An **immediate** has its fields above its tag, and zeros above them. A `signed` field is in two's
-  complement at its own width, unless [`--sign-extend`](#extending-signs) carries it to the top. A
-  field whose type is all immediates is packed like a number.
+  complement at its own width, unless [`--sign-extend`](#extending-signs) carries it to the top.
+- A type is **held** if any field in the file has that type, whether the field ends up in an
+  immediate or in an object. A held type that's all immediates is stored like a number, with no
+  option needed. Its **width** is that of its widest alternative, with the tag.
 - In an **object**, `at +8` is an offset in bytes. A field has whole words, lowest first, unless
   [`--pack`](#packing) has it share one. A text points to its size in bytes and then its UTF-8.
 - A `signed` field that has whole words of an object, and doesn't fill them, is shown with its width:
@@ -130,7 +184,7 @@ its declared range. Fields aren't reordered, so an immediate that ends in any ot
 above it. An object's own signed fields aren't extended.
 
 **The option changes no storage, tag, test sequence or cost.** The copies of a sign don't count
-toward a type's width, so a type that's all immediates is packed into others as tightly as ever:
+toward a type's width, so a type that's all immediates needs no more bits where it's held:
 
 - A field that's alone in a word of an object has the whole extended word.
 - One that's shown with its bits, in an immediate or a packed object, has that many of the extended
@@ -147,8 +201,8 @@ this one, from examples/signs/held.out:
 Each type gets its cheapest scheme, given the choices for the types in its fields. **Among the
 cheapest, it gets one with the most immediates.** With `--pack`, a tie on both goes to the fewest
 headers, if the search finishes. Any tie that's left goes the same way on every run.
-A type that's all immediates can be packed by those that hold it, at any depth and in any order of
-declaration.
+A type that's all immediates needs only its width in the types that hold it, at any depth and in any
+order of declaration.
 
 **A type never takes a scheme that costs it more,** even if that would save more in a type that holds
 it. So "No other choice of storage costs less" is about that one type, and not the file's total. If
@@ -157,19 +211,21 @@ gives its total if they were. This one is from examples/held/dear_to_holder.out:
 
     As all immediates it would cost 40, and its holders might cost less.
 
-**A held type that's all immediates is as narrow as any choice of tags can make it.** A type is held
-if any field in the file has that type, whether the field ends up in an immediate or in an object.
-Its width is that of its widest alternative, with the tag. So in examples/held/pair.tags,
-`Full(k: u31)` gets a tag of one bit and two constants get two, and a pair of them fits in a word.
-Narrowing changes neither the storage nor the cost of the type itself, and is done even if the search
-gives up.
+**A held type that's all immediates is as narrow as any choice of tags can make it.** So in
+examples/held/pair.tags, `Full(k: u31)` gets a tag of one bit and two constants get two, and a pair
+of them fits in a word. Narrowing changes neither the storage nor the cost of the type itself, and
+is done even if the search gives up.
 
 Within that width, the longest tag is as short as it can be. Each other tag has that length too if
 there's room for it, and is otherwise as long as fits. A type that isn't held, or isn't all
 immediates, follows that rule with the whole word, since even tags keep its jump table small.
 
-The search may give up after about a second, and the report then says that a cheaper scheme may
-exist. That usually takes several hundred alternatives. But 60 with many different widths can be
+**Narrowing a held type can make its jump table huge.** With 24 equally inspected alternatives that
+hold `u1` to `u24`, the table grows from 32 entries to 8,388,608. Where the holder gives that field a
+whole 64-bit word anyway, declaring the field as `u64` gets the small table back.
+
+The search may give up on a type after about a second, and the report then says that a cheaper scheme
+may exist. That usually takes several hundred alternatives. But 60 with many different widths can be
 enough, and the search can then use 800 MB. The type gets a scheme from a quick method, unless one
 that it would get with fewer spare bits or without `--pack` is better. It's still all immediates if
 that fits and costs no more.
@@ -188,14 +244,14 @@ scheme, the samples' words and objects, and the two totals. They rule out wrong 
 crashes, except where a rule says so. **A cost in these rules is the command's own figure.** That its
 figures follow [the prices above](#what-things-cost) is only tested.
 
-Proved:
+These rules are proved:
 - **No two different values of a type get the same word and objects.** That covers whole values, with
   nested types, texts and shared constants. A float counts as its bits, so 0 and -0 differ.
 - **An encoded value never decodes to a different one.** The decoder takes the first branch of the
   test sequence that matches.
 - **An immediate holds all its possible values.** Each field has the bits that it needs, and they end
-  inside the word. A type is packed into another only if it's all immediates, and it then has room
-  for its widest alternative, with the tag.
+  inside the word. A held type is stored like a number only if it's all immediates, and it then has
+  room for its widest alternative, with the tag.
 - **No other choice of tags would make a held type that's all immediates any narrower,** given the
   widths of its fields. That holds even if the search gives up.
 - **With `--sign-extend`, one arithmetic shift of an immediate's word gives its signed last field.**
@@ -215,7 +271,7 @@ Proved:
 - A made-up sample never causes the error about memory. A sample that you wrote is either encoded or
   causes that error, and is never skipped.
 
-Checked on every run, so that a bug would stop the command before it prints anything:
+These are checked on every run, so that a bug would stop the command before it prints anything:
 - **Every sample decodes to itself.**
 - **The chosen scheme never costs more than all headers,** so the first total in the table of costs
   is never above the second.
@@ -225,32 +281,36 @@ Checked on every run, so that a bug would stop the command before it prints anyt
 The last two are proved for the quick method's scheme. Another replaces that one only after a check
 that it's better.
 
-Only tested:
-- That the search finds the cheapest scheme, the most immediates among the cheapest, and with
-  `--pack` the fewest headers among those. It's compared with trying them all for up to six
-  alternatives, and with a plain search that has none of its shortcuts for up to fifty, or thirty
-  with `--pack`. Both try the most inspected alternatives first, as it does.
-- That no total rises with more spare bits or with `--pack`. Types of up to 24 alternatives are tried
-  with 0 to 4 spare bits, with the search made to give up at many different points.
-- That a packed layout follows the three steps, that it's used exactly when it should be, that a
-  shared word's unused bits are zero, and the line about bytes. A script works these out separately.
-- That `--sign-extend` changes no storage, tag, test sequence or cost. A script compares whole
-  reports with and without it.
-- Which ranges count as `signed`, the bits shown for an extended field, how far a held immediate's
-  sign runs, and the line that says so.
-- That the quick method saves as much as taking the header off any one alternative would, leaving
-  aside what the tests and jumps cost.
-- That small types are packed into each other, whatever their depth and order, and that each then
-  takes no more bits than its width.
-- That narrowing changes no storage or cost, that tags are as even as the width allows, and that
-  other types aren't narrowed.
-- That a sample that fits in memory is accepted and shown, and the lines about a type's holders and
-  about a large jump table.
-- That the costs, and a sample's count of tests, are those of encoding a value and running the tests
-  one at a time. A script also works out each row's cost, both totals and the saving from the printed
+The rest is only tested:
+- The search finds the cheapest scheme, the most immediates among the cheapest, and with `--pack` the
+  fewest headers among those. It's compared with trying them all for up to six alternatives, and with
+  a plain search that has none of its shortcuts for up to fifty, or thirty with `--pack`. Both try
+  the most inspected alternatives first, as it does.
+- No total rises with more spare bits or with `--pack`. Types of up to 24 alternatives are tried with
+  0 to 4 spare bits, with the search made to give up at many different points.
+- A packed layout follows the three steps, and is used exactly when it should be. A shared word's
+  unused bits are zero, and the line about bytes is right. A script works these out separately.
+- `--sign-extend` changes no storage, tag, test sequence or cost. A script compares whole reports
+  with and without it.
+- The right ranges count as `signed`, an extended field is shown with the right bits, and a held
+  immediate's sign runs as far as the report says.
+- The quick method saves as much as taking the header off any one alternative would, leaving aside
+  what the tests and jumps cost.
+- Small types that hold each other are all immediates, whatever their depth and order, and each takes
+  no more bits than its width.
+- Narrowing changes no storage or cost, tags are as even as the width allows, and other types aren't
+  narrowed.
+- A sample that fits in memory is accepted and shown. The lines about a type's holders and about a
+  large jump table are right.
+- The costs, and a sample's count of tests, are those of encoding a value and running the tests one
+  at a time. A script also works out each row's cost, both totals and the saving from the printed
   encodings and test sequences.
-- That the time outside the search grows in proportion to the input.
-- Reading the options and the input, making up samples, and printing. A separate decoder follows the
-  printed report alone, for every kind of field, as an immediate and in objects, on each size of word.
-- That the report alone is enough to read back every signed field. That decoder isn't told how any
-  integer was declared, and meets negative numbers of every width in objects, on each size of word.
+- The time outside the search grows in proportion to the input.
+- The options and the input are read correctly, samples are made up as described, and the report
+  prints the scheme that was chosen. A separate decoder follows the printed report alone, for every
+  kind of field, as an immediate and in objects, on each size of word.
+- The report alone is enough to read back every signed field. That decoder isn't told how any integer
+  was declared, and meets negative numbers of every width in objects, on each size of word.
+
+To check the proofs, run `stet prove --thorough`. To run the tests, run
+`stet test --thorough --scripts`.

@@ -1,6 +1,7 @@
 // These tests run the real main on a simulated machine.
 import server/scenarios { CommandResult, run_command, start_command }
 
+const readme: [u8] = embed "../README.md"
 const lisp: [u8] = embed "../examples/lisp.tags"
 const lisp_report: [u8] = embed "../examples/lisp.out"
 const basics = embed "../examples/basics/"
@@ -57,6 +58,12 @@ fn check_example(folder: [(Str, [u8])], name: Str) {
     expect run_command(options, input: input)
       == CommandResult { stdout: example_file(folder, "{name}.out") }
   })
+}
+
+test "README.md shows a whole input, and the whole report that it gives" with scenarios {
+  check_example(basics, "list")
+  unindented = readme.utf8_lossy().replace("\n    ", "\n")
+  expect unindented.contains("\n\n{example_file(basics, each("list.tags", "list.out"))}\n")
 }
 
 test "a char and a float are immediates only if the word has room for them" with scenarios {
