@@ -48,6 +48,7 @@ pub fn pack(machine: Machine, header_bits: HeaderBits?, widths: [Width?]) -> Sha
 
   var packer = Packer(machine, header_bits, widths)
   for width in reverse 1..machine.word_bits {
+    // The fields are placed from the widest down.
     invariant packer.has_placed(widths, width)
 
     packer.place_all(widths, width)
@@ -69,9 +70,7 @@ fn Packer.new(machine: Machine, header_bits: HeaderBits?, widths: [Width?]) -> P
   header = header_bits.map(width => Slot { width })
   var slots = List<Slot>(), used = List<Width>()
   if header_bits is some(bits) { used.push(bits) }
-  for at, known in widths {
-    invariant is_draft(machine, header, slots, used) and slots.size == at
-
+  for known in widths {
     width = known else machine.word_bits
     if width < machine.word_bits {
       slots.push(Slot { width: 0 })

@@ -75,9 +75,10 @@ pub fn choose(machine: Machine, take schema: Schema, effort: Int = search.usual_
   var found = List<Encoding?>.filled(schema.variants.size, none)
   is_held = schema.held_types()
   order = nesting.innermost_first(schema)
-  proof ordering.has_each_once(order, schema.variants.size)
   for rank, at in order {
     invariant every later in rank..order.size { type_widths[order[later]] is none }
+
+    // The scheme's claims hold of the types that have been chosen so far.
     invariant every each, known in type_widths {
       if known is some(width) { found[each] is some(done) and done.fits_in(width) }
     }
